@@ -1,0 +1,85 @@
+// The copper and the wire links of a stripboard, and what it means for two holes to be connected.
+import ./holes { Hole }
+
+pub type Cut =
+  | drill(Hole)  // The copper around this hole is gone.
+  | knife(Hole)  // The strip is cut between this hole and the one to its right.
+
+pub data Link { from: Hole, to: Hole }
+
+pub data Board { rows: Size, columns: Size, cuts: Set<Cut> = Set(), links: List<Link> = [] }
+
+pub fn Board.has(self, hole: Hole) -> Bool { 0 <= hole.row < @rows and 0 <= hole.column < @columns }
+
+pub fn Board.is_drilled(self, hole: Hole) -> Bool { @cuts.has(:drill(hole)) }
+
+// Whether copper runs from this hole to the one on its right.
+pub fn Board.has_copper_after(self, hole: Hole) -> Bool {
+  @has(hole)
+    and @has(hole.right())
+    and not (@cuts.has(:knife(hole)) or @is_drilled(hole) or @is_drilled(hole.right()))
+}
+
+// The definitions that the claims about connections rest on.
+
+pub spec fn Board.copper_runs(self, left: Hole, right: Hole) -> Bool {
+  left.row == right.row
+    and left.column + 1 == right.column
+    and not @cuts.has(:knife(left))
+    and not @cuts.has(:drill(left))
+    and not @cuts.has(:drill(right))
+}
+
+// Whether one span of copper, or one link, leads from a hole to another.
+pub spec fn Board.joins(self, a: Hole, b: Hole) -> Bool {
+  @has(a)
+    and @has(b)
+    and (@copper_runs(a, b)
+      or @copper_runs(b, a)
+      or @links.has(Link { from: a, to: b })
+      or @links.has(Link { from: b, to: a }))
+}
+
+pub spec fn Board.is_path(self, path: [Hole], from: Hole, to: Hole) -> Bool {
+  path.size > 0
+    and path[0] == from
+    and path[path.size - 1] == to
+    and every i in 1..path.size { @joins(path[i - 1], path[i]) }
+}
+
+// A list of holes of any length.
+pub spec data Trail { holes: List<Hole> }
+
+pub spec fn Board.connects(self, from: Hole, to: Hole) -> Bool {
+  opaque
+  any trail: Trail { @is_path(trail.holes, from, to) }
+}
+
+pub proof fn paths_connect(board: Board, path: [Hole], from: Hole, to: Hole) {
+  require board.is_path(path, from, to)
+  claim board.connects(from, to)
+
+  trail = Trail { holes: path }
+  prove board.is_path(trail.holes, from, to)
+}
+
+pub proof fn joined_holes_connect(board: Board, a: Hole, b: Hole) {
+  require board.joins(a, b)
+  claim board.connects(a, b) and board.connects(b, a)
+
+  paths_connect(board, [a, b], a, b)
+  paths_connect(board, [b, a], b, a)
+}
+
+pub proof fn connections_chain(board: Board, a: Hole, b: Hole, c: Hole) {
+  claim if board.connects(a, b) and board.connects(b, c) { board.connects(a, c) }
+  prove every first: Trail {
+    every second: Trail {
+      if board.is_path(first.holes, a, b) and board.is_path(second.holes, b, c) {
+        board.connects(a, c)
+      }
+    }
+  } by {
+    paths_connect(board, first.holes + second.holes[1..], a, c)
+  }
+}

@@ -1,7 +1,5 @@
 import ./board { Cut, Link }
-import ./holes { parse_hole }
-
-fn at(name: Str) -> Hole { parse_hole(name) else panic("a test names a hole") }
+import ./helpers { at }
 
 fn connects(board: Board, from: Str, to: Str) -> Bool {
   islands = islands_of(board, [at(from), at(to)])

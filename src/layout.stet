@@ -1,0 +1,34 @@
+// A board with its parts in place, and the circuit that it's meant to make.
+import ./board { Board }
+import ./holes { Hole }
+import ./islands { islands_of }
+
+pub data Pin {
+  name: Text,  // as in "R1.2"
+  part: Size,
+  net: Size,
+  hole: Hole,
+  twin: Size? = none,  // the leg of a symmetric part that this one may be swapped with
+}
+
+// A rigid part's legs can't be bent into other holes, and its body hides the holes between them.
+pub data Part { name: Text, pins: List<Size>, is_rigid: Bool }
+
+// A net is a set of pins that should be connected. A pin that no `net` line lists has a nameless
+// net to itself.
+pub data Layout { board: Board, parts: List<Part>, pins: List<Pin>, nets: List<Text?> }
+
+// Whether a path of copper and wire runs between two pins.
+pub spec fn Layout.connects(self, a: Int, b: Int) -> Bool {
+  0 <= a < @pins.size and 0 <= b < @pins.size and @board.connects(@pins[a].hole, @pins[b].hole)
+}
+
+// Returns the island that each pin is on.
+pub fn Layout.islands(self) -> List<Size> {
+  claim result.size == @pins.size
+  claim every a in 0..@pins.size {
+    every b in 0..@pins.size { (result[a] == result[b]) == @connects(a, b) }
+  }
+
+  islands_of(@board, @pins.map(pin => pin.hole))
+}

@@ -32,3 +32,26 @@ pub fn Layout.islands(self) -> List<Size> {
 
   islands_of(@board, @pins.map(pin => pin.hole))
 }
+
+pub fn Layout.swap_legs(edit self, a: Size, b: Size) {
+  (hole_a, hole_b) = (@pins[a].hole, @pins[b].hole)
+  @pins[a].hole = hole_b
+  @pins[b].hole = hole_a
+}
+
+// A net that has a pin on an island. On a right board each net has one contact, and each one more
+// is a break.
+pub data Contact { net: Size, island: Size }
+
+// Counts the pins that could make each contact. A symmetric leg could be in either of its holes.
+pub fn Layout.possible_contacts(self, islands: [Size]) -> Map<Contact, Int> {
+  var counts = Map<Contact, Int>()
+  for index, pin in @pins {
+    counts.increment(Contact { net: pin.net, island: islands[index] })
+    if pin.twin is some(twin) and islands[twin] != islands[index] {
+      counts.increment(Contact { net: pin.net, island: islands[twin] })
+    }
+  }
+
+  counts
+}

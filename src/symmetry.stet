@@ -1,0 +1,187 @@
+// Decides which leg of each symmetric part is which, in the way that's kindest to the board.
+import graph { UnionFind }
+import ./holes { Hole }
+import ./layout { Contact, Layout, Pin }
+import ./tracing { explore }
+
+// The search tries both ways round for every part of a group, so its time doubles with each part.
+const max_searched_group = 12
+
+data Twins { a: Size, b: Size }
+
+// Forgets which way round the symmetric legs were written, by putting their holes in reading order.
+pub fn with_sorted_legs(layout: Layout) -> Layout {
+  claim identical(result, Layout { ..layout, pins: result.pins })
+  claim result.pins.size == layout.pins.size
+  claim every i in 0..layout.pins.size { result.pins[i] == sorted_leg(layout.pins, i) }
+
+  Layout {
+    ..layout,
+    pins: List.filled_by(layout.pins.size, index => sorted_leg(layout.pins, index)),
+  }
+}
+
+fn sorted_leg(pins: [Pin], index: Int) -> Pin {
+  pin = pins[index]
+  twin = pin.twin else return pin
+  other = pins[twin].hole
+  comes_first = (pin.hole.row, pin.hole.column) < (other.row, other.column)
+  Pin { ..pin, hole: if comes_first == (index < twin) { pin.hole } else { other } }
+}
+
+// Whether the layouts differ only in that some symmetric parts have their legs swapped.
+pub spec fn differs_by_swaps(first: Layout, second: Layout) -> Bool {
+  identical(second, Layout { ..first, pins: second.pins })
+    and first.pins.size == second.pins.size
+    and every i in 0..first.pins.size {
+      second.pins[i] == Pin { ..first.pins[i], hole: second.pins[i].hole }
+        and has_same_holes(first.pins, second.pins, i, first.pins[i].twin else i)
+    }
+}
+
+spec fn has_same_holes(first: [Pin], second: [Pin], a: Int, b: Int) -> Bool {
+  0 <= a < first.size
+    and 0 <= b < first.size
+    and first.size == second.size
+    and ((second[a].hole == first[a].hole and second[b].hole == first[b].hole)
+      or (second[a].hole == first[b].hole and second[b].hole == first[a].hole))
+}
+
+pub proof fn sorting_forgets_swaps(first: Layout, second: Layout) {
+  require differs_by_swaps(first, second)
+  claim if with_sorted_legs(first) returns a {
+    if with_sorted_legs(second) returns b { identical(a, b) }
+  }
+}
+
+// Swaps symmetric legs so that there are as few contacts as it can find. A swap doesn't change
+// which islands have pins, so that gives both the fewest breaks and the fewest shorts.
+pub fn orient(edit layout: Layout) {
+  islands = layout.islands()
+  var apart = List<Twins>(), together = List<Twins>()
+  for a, pin in layout.pins {
+    if pin.twin is some(b) and a < b and pin.net != layout.pins[b].net {
+      if islands[a] == islands[b] {
+        together.push(Twins { a, b })
+      } else {
+        apart.push(Twins { a, b })
+      }
+    }
+  }
+
+  orient_by_votes(edit layout, apart)
+  orient_by_search(edit layout, apart)
+  orient_by_distance(edit layout, together)
+}
+
+// The contacts that a part makes as it is, or would make if its legs were swapped.
+fn Twins.contacts(self, layout: Layout, islands: [Size], is_swapped: Bool) -> [Contact; 2] {
+  (first, second) = if is_swapped { (@b, @a) } else { (@a, @b) }
+  [
+    Contact { net: layout.pins[@a].net, island: islands[first] },
+    Contact { net: layout.pins[@b].net, island: islands[second] },
+  ]
+}
+
+// Puts each leg where most of its net could be. This alone orients a right board of any size: there
+// the right way round gets every vote, and a tie means that both nets hold only parts in parallel,
+// which the tie-break turns alike.
+fn orient_by_votes(edit layout: Layout, parts: [Twins]) {
+  islands = layout.islands()
+  votes = layout.possible_contacts(islands)
+  for twins in parts {
+    [a, b] = twins.contacts(layout, islands, false)
+    gain =
+      twins.contacts(layout, islands, true).sum(contact => votes[contact]) - votes[a] - votes[b]
+    if gain > 0 or (gain == 0 and (a.net < b.net) != (a.island < b.island)) {
+      layout.swap_legs(twins.a, twins.b)
+    }
+  }
+}
+
+// Votes can mislead on a faulty board, so try every combination for parts that affect each other.
+fn orient_by_search(edit layout: Layout, parts: [Twins]) {
+  islands = layout.islands()
+  legs = legs_of(parts)
+  var certain = Set<Contact>()
+  for index, pin in layout.pins {
+    if not legs.has(index) {
+      certain.add(Contact { net: pin.net, island: islands[index] })
+    }
+  }
+
+  for group in groups_of(layout, islands, parts, certain) {
+    if group.size > max_searched_group { continue }
+
+    // Bit i of an index says whether to swap the group's part i.
+    costs = List.filled_by(1 << group.size, swaps => {
+      var made = Set<Contact>()
+      for i, twins in group {
+        made.extend(twins.contacts(layout, islands, has_bit(swaps, i)))
+      }
+
+      made.count(contact => not certain.has(contact))
+    })
+
+    best = costs.find_min_by(cost => cost) else panic("a group has a combination")
+    for i, twins in group {
+      if has_bit(best, i) { layout.swap_legs(twins.a, twins.b) }
+    }
+  }
+}
+
+fn has_bit(bits: Int, position: Int) -> Bool { ((bits >> position) & 1) == 1 }
+
+fn legs_of(parts: [Twins]) -> Set<Size> { Set.of(parts.flat_map(twins => [twins.a, twins.b])) }
+
+// Groups the parts that could share a contact, apart from the contacts that are made anyway.
+fn groups_of(
+  layout: Layout,
+  islands: [Size],
+  parts: [Twins],
+  certain: Set<Contact>,
+) -> List<List<Twins>> {
+  var sets = UnionFind.new(), first_part = Map<Contact, Size>()
+  for index, twins in parts {
+    for is_swapped in [false, true] {
+      for contact in twins.contacts(layout, islands, is_swapped) {
+        if not certain.has(contact) {
+          _ = sets.union(index, first_part.get_or_insert(contact, index))
+        }
+      }
+    }
+  }
+
+  var groups = Map<Size, List<Twins>>()
+  for index, twins in parts { groups.get_or_insert(sets.find(index), []).push(twins) }
+  groups.values()
+}
+
+// A part with both legs on one island is shorted either way round. Give each net the leg that's
+// nearer to it, so that a cut can go between them.
+fn orient_by_distance(edit layout: Layout, parts: [Twins]) {
+  var undecided = legs_of(parts)
+  for twins in parts {
+    var nets = Map<Hole, Size>()
+    for index, pin in layout.pins {
+      if not undecided.has(index) { nets[pin.hole] = pin.net }
+    }
+
+    as_written = remoteness(layout, twins, nets)
+    layout.swap_legs(twins.a, twins.b)
+    if remoteness(layout, twins, nets) >= as_written { layout.swap_legs(twins.a, twins.b) }
+    undecided.swap_remove(twins.a)
+    undecided.swap_remove(twins.b)
+  }
+}
+
+// How many of the two legs have no clear way to their net, and how far the others have to go.
+fn remoteness(layout: Layout, twins: Twins, nets: Map<Hole, Size>) -> (Int, Int) {
+  distances = [twins.a, twins.b].filter_map(leg => {
+    pin = layout.pins[leg]
+    visits = explore(layout.board, pin.hole, hole => not nets.has(hole))
+    visits.first_where(visit => nets.get(visit.hole) == pin.net)?.steps
+  })
+
+  (2 - distances.size, distances.sum())
+}

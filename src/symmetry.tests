@@ -1,0 +1,70 @@
+import ./helpers { layout_of, names }
+import ./holes { row_name }
+
+fn oriented(strips: Str, statements: Str) -> Text {
+  var layout = layout_of(strips, statements)
+  orient(edit layout)
+  names(layout.pins.filter(pin => pin.name.starts_with("R")).map(pin => pin.hole))
+}
+
+fn contact_count(layout: Layout) -> Int {
+  // These tests' strips are whole, so a strip is an island.
+  Set.of(layout.pins.map(pin => (pin.net, pin.hole.row))).size
+}
+
+test "each leg goes to the strip of its net" {
+  legs = each("A2 B2", "B2 A2")
+  expect oriented(".. ..", "part J A1 B1; part R {legs} symmetric; net P J.1 R.2; net N J.2 R.1")
+    == "B2 A2"
+}
+
+test "only the named legs of a larger part are swapped" {
+  statements = "part J A1 B1 C1; part R A2 B2 C2 symmetric 1 3; net P J.1 R.3; net N J.3 R.1"
+  expect oriented(".. .. ..", statements) == "C2 B2 A2"
+}
+
+test "across a missing cut, each leg goes to the side of its net" {
+  parts = "part J A1 A6; part R1 A3 A4 symmetric; part R2 A2 A5 symmetric"
+  expect oriented("......", "{parts}; net P J.1 R1.2 R2.1; net N J.2 R1.1 R2.2") == "A4 A3 A2 A5"
+}
+
+test "right boards are oriented even when there are too many parts to search" (
+  flips: u32,
+  is_ring: Bool,
+) {
+  var statements = ""
+  for i in 0..30 {
+    (from, to) = if is_ring { (i, (i + 1) % 30) } else { (0, 1) }
+    (first, second) = if has_bit(flips, i) { (from, to) } else { (to, from) }
+    statements += "part R{i} {row_name(from)}{i + 1} {row_name(to)}{i + 1} symmetric;"
+    statements += "net N{first} R{i}.1; net N{second} R{i}.2;"
+  }
+
+  var layout = layout_of((".".repeat(30) + " ").repeat(30), statements)
+  orient(edit layout)
+  expect contact_count(layout) == if is_ring { 30 } else { 2 }
+}
+
+type Few = Int where 0 <= it < 4
+data Resistor { rows: (Few, Few), nets: (Few, Few), is_symmetric: Bool }
+type Resistors = List<Resistor> where it.size <= 8
+
+test "no other way round has fewer faults" (resistors: Resistors) {
+  var statements = ""
+  for i, r in resistors {
+    flag = if r.is_symmetric { "symmetric" } else { "" }
+    statements += "part R{i} {row_name(r.rows.0)}{i + 1} {row_name(r.rows.1)}{i + 1} {flag};"
+    statements += "net N{r.nets.0} R{i}.1; net N{r.nets.1} R{i}.2;"
+  }
+
+  var layout = layout_of("........ ".repeat(4), statements)
+  orient(edit layout)
+  for swaps in 0..(1 << resistors.size) {
+    var other = copy layout
+    for i, r in resistors {
+      if r.is_symmetric and has_bit(swaps, i) { other.swap_legs(2 * i, 2 * i + 1) }
+    }
+
+    expect contact_count(layout) <= contact_count(other)
+  }
+}

@@ -1,0 +1,90 @@
+// The findings so far. Other modules look for faults and propose fixes, and this one decides which
+// fixes may be suggested. Each is tried on the board that the earlier ones leave, so they can all
+// be made together.
+import ./edits { Edit, edited }
+import ./holes { Hole }
+import ./layout { Layout }
+import ./rules { Survey, does_no_harm }
+import ./tracing { find_path }
+
+pub type Fault =
+  | short(from: Size, to: Size)   // These pins are connected, and shouldn't be.
+  | broken(from: Size, to: Size)  // These pins should be connected, and aren't.
+  | crowded(Hole)                 // More than one leg or wire is in this hole.
+  | no_copper(Hole)               // Something is in this hole, which is drilled out.
+
+pub type Fix =
+  | edits(List<Edit>)
+  | made_above  // An earlier finding's fix clears this fault too.
+  | by_hand     // No small, safe edit was found.
+
+// Only a short has a path.
+pub data Finding { fault: Fault, path: List<Hole>, fix: Fix }
+
+pub spec fn shorts_have_paths(layout: Layout, findings: [Finding]) -> Bool {
+  every finding in findings { has_path(layout, finding) }
+}
+
+spec fn has_path(layout: Layout, finding: Finding) -> Bool {
+  :short(from, to) = finding.fault else return true
+  from < layout.pins.size
+    and to < layout.pins.size
+    and layout.board.is_path(finding.path, layout.pins[from].hole, layout.pins[to].hole)
+}
+
+pub type Plan {
+  pub readonly drawn: Layout,
+  pub readonly current: Survey,  // with every fix so far made
+  pub readonly findings: List<Finding> = [],
+}
+  claim does_no_harm(@drawn, @current.layout)
+  claim shorts_have_paths(@drawn, @findings)
+
+pub fn Plan.new(layout: Layout) -> Plan { Plan { drawn: layout, current: Survey(layout) } }
+
+// Returns the board that these edits would leave, or none if they'd do harm.
+pub fn Plan.preview(self, edits: [Edit]) -> Survey? {
+  claim (result is not none) == does_no_harm(@current.layout, edited(@current.layout, edits))
+  claim if result is some(after) { identical(after.layout, edited(@current.layout, edits)) }
+
+  after = Survey(edited(@current.layout, edits))
+  if @current.may_become(after) { after } else { none }
+}
+
+// Reports a fault with these edits as its fix, unless they'd do harm.
+pub fn Plan.suggest(edit self, fault: Fault, edits: [Edit]) -> Bool {
+  claim result == does_no_harm(old @current.layout, edited(old @current.layout, edits))
+  claim if result {
+    identical(@current.layout, edited(old @current.layout, edits))
+      and adds_one(old @findings, @findings, fault, :edits(edits))
+  } else {
+    identical(self, old self)
+  }
+
+  after = @preview(edits) else return false
+  @findings.push(finding_of(@drawn, fault, :edits(edits)))
+  @current = after
+  true
+}
+
+// Reports a fault that has no edits of its own.
+pub fn Plan.note(edit self, fault: Fault, fix: Fix) {
+  proved require fix is not :edits(_)
+
+  @findings.push(finding_of(@drawn, fault, fix))
+}
+
+spec fn adds_one(before: [Finding], after: [Finding], fault: Fault, fix: Fix) -> Bool {
+  after.last() is some(last)
+    and after == before + [last]
+    and last.fault == fault
+    and last.fix == fix
+}
+
+fn finding_of(drawn: Layout, fault: Fault, fix: Fix) -> Finding {
+  claim has_path(drawn, result) and result.fault == fault and result.fix == fix
+
+  :short(from, to) = fault else return Finding { fault, path: [], fix }
+  path = find_path(drawn.board, drawn.pins[from].hole, drawn.pins[to].hole, _ => true)
+  Finding { fault, path: path else panic("no fix makes a short, so this one was drawn"), fix }
+}

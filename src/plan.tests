@@ -1,0 +1,10 @@
+import ./helpers { at, layout_of, names }
+
+test "of two cuts that are each safe alone, only the first is accepted" {
+  var plan =
+    Plan(layout_of("....... .......", "part J A2 A4 A6; net P J.1 J.3; link A1 B1; link A7 B7"))
+  expect plan.preview([:cut(:drill(at("B4")))]) is not none
+  expect plan.suggest(:short(0, 1), [:cut(:drill(at("A3")))])
+  expect not plan.suggest(:short(0, 1), [:cut(:drill(at("B4")))])
+  expect plan.findings.map(finding => names(finding.path)) == ["A2 A3 A4"]
+}

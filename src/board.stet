@@ -7,6 +7,10 @@ pub type Cut =
 
 pub data Link { from: Hole, to: Hole }
 
+pub fn Link.other_end(self, end: Hole) -> Hole {
+  if end == @from { @to } else { @from }
+}
+
 pub data Board { rows: Size, columns: Size, cuts: Set<Cut> = Set(), links: List<Link> = [] }
 
 pub fn Board.has(self, hole: Hole) -> Bool { 0 <= hole.row < @rows and 0 <= hole.column < @columns }

@@ -1,5 +1,5 @@
 // A board with its parts in place, and the circuit that it's meant to make.
-import ./board { Board }
+import ./board { Board, Link }
 import ./holes { Hole }
 import ./islands { islands_of }
 
@@ -54,4 +54,18 @@ pub fn Layout.possible_contacts(self, islands: [Size]) -> Map<Contact, Int> {
   }
 
   counts
+}
+
+// What's in one hole: the legs of these pins, and an end of each of these links.
+pub data Occupants { pins: List<Size> = [], links: List<Link> = [] }
+
+// Returns the holes that have something in them.
+pub fn Layout.occupants(self) -> Map<Hole, Occupants> {
+  var found = Map<Hole, Occupants>()
+  for index, pin in @pins { found.get_or_insert(pin.hole, Occupants {}).pins.push(index) }
+  for link in @board.links {
+    for end in [link.from, link.to] { found.get_or_insert(end, Occupants {}).links.push(link) }
+  }
+
+  found
 }

@@ -1,8 +1,11 @@
 // stripcheck [--connections] [--draw] FILE
+//
+// Exits with 0 if the board is right, 1 if it has faults, and 2 if the layout can't be read.
 import cli
 import io
 import printf
 import system
+import ./checker { diagnose }
 import ./parser
 import ./report
 
@@ -27,11 +30,13 @@ fn main() -> u8 {
   text = input.utf8() else return stop(2, "the layout isn't UTF-8 text")
   layout = parser.parse(text) catch e { return stop(2, "line {e.line_number}: {e.message}") }
 
+  diagnosis = diagnose(layout)
   var lines = List<Text>()
   if options.draw { lines += report.drawings(layout) }
   if options.connections { lines += report.connections(layout) }
+  lines += report.findings(diagnosis)
 
   // Names come from the file, and mustn't be able to control the terminal.
   for line in lines { Console.print(printf.replace_control_chars(line)) }
-  0
+  if diagnosis.fault_count() == 0 { 0 } else { 1 }
 }

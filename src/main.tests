@@ -64,3 +64,33 @@ test "a name can't control the terminal" with scenarios {
     expect not (result.stdout + result.stderr).contains("\u{1b}")
   })
 }
+
+test "a right board passes" with scenarios {
+  with_tool(() => {
+    expect run_command("blinker") == CommandResult {
+      stdout: "No faults: the board connects exactly the pins that are listed.\n",
+    }
+  })
+}
+
+test "a short has its path and its fix, from both sides" with scenarios {
+  with_tool(() => {
+    expected = """
+      1. Short (missing cut): J.1 (VCC) is joined to J.3 (in no net)
+         Path: from A2 (back A4)
+               along the copper to A1 (back A5)
+         Fix: cut the strip between A1 (back A5) and A2 (back A4)
+
+      2. Short (stray link): J.1 (VCC) is joined to J.2 (GND)
+         Path: from A2 (back A4)
+               along the copper to A5 (back A1)
+               through the link to B5 (back B1)
+               along the copper to B1 (back B5)
+         Fix: remove the link from A5 (back A1) to B5 (back B1)
+
+      2 faults. Each fix assumes the ones above it.
+      """
+    input = file_of("..... .....", "part J A2 B1 A1; link A5 B5; net VCC J.1; net GND J.2")
+    expect run_command("-", input: input) == CommandResult { exit_code: 1, stdout: expected + "\n" }
+  })
+}

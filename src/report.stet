@@ -1,7 +1,141 @@
 // Puts what was found into words. Each section is a list of lines.
+import ./board { Board, Cut }
+import ./checker { Diagnosis }
 import ./drawing { draw }
+import ./edits { Edit }
 import ./holes { Hole }
 import ./layout { Layout }
+import ./plan { Fault, Finding }
+
+pub fn findings(diagnosis: Diagnosis) -> List<Text> {
+  count = diagnosis.fault_count()
+  if count == 0 {
+    return ["No faults: the board connects exactly the pins that are listed."]
+  }
+
+  layout = diagnosis.plan.drawn
+  entries = diagnosis.plan.findings.map(finding => entry(layout, finding))
+  var lines = List<Text>()
+  for index, paragraph in entries {
+    number = "{index + 1}. "
+    lines.push(number + paragraph[0])
+    lines += paragraph[1..].map(line => " ".repeat(number.size) + line)
+    lines.push("")
+  }
+
+  lines
+    + [if count == 1 { "1 fault." } else { "{count} faults. Each fix assumes the ones above it." }]
+}
+
+fn entry(layout: Layout, finding: Finding) -> List<Text> {
+  steps: List<Text> = match finding.fix {
+    :edits(edits) => edits.map(change => instruction(layout, change))
+    :made_above => ["nothing more, since a fix above clears this too"]
+    :by_hand => [advice(layout, finding.fault)]
+  }
+
+  description(layout, finding) + List.filled_by(steps.size, i => if i == 0 {
+    "Fix: {steps[i]}"
+  } else {
+    "     and {steps[i]}"
+  })
+}
+
+fn description(layout: Layout, finding: Finding) -> List<Text> {
+  board = layout.board
+  match finding.fault {
+    :short(from, to) => {
+      title = "Short{cause(finding)}: {with_net(layout, from)} is joined to {with_net(layout, to)}"
+      [title] + route(board, finding.path)
+    }
+    :broken(from, to) => [
+      "Break{cause(finding)}: {with_net(layout, from)} doesn't reach {layout.pins[to].name}",
+      "No path from {place(board, layout.pins[from].hole)} to {place(board, layout.pins[to].hole)}",
+    ]
+    :crowded(hole) => ["Crowded hole: {place(board, hole)} holds {contents(layout, hole)}"]
+    :no_copper(hole) => [
+      "No copper: {place(board, hole)} is drilled out, but holds {contents(layout, hole)}",
+    ]
+  }
+}
+
+// If one edit clears a fault, that edit shows what went wrong.
+fn cause(finding: Finding) -> Str {
+  :edits([change]) = finding.fix else return ""
+  match change {
+    :cut(_) => " (missing cut)"
+    :restore(_) => " (stray cut)"
+    :add_link(_) => " (missing link)"
+    :remove_link(_) => " (stray link)"
+    :move_leg(_, _, _) => " (misplaced leg)"
+  }
+}
+
+// Gives a line to each run of copper and to each link.
+fn route(board: Board, path: [Hole]) -> List<Text> {
+  if path is [hole] { return ["Path: both are in {place(board, hole)}"] }
+
+  var lines: List<Text> = ["Path: from {place(board, path[0])}"]
+  for i in 1..path.size {
+    if not is_copper(board, path[i - 1], path[i]) {
+      lines.push("      through the link to {place(board, path[i])}")
+    } else if i + 1 == path.size or not is_copper(board, path[i], path[i + 1]) {
+      lines.push("      along the copper to {place(board, path[i])}")
+    }
+  }
+
+  lines
+}
+
+fn is_copper(board: Board, a: Hole, b: Hole) -> Bool {
+  (a.right() == b and board.has_copper_after(a)) or (b.right() == a and board.has_copper_after(b))
+}
+
+fn instruction(layout: Layout, change: Edit) -> Text {
+  board = layout.board
+  match change {
+    :cut(:drill(hole)) => "drill out {place(board, hole)}"
+    :cut(cut) => "cut the strip {position(board, cut)}"
+    :restore(cut) => "leave out the cut {position(board, cut)}"
+    :add_link(link) => "add a link from {place(board, link.from)} to {place(board, link.to)}"
+    :remove_link(link) =>
+      "remove the link from {place(board, link.from)} to {place(board, link.to)}"
+    :move_leg(pin, from, to) =>
+      "move {layout.pins[pin].name} from {place(board, from)} to {place(board, to)}"
+  }
+}
+
+fn advice(layout: Layout, fault: Fault) -> Text {
+  match fault {
+    :short(from, to) => "no safe cut was found, so move {layout.pins[from].name} or {layout.pins[to].name} to a strip of its own"
+    :broken(_, _) => "once no short is left, solder a wire between those two joints on the back"
+    :crowded(_) => "no leg can move along this strip, so move one of the parts, or solder to the joint on the back"
+    :no_copper(_) => "cut beside this hole with a knife, and don't drill it"
+  }
+}
+
+fn place(board: Board, hole: Hole) -> Text {
+  "{hole.name()} (back {hole.mirrored(board.columns).name()})"
+}
+
+fn position(board: Board, cut: Cut) -> Text {
+  match cut {
+    :drill(hole) => "at {place(board, hole)}"
+    :knife(hole) => "between {place(board, hole)} and {place(board, hole.right())}"
+  }
+}
+
+fn with_net(layout: Layout, index: Size) -> Text {
+  pin = layout.pins[index]
+  net = layout.nets[pin.net] else "in no net"
+  "{pin.name} ({net})"
+}
+
+fn contents(layout: Layout, hole: Hole) -> Text {
+  found = layout.occupants()[hole]
+  links = found.links.map(link => "the link to {place(layout.board, link.other_end(hole))}")
+  (found.pins.map(pin => copy layout.pins[pin].name) + links).join(" and ")
+}
 
 pub fn drawings(layout: Layout) -> List<Text> {
   var marks = Map<Hole, Char>()

@@ -1,0 +1,29 @@
+// Checks a layout against its nets.
+import ./layout { Layout }
+import ./plan { Plan }
+import ./shorts { report_shorts }
+import ./symmetry { differs_by_swaps, orient, sorting_forgets_swaps, with_sorted_legs }
+
+pub data Diagnosis { plan: Plan }
+
+pub fn Diagnosis.fault_count(self) -> Int { @plan.findings.size }
+
+pub fn diagnose(layout: Layout) -> Diagnosis { diagnose_sorted(with_sorted_legs(layout)) }
+
+// Swapping the legs of symmetric parts changes nothing that's found.
+pub proof fn swaps_are_never_faults(first: Layout, second: Layout) {
+  require differs_by_swaps(first, second)
+  claim if diagnose(first) returns a {
+    if diagnose(second) returns b { identical(a, b) }
+  }
+
+  sorting_forgets_swaps(first, second)
+}
+
+fn diagnose_sorted(take layout: Layout) -> Diagnosis {
+  orient(edit layout)
+
+  var plan = Plan(layout)
+  report_shorts(edit plan)
+  Diagnosis { plan }
+}

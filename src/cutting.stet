@@ -1,0 +1,92 @@
+// Finds where two nets touch, and the places where they could be parted.
+import ./board { Board, Link }
+import ./edits { Edit, edited }
+import ./holes { Hole }
+import ./layout { Layout, Occupants }
+import ./tracing { explore, find_path }
+
+// A piece of a path with nothing attached along it: one link, or copper between two used holes.
+pub data Stretch { from: Hole, to: Hole, link: Link? }
+
+// Drilling is easier than a knife cut, and the middle hole leaves room on both sides.
+pub fn Stretch.severed(self) -> Edit {
+  if @link is some(link) { return :remove_link(link) }
+  middle = Hole { row: @from.row, column: (@from.column + @to.column) / 2 }
+  :cut(if @from.distance(@to) == 1 { :knife(middle) } else { :drill(middle) })
+}
+
+// A layout, indexed by what's in each hole.
+pub type Wiring { layout: read Layout, occupants: Map<Hole, Occupants> }
+
+pub fn Wiring.new(layout: Layout) -> Wiring { Wiring { layout, occupants: layout.occupants() } }
+
+fn Wiring.pins_at(self, hole: Hole) -> [Size] {
+  if @occupants.get(hole) is some(found) { found.pins } else { [] }
+}
+
+// Returns the pairs of pins from different nets that are joined with no other pin on the way, the
+// closest first. An island with two nets on it always has such a pair.
+pub fn Wiring.touching_pins(self) -> List<(Size, Size)> {
+  var found = List<(Int, Size, Size)>()
+  for a, pin in @layout.pins {
+    for visit in explore(@layout.board, pin.hole, hole => @pins_at(hole).is_empty()) {
+      for b in @pins_at(visit.hole) {
+        if a < b and @layout.pins[b].net != pin.net { found.push((visit.steps, a, b)) }
+      }
+    }
+  }
+
+  found.sorted().map(((_, a, b)) => (a, b))
+}
+
+// Returns the stretches of a path from pin a to pin b that passes no other pin. Links come first,
+// since a link that can be spared is the likeliest culprit, and then the longest copper.
+pub fn Wiring.stretches_between(self, a: Size, b: Size) -> List<Stretch> {
+  (start, end) = (@layout.pins[a].hole, @layout.pins[b].hole)
+  path = find_path(@layout.board, start, end, hole => @pins_at(hole).is_empty()) else return []
+
+  var stretches = List<Stretch>(), from = start
+  for i in 1..path.size {
+    if @occupants.has(path[i]) {
+      stretches.push(Stretch {
+        from,
+        to: path[i],
+        link: link_between(@layout.board, path[i - 1], path[i]),
+      })
+
+      from = path[i]
+    }
+  }
+
+  stretches.sorted_by(stretch => (stretch.link is none, -stretch.from.distance(stretch.to)))
+}
+
+fn link_between(board: Board, a: Hole, b: Hole) -> Link? {
+  board.links.first_where(
+    link => link == Link { from: a, to: b } or link == Link { from: b, to: a }
+  )
+}
+
+// Whether some net has no other way round this stretch, except through another net's pins. Severing
+// it might be harmless now, but would leave a short that no cut could clear.
+pub fn Wiring.is_needed(self, stretch: Stretch) -> Bool {
+  board = edited(@layout, [stretch.severed()]).board
+  far_side = @nearest_pins(board, stretch.to)
+  @nearest_pins(board, stretch.from).any((net, hole) => {
+    other = far_side.get(net) else return false
+    find_path(board, hole, other, on => @pins_at(on).all(pin => @layout.pins[pin].net == net))
+      is none
+  })
+}
+
+// For each net that a hole leads to with no other pin on the way, the hole of one of its pins.
+fn Wiring.nearest_pins(self, board: Board, start: Hole) -> Map<Size, Hole> {
+  pins: List<Size> = if @pins_at(start).is_empty() {
+    explore(board, start, hole => @pins_at(hole).is_empty())
+      .flat_map(visit => copy @pins_at(visit.hole))
+  } else {
+    @pins_at(start)
+  }
+
+  Map.of(pins, pin => (@layout.pins[pin].net, @layout.pins[pin].hole))
+}

@@ -1,0 +1,61 @@
+// Reports each short, with the smallest fix that we can find for it.
+import ./cutting { Wiring }
+import ./edits { Edit, edited }
+import ./layout { Layout }
+import ./plan { Plan }
+
+pub fn report_shorts(edit plan: Plan) {
+  for (a, b) in Wiring(plan.current.layout).touching_pins() { part_simply(edit plan, a, b) }
+  note_remaining(edit plan)
+}
+
+// Two pins may be joined in several ways, and each way is a finding.
+fn part_simply(edit plan: Plan, a: Size, b: Size) {
+  while plan.current.connects(a, b) {
+    cut = best_cut(plan, a, b) else return
+    if not plan.suggest(:short(a, b), [cut]) { panic("the cut was previewed") }
+  }
+}
+
+// Prefers a cut that parts the pins to one that only opens a loop.
+fn best_cut(plan: Plan, a: Size, b: Size) -> Edit? {
+  wiring = Wiring(plan.current.layout)
+  var opens_loop: Edit? = none
+  for stretch in wiring.stretches_between(a, b) {
+    if wiring.is_needed(stretch) { continue }
+    cut = stretch.severed()
+    after = plan.preview([cut]) else continue
+    if not after.connects(a, b) { return cut }
+    if cut is :remove_link(_) and only_spare_links_join(copy plan.current.layout, a, b) {
+      return cut
+    }
+
+    opens_loop = opens_loop else cut
+  }
+
+  opens_loop
+}
+
+// One cut beside a pin can hide several stray links, but it's the links that are at fault.
+fn only_spare_links_join(take layout: Layout, a: Size, b: Size) -> Bool {
+  loop {
+    wiring = Wiring(layout)
+    stretches = wiring.stretches_between(a, b)
+    if stretches.is_empty() { return true }
+    spare = stretches.first_where(each => each.link is not none and not wiring.is_needed(each))
+      else return false
+    layout = edited(layout, [spare.severed()])
+  }
+}
+
+// Reports two nets only once for each island that they still share.
+fn note_remaining(edit plan: Plan) {
+  survey = copy plan.current
+  var noted = Set<(Size, Size, Size)>()
+  for (a, b) in Wiring(survey.layout).touching_pins() {
+    (first, second) = (survey.layout.pins[a].net, survey.layout.pins[b].net)
+    if noted.add((survey.islands[a], min(first, second), max(first, second))) {
+      plan.note(:short(a, b), :by_hand)
+    }
+  }
+}

@@ -1,4 +1,5 @@
 // Checks a layout against its nets.
+import ./breaks { report_breaks }
 import ./layout { Layout }
 import ./plan { Plan }
 import ./shorts { report_shorts }
@@ -25,5 +26,8 @@ fn diagnose_sorted(take layout: Layout) -> Diagnosis {
 
   var plan = Plan(layout)
   report_shorts(edit plan)
+
+  // Breaks come last, since a link to a shorted island would spread the short.
+  report_breaks(edit plan)
   Diagnosis { plan }
 }

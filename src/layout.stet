@@ -33,6 +33,8 @@ pub fn Layout.islands(self) -> List<Size> {
   islands_of(@board, @pins.map(pin => pin.hole))
 }
 
+pub fn Layout.can_bend(self, pin: Size) -> Bool { not @parts[@pins[pin].part].is_rigid }
+
 pub fn Layout.swap_legs(edit self, a: Size, b: Size) {
   (hole_a, hole_b) = (@pins[a].hole, @pins[b].hole)
   @pins[a].hole = hole_b

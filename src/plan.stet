@@ -67,6 +67,15 @@ pub fn Plan.suggest(edit self, fault: Fault, edits: [Edit]) -> Bool {
   true
 }
 
+// Suggests the first of these fixes that does no harm, if there is one.
+pub fn Plan.suggest_first(edit self, fault: Fault, fixes: [List<Edit>]) -> Bool {
+  for edits in fixes {
+    if @suggest(fault, edits) { return true }
+  }
+
+  false
+}
+
 // Reports a fault that has no edits of its own.
 pub fn Plan.note(edit self, fault: Fault, fix: Fix) {
   proved require fix is not :edits(_)

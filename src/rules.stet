@@ -41,6 +41,21 @@ pub fn Survey.new(take layout: Layout) -> Survey {
 
 pub fn Survey.connects(self, a: Size, b: Size) -> Bool { @islands[a] == @islands[b] }
 
+// The pins of this pin's net, itself among them.
+pub fn Survey.net_of(self, pin: Size) -> List<Size> {
+  var pins = List<Size>()
+  for index, other in @layout.pins {
+    if other.net == @layout.pins[pin].net { pins.push(index) }
+  }
+
+  pins
+}
+
+// The pins of this pin's net that it's connected to, itself among them.
+pub fn Survey.piece_of(self, pin: Size) -> List<Size> {
+  @net_of(pin).filter(other => @connects(pin, other))
+}
+
 pub fn Survey.is_right(self) -> Bool {
   claim result == is_wired_right(@layout)
 

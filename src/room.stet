@@ -1,0 +1,108 @@
+// Finds free holes for a new link or a moved leg.
+import ./board { Link }
+import ./edits { Edit }
+import ./holes { Hole }
+import ./islands { islands_of }
+import ./layout { Layout, Part }
+
+// The holes that a fix can't use: those with something in them, and those under a rigid part.
+pub fn taken_holes(layout: Layout) -> Set<Hole> {
+  var taken = Set.of(layout.pins.map(pin => pin.hole))
+  for link in layout.board.links { taken.extend([link.from, link.to]) }
+  for part in layout.parts {
+    if part.is_rigid { taken.extend(holes_under(layout, part)) }
+  }
+
+  taken
+}
+
+fn holes_under(layout: Layout, part: Part) -> List<Hole> {
+  rows = part.pins.map(pin => layout.pins[pin].hole.row).sorted()
+  columns = part.pins.map(pin => layout.pins[pin].hole.column).sorted()
+  var holes = List<Hole>()
+  for row in rows[0]..=rows[rows.size - 1] {
+    for column in columns[0]..=columns[columns.size - 1] { holes.push(Hole { row, column }) }
+  }
+
+  holes
+}
+
+pub type Room {
+  layout: read Layout,
+  islands: List<Size>,          // of every hole, in reading order
+  free: Map<Size, List<Hole>>,  // by island
+}
+
+pub fn Room.new(layout: Layout) -> Room {
+  board = layout.board
+  holes = List.filled_by(board.rows * board.columns, i => Hole {
+    row: i / board.columns,
+    column: i % board.columns,
+  })
+
+  islands = islands_of(board, holes)
+  taken = taken_holes(layout)
+  var free = Map<Size, List<Hole>>()
+  for i, hole in holes {
+    if not (taken.has(hole) or board.is_drilled(hole)) {
+      free.get_or_insert(islands[i], []).push(hole)
+    }
+  }
+
+  Room { layout, islands, free }
+}
+
+pub fn Room.island(self, hole: Hole) -> Size? {
+  if @layout.board.has(hole) {
+    @islands[hole.row * @layout.board.columns + hole.column]
+  } else {
+    none
+  }
+}
+
+pub fn Room.island_of_pin(self, pin: Size) -> Size {
+  @island(@layout.pins[pin].hole) else panic("every pin is on the board")
+}
+
+// The free holes that are connected to a pin.
+pub fn Room.free_with(self, pin: Size) -> [Hole] {
+  if @free.get(@island_of_pin(pin)) is some(holes) { holes } else { [] }
+}
+
+// The shortest link that would join two pins. A link straight across the strips is the easiest to
+// fit, so it's preferred to any other.
+pub fn Room.link(self, a: Size, b: Size) -> Edit? {
+  near = @layout.pins[b].hole
+  options = @free_with(a).filter_map(from => {
+    Link { from, to: try @free_with(b).min_by(to => link_cost(from, to)) }
+  })
+
+  :add_link(try options.min_by(link => (link_cost(link.from, link.to), link.to.distance(near))))
+}
+
+fn link_cost(from: Hole, to: Hole) -> (Bool, Int) { (from.column != to.column, from.distance(to)) }
+
+// Moves each pin to the nearest of these holes, if the legs bend and there are enough holes.
+pub fn moves_to(layout: Layout, pins: [Size], holes: [Hole]) -> List<Edit>? {
+  var left = copy holes, moves = List<Edit>()
+  for pin in pins {
+    if not layout.can_bend(pin) { return none }
+    from = layout.pins[pin].hole
+    nearest = try left.find_min_by(hole => hole.distance(from))
+    moves.push(:move_leg(pin, from, left.remove(nearest)))
+  }
+
+  moves
+}
+
+// A leg this close to its net's copper was probably meant to be on it.
+const max_slip = 2
+
+// Moves a leg that just missed the island of `mate` onto it.
+pub fn Room.nudge(self, pin: Size, mate: Size) -> List<Edit>? {
+  from = @layout.pins[pin].hole
+  moves_to(@layout, [pin], @free_with(mate).filter(hole => hole.distance(from) <= max_slip))
+}
+
+// A fix that moves more legs than this isn't small.
+pub const max_moved_legs = 3

@@ -1,5 +1,6 @@
 // Checks a layout against its nets.
 import ./breaks { report_breaks }
+import ./crowding { report_crowded_holes, report_drilled_holes }
 import ./layout { Layout }
 import ./plan { Plan }
 import ./shorts { report_shorts }
@@ -26,6 +27,8 @@ fn diagnose_sorted(take layout: Layout) -> Diagnosis {
 
   var plan = Plan(layout)
   report_shorts(edit plan)
+  report_drilled_holes(edit plan)
+  report_crowded_holes(edit plan)
 
   // Breaks come last, since a link to a shorted island would spread the short.
   report_breaks(edit plan)

@@ -1,0 +1,103 @@
+// Reports the holes that can't be soldered: those that are drilled out, or hold more than one
+// thing.
+import ./board { Cut, Link }
+import ./edits { Edit }
+import ./holes { Hole }
+import ./layout { Layout }
+import ./plan { Plan }
+import ./room { taken_holes }
+import ./rules { Survey }
+
+pub fn report_drilled_holes(edit plan: Plan) {
+  for hole in drilled_in_use(plan.drawn) {
+    if not drilled_in_use(plan.current.layout).has(hole) {
+      plan.note(:no_copper(hole), :made_above)
+      continue
+    }
+
+    // Of the harmless ways to keep the copper, take the one that leaves the fewest breaks.
+    ways = ways_to_keep_copper(plan.current.layout, hole)
+      .filter_map(edits => (piece_count(try plan.preview(edits)), copy edits))
+    if not plan.suggest_first(
+      :no_copper(hole),
+      ways.sorted_by(way => way.0).map(way => copy way.1),
+    ) {
+      panic("a knife cut on each side of a hole connects the same pins as drilling it")
+    }
+  }
+}
+
+// A pin that's in no net needs no copper, so drilling its hole is a fair way to isolate it.
+fn drilled_in_use(layout: Layout) -> List<Hole> {
+  listed = layout.pins.filter_map(pin => if layout.nets[pin.net] is none { none } else { pin.hole })
+  ends = layout.board.links.flat_map(link => [link.from, link.to])
+  Set.of((listed + ends).filter(hole => layout.board.is_drilled(hole))).keys().sorted()
+}
+
+fn ways_to_keep_copper(layout: Layout, hole: Hole) -> List<List<Edit>> {
+  board = layout.board
+  var ways: List<List<Edit>> = [[:restore(:drill(hole))]]
+  for left in [hole.left(), hole] {
+    if board.has(left) and board.has(left.right()) and not board.cuts.has(:knife(left)) {
+      ways += ways.map(edits => edits + [Edit.cut(Cut.knife(left))])
+    }
+  }
+
+  ways
+}
+
+fn piece_count(survey: Survey) -> Size {
+  Set.of(
+    List.filled_by(survey.islands.size, pin => (survey.layout.pins[pin].net, survey.islands[pin]))
+  ).size
+}
+
+pub fn report_crowded_holes(edit plan: Plan) {
+  for hole in crowded_holes(plan.drawn) {
+    if not crowded_holes(plan.current.layout).has(hole) {
+      plan.note(:crowded(hole), :made_above)
+    } else if not (spread_out(plan.current.layout, hole) is some(edits)
+        and plan.suggest(:crowded(hole), edits)) {
+      plan.note(:crowded(hole), :by_hand)
+    }
+  }
+}
+
+fn crowded_holes(layout: Layout) -> List<Hole> {
+  layout.occupants()
+    .filter_map((hole, found) => if found.pins.size + found.links.size > 1 { hole } else { none })
+    .sorted()
+}
+
+// Moves all but one of a hole's occupants along its strip. Links are the first to go.
+fn spread_out(layout: Layout, hole: Hole) -> List<Edit>? {
+  found = layout.occupants()[hole]
+  var free = free_along_strip(layout, hole).sorted_by(other => -other.distance(hole))
+  var edits = List<Edit>()
+  for link in if found.pins.is_empty() { found.links[1..] } else { found.links } {
+    moved = Link { from: link.other_end(hole), to: try free.pop() }
+    edits += [:add_link(moved), :remove_link(link)]
+  }
+
+  for index, pin in found.pins.sorted_by(pin => layout.can_bend(pin)) {
+    if index == 0 { continue }
+    if not layout.can_bend(pin) { return none }
+    edits.push(:move_leg(pin, hole, try free.pop()))
+  }
+
+  edits
+}
+
+fn free_along_strip(layout: Layout, hole: Hole) -> List<Hole> {
+  var left = hole, right = hole
+  while layout.board.has_copper_after(left.left()) { left = left.left() }
+  while layout.board.has_copper_after(right) { right = right.right() }
+
+  taken = taken_holes(layout)
+  run = List.filled_by(right.column - left.column + 1, i => Hole {
+    ..left,
+    column: left.column + i,
+  })
+
+  run.filter(other => not taken.has(other))
+}

@@ -1,0 +1,26 @@
+import ./helpers { summary }
+
+test "a second leg moves to the nearest free hole on the same copper" {
+  statements = "part R A3; part C A3; net P R.1 C.1"
+  expect summary(".....", statements) == "crowded: move A3 A4"
+  expect summary(each("...|..", "...x."), statements) == "crowded: move A3 A2"
+  expect summary("..|.|..", statements) == "crowded: by hand"
+}
+
+test "a rigid leg stays, and everything else goes" {
+  statements = "part R A2; part J A2 rigid; link A2 B2; net P R.1 J.1"
+  expect summary("... ...", statements) == "crowded: link B2 A3, unlink A2 B2, move A2 A1"
+  expect summary("...", "part R A2 rigid; part J A2 rigid; net P R.1 J.1") == "crowded: by hand"
+}
+
+test "two links can't share a hole" {
+  expect summary(".. .. ..", "link A1 B1; link B1 C1") == "crowded: link C1 B2, unlink B1 C1"
+}
+
+test "a drilled hole that's in use gets a knife cut on the side that needs one" {
+  expect summary(".x.", "part J A1 A2 A3; net P J.1 J.2") == "no copper: restore A2, knife A2"
+  expect summary(".x.", "part J A1 A2 A3; net P J.3 J.2") == "no copper: restore A2, knife A1"
+  expect summary(".x ..", "part J A1 B1; link A2 B2; net P J.1 J.2") == "no copper: restore A2"
+}
+
+test "an unused pin may sit in a drilled hole" { expect summary(".x.", "part J A1 A2 A3") == "" }

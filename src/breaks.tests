@@ -32,3 +32,7 @@ test "a link that's one strip off is removed, and put in again" {
   statements = "part J A1 B1 C1 rigid; net P J.1 J.3; link A2 B2"
   expect summary(".. .. ..", statements) == "short: unlink A2 B2; broken: link A2 C2"
 }
+
+test "leaving out one of two cuts isn't offered as a fix" {
+  expect summary("..x|..", "part J A1 A5; net P J.1 J.2") == "broken: link A2 A4"
+}

@@ -67,10 +67,18 @@ pub fn Plan.suggest(edit self, fault: Fault, edits: [Edit]) -> Bool {
   true
 }
 
-// Suggests the first of these fixes that does no harm, if there is one.
+// Suggests the first of these fixes that does no harm and leaves the fault's pins as they should
+// be, if there is one.
 pub fn Plan.suggest_first(edit self, fault: Fault, fixes: [List<Edit>]) -> Bool {
   for edits in fixes {
-    if @suggest(fault, edits) { return true }
+    after = @preview(edits) else continue
+    is_enough = match fault {
+      :short(a, b) => not after.connects(a, b)
+      :broken(a, b) => after.connects(a, b)
+      :crowded(_) | :no_copper(_) => true
+    }
+
+    if is_enough { return @suggest(fault, edits) }
   }
 
   false

@@ -27,11 +27,17 @@ fn Wiring.pins_at(self, hole: Hole) -> [Size] {
 // Returns the pairs of pins from different nets that are joined with no other pin on the way, the
 // closest first. An island with two nets on it always has such a pair.
 pub fn Wiring.touching_pins(self) -> List<(Size, Size)> {
+  @touched_by(List.filled_by(@layout.pins.size, pin => Size(pin))).filter(((a, b)) => a < b)
+}
+
+// Returns those pairs that begin with one of these pins.
+pub fn Wiring.touched_by(self, pins: [Size]) -> List<(Size, Size)> {
   var found = List<(Int, Size, Size)>()
-  for a, pin in @layout.pins {
+  for a in pins {
+    pin = @layout.pins[a]
     for visit in explore(@layout.board, pin.hole, hole => @pins_at(hole).is_empty()) {
       for b in @pins_at(visit.hole) {
-        if a < b and @layout.pins[b].net != pin.net { found.push((visit.steps, a, b)) }
+        if @layout.pins[b].net != pin.net { found.push((visit.steps, a, b)) }
       }
     }
   }

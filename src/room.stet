@@ -69,6 +69,13 @@ pub fn Room.free_with(self, pin: Size) -> [Hole] {
   if @free.get(@island_of_pin(pin)) is some(holes) { holes } else { [] }
 }
 
+// The free holes of the nearest island that has no pin on it, and room for `count`.
+pub fn Room.spare_copper(self, near: Hole, count: Size) -> List<Hole>? {
+  used = Set.of(List.filled_by(@layout.pins.size, pin => @island_of_pin(pin)))
+  spare = @free.filter((island, holes) => holes.size >= count and not used.has(island)).values()
+  spare.min_by(holes => holes.map(hole => hole.distance(near)).sorted())
+}
+
 // The shortest link that would join two pins. A link straight across the strips is the easiest to
 // fit, so it's preferred to any other.
 pub fn Room.link(self, a: Size, b: Size) -> Edit? {

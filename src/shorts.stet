@@ -3,14 +3,42 @@ import ./cutting { Wiring }
 import ./edits { Edit, edited }
 import ./layout { Layout }
 import ./plan { Plan }
+import ./rework { ways_to_evict, ways_to_return }
 
+// One fix can make way for another, so this goes round until it finds no more. It ends, because
+// each fix takes away copper or a link, or parts two pins that no later fix may join again.
 pub fn report_shorts(edit plan: Plan) {
-  for (a, b) in Wiring(plan.current.layout).touching_pins() { part_simply(edit plan, a, b) }
+  loop {
+    count = plan.findings.size
+    pairs = Wiring(plan.current.layout).touching_pins()
+    for (a, b) in pairs { part_simply(edit plan, a, b) }
+    if plan.findings.size > count { continue }
+
+    for (a, b) in pairs {
+      part_simply(edit plan, a, b)
+      part_by_rework(edit plan, a, b)
+    }
+
+    if plan.findings.size == count { break }
+  }
+
   note_remaining(edit plan)
 }
 
-// Two pins may be joined in several ways, and each way is a finding.
+fn part_by_rework(edit plan: Plan, a: Size, b: Size) {
+  if not plan.current.connects(a, b) { return }
+  ways = ways_to_evict(plan.current, b) + ways_to_evict(plan.current, a)
+  _ = plan.suggest_first(:short(a, b), ways.sorted_by(edits => edits.size))
+}
+
 fn part_simply(edit plan: Plan, a: Size, b: Size) {
+  if not plan.current.connects(a, b) { return }
+  _ = plan.suggest_first(
+    :short(a, b),
+    ways_to_return(plan.current, b) + ways_to_return(plan.current, a),
+  )
+
+  // Two pins may be joined in several ways, and each way is a finding.
   while plan.current.connects(a, b) {
     cut = best_cut(plan, a, b) else return
     if not plan.suggest(:short(a, b), [cut]) { panic("the cut was previewed") }

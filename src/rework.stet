@@ -1,0 +1,92 @@
+// Fixes for a short that a single cut can't clear, or that comes from a leg in the wrong hole.
+import ./cutting { Stretch, Wiring }
+import ./edits { Edit, edited }
+import ./room { Room, max_moved_legs, moves_to }
+import ./rules { Survey }
+
+// A fix with more cuts than this isn't small.
+const max_cuts = 4
+
+// Ways to put a leg that's strayed from the rest of its net back: it may be crossed with another
+// leg of its part, or have just missed its strip.
+pub fn ways_to_return(survey: Survey, pin: Size) -> List<List<Edit>> {
+  layout = survey.layout
+  mates = distant_mates(survey, pin)
+  if mates.is_empty() or survey.piece_of(pin).size > 1 or not layout.can_bend(pin) { return [] }
+
+  var ways = List<List<Edit>>()
+  for other in layout.parts[layout.pins[pin].part].pins {
+    if mates.any(mate => survey.connects(mate, other)) {
+      (here, there) = (layout.pins[pin].hole, layout.pins[other].hole)
+      ways.push([:move_leg(pin, here, there), :move_leg(other, there, here)])
+    }
+  }
+
+  room = Room(layout)
+  ways + mates.filter_map(mate => room.nudge(pin, mate))
+}
+
+// Ways to take a pin's net off the island that the pin is on.
+pub fn ways_to_evict(survey: Survey, pin: Size) -> List<List<Edit>> {
+  ways_to_move(survey, pin)
+    + [false, true].filter_map(is_tight => cut_and_bridge(survey, pin, is_tight))
+}
+
+// One pin of this pin's net from each of the other islands that the net is on.
+fn distant_mates(survey: Survey, pin: Size) -> List<Size> {
+  mates = survey.net_of(pin).filter(mate => not survey.connects(pin, mate))
+  Map.of(mates, mate => (survey.islands[mate], mate)).values()
+}
+
+// The legs could go to another piece of their net, or to the nearest copper that nothing uses.
+fn ways_to_move(survey: Survey, pin: Size) -> List<List<Edit>> {
+  layout = survey.layout
+  piece = survey.piece_of(pin)
+  if piece.size > max_moved_legs or not piece.all(leg => layout.can_bend(leg)) { return [] }
+
+  room = Room(layout)
+  var targets = distant_mates(survey, pin).map(mate => copy room.free_with(mate))
+  if room.spare_copper(layout.pins[pin].hole, piece.size) is some(holes) { targets.push(holes) }
+  targets.filter_map(holes => moves_to(layout, piece, holes))
+}
+
+// Cuts the pin's net free of all that it touches on its island, and bridges whatever those cuts
+// would separate. The links are listed first, so that no cut separates anything even for a moment.
+fn cut_and_bridge(survey: Survey, pin: Size, is_tight: Bool) -> List<Edit>? {
+  cuts = try cuts_around(survey, survey.piece_of(pin), is_tight)
+  var trial = Survey(edited(survey.layout, cuts)), links = List<Edit>()
+  var first_of_piece = Map<(Size, Size), Size>()
+  for index, each in survey.layout.pins {
+    first = first_of_piece.get_or_insert((each.net, survey.islands[index]), index)
+    if not trial.connects(first, index) {
+      link = try Room(trial.layout).link(first, index)
+      trial = Survey(edited(trial.layout, [link]))
+      links.push(link)
+    }
+  }
+
+  links + cuts
+}
+
+fn cuts_around(survey: Survey, piece: [Size], is_tight: Bool) -> List<Edit>? {
+  var cuts = List<Edit>(), trial = copy survey.layout
+  for (inner, outer) in Wiring(survey.layout).touched_by(piece) {
+    loop {
+      wiring = Wiring(trial)
+      stretch =
+        wiring.stretches_between(inner, outer).min_by(each => wiring.is_needed(each)) else break
+      if cuts.size == max_cuts { return none }
+      cut = if is_tight { tight_cut(stretch) } else { stretch.severed() }
+      trial = edited(trial, [cut])
+      cuts.push(cut)
+    }
+  }
+
+  cuts
+}
+
+// A knife cut at the start of a stretch leaves all of its free holes to the far side.
+fn tight_cut(stretch: Stretch) -> Edit {
+  if stretch.link is not none { return stretch.severed() }
+  :cut(:knife(if stretch.from < stretch.to { stretch.from } else { stretch.from.left() }))
+}

@@ -1,0 +1,30 @@
+import ./helpers { summary }
+
+test "a leg on the next net's strip is moved back, and not cut off" {
+  statements = "part J A1 B1 rigid; part R B3; net P J.1 R.1"
+  expect summary("... ...", statements) == "short: move B3 A3"
+}
+
+test "a transistor's crossed legs are swapped" {
+  statements =
+    "part J A1 B1 C1 rigid; part Q e=A2 c=B2 b=C2; net E J.1 Q.e; net B J.2 Q.b; net C J.3 Q.c"
+  expect summary(".. .. ..", statements) == "short: move B2 C2, move C2 B2"
+}
+
+const wedged = "part J A1 rigid; part U A3 rigid; part K A5 rigid; net P J.1 K.1"
+
+test "a leg between two pins of another net moves to spare copper" {
+  expect summary("..... .....", wedged.replace("A3 rigid", "A3")) == "short: move A3 B3"
+}
+
+test "a rigid pin there is bridged, and then cut out" {
+  expect summary(".....", wedged) == "short: link A2 A4, knife A2, knife A3"
+}
+
+test "with no room for that, no cut is suggested" {
+  expect summary("...", "part J A1 A2 A3 rigid; net P J.1 J.3") == "short: by hand"
+}
+
+test "two nets in one hole are a short, and a crowded hole" {
+  expect summary(". .", "part R A1; part C A1") == "short: move A1 B1; crowded: above"
+}

@@ -3,12 +3,14 @@ import ./breaks { report_breaks }
 import ./crowding { report_crowded_holes, report_drilled_holes }
 import ./layout { Layout }
 import ./plan { Plan }
+import ./reversals { Reversal, turn_reversed_parts }
 import ./shorts { report_shorts }
 import ./symmetry { differs_by_swaps, orient, sorting_forgets_swaps, with_sorted_legs }
 
-pub data Diagnosis { plan: Plan }
+// The plan starts from the board as drawn, with the reversed parts turned.
+pub data Diagnosis { reversals: List<Reversal>, plan: Plan }
 
-pub fn Diagnosis.fault_count(self) -> Int { @plan.findings.size }
+pub fn Diagnosis.fault_count(self) -> Int { @reversals.size + @plan.findings.size }
 
 pub fn diagnose(layout: Layout) -> Diagnosis { diagnose_sorted(with_sorted_legs(layout)) }
 
@@ -23,6 +25,7 @@ pub proof fn swaps_are_never_faults(first: Layout, second: Layout) {
 }
 
 fn diagnose_sorted(take layout: Layout) -> Diagnosis {
+  reversals = turn_reversed_parts(edit layout)
   orient(edit layout)
 
   var plan = Plan(layout)
@@ -32,5 +35,5 @@ fn diagnose_sorted(take layout: Layout) -> Diagnosis {
 
   // Breaks come last, since a link to a shorted island would spread the short.
   report_breaks(edit plan)
-  Diagnosis { plan }
+  Diagnosis { reversals, plan }
 }

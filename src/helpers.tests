@@ -33,7 +33,10 @@ pub fn summary(strips: Str, statements: Str) -> Text {
     }
   })
 
-  findings.join("; ")
+  parts = diagnosis.plan.drawn.parts
+  (diagnosis.reversals.map(reversal => "reversed {parts[reversal.part].name}") + findings).join(
+    "; "
+  )
 }
 
 fn brief(change: Edit) -> Text {

@@ -6,6 +6,7 @@ import ./edits { Edit }
 import ./holes { Hole }
 import ./layout { Layout }
 import ./plan { Fault, Finding }
+import ./reversals { Reversal }
 
 pub fn findings(diagnosis: Diagnosis) -> List<Text> {
   count = diagnosis.fault_count()
@@ -14,7 +15,8 @@ pub fn findings(diagnosis: Diagnosis) -> List<Text> {
   }
 
   layout = diagnosis.plan.drawn
-  entries = diagnosis.plan.findings.map(finding => entry(layout, finding))
+  entries = diagnosis.reversals.map(reversal => reversal_entry(layout, reversal))
+    + diagnosis.plan.findings.map(finding => entry(layout, finding))
   var lines = List<Text>()
   for index, paragraph in entries {
     number = "{index + 1}. "
@@ -25,6 +27,16 @@ pub fn findings(diagnosis: Diagnosis) -> List<Text> {
 
   lines
     + [if count == 1 { "1 fault." } else { "{count} faults. Each fix assumes the ones above it." }]
+}
+
+fn reversal_entry(layout: Layout, reversal: Reversal) -> List<Text> {
+  part = layout.parts[reversal.part].name
+  turn = reversal.turns[0]
+  pin = layout.pins[turn.pin].name
+  [
+    "Reversed part: {part} is the wrong way round, with {pin} at {place(layout.board, turn.from)}",
+    "Fix: turn {part} round in the same holes, so that {pin} is at {place(layout.board, turn.to)}",
+  ]
 }
 
 fn entry(layout: Layout, finding: Finding) -> List<Text> {

@@ -1,7 +1,7 @@
 import ./helpers { summary }
 
 test "a leg on the next net's strip is moved back, and not cut off" {
-  statements = "part J A1 B1 rigid; part R B3; net P J.1 R.1"
+  statements = "part J A1 rigid; part K B1 rigid; part R B3; net P J.1 R.1"
   expect summary("... ...", statements) == "short: move B3 A3"
 }
 

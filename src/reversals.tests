@@ -1,0 +1,47 @@
+import ./helpers { summary }
+
+const supply = "part J A1 B1; net P J.1; net N J.2"
+
+test "a reversed diode is one fault" {
+  expect summary(".. ..", "{supply}; part D a=B2 k=A2; net P D.a; net N D.k") == "reversed D"
+}
+
+test "the same part isn't at fault if it's symmetric" {
+  expect summary(".. ..", "{supply}; part D a=B2 k=A2 symmetric; net P D.a; net N D.k") == ""
+}
+
+test "the odd one out is blamed, wherever it's listed" {
+  statements = "part C1 B2 A2; {supply}; part C2 A3 B3; net P C1.1 C2.1; net N C1.2 C2.2"
+  expect summary("... ...", statements) == "reversed C1"
+}
+
+test "two reversed capacitors don't vouch for each other" {
+  parts = "{supply}; part K A2 B2; part L A3 B3; part C1 B4 A4; part C2 B5 A5"
+  nets = "net P K.1 L.1 C1.1 C2.1; net N K.2 L.2 C1.2 C2.2"
+  expect summary("..... .....", "{parts}; {nets}") == "reversed C2; reversed C1"
+}
+
+test "a transistor turns about its middle leg" {
+  statements = "part J A1 B1 C1; part Q e=C2 b=B2 c=A2; net E J.1 Q.e; net B J.2 Q.b; net C J.3 Q.c"
+  expect summary(".. .. ..", statements) == "reversed Q"
+}
+
+test "a chip is found upside down, with or without its cuts" {
+  statements = "{supply}; dip U 1=B5 4=B2; net P U.1; net N U.2"
+  expect summary("..x.. ..x..", statements) == "reversed U"
+  expect summary("..... .....", statements) == "reversed U; short: drill A3; short: drill B3"
+}
+
+test "a diode is found reversed across a missing cut" {
+  statements = "part J A1; part K A6; part D a=A5 k=A2; net P J.1 D.a; net N K.1 D.k"
+  expect summary("......", statements) == "reversed D; short: drill A3"
+}
+
+test "a part that's one strip off isn't called reversed" {
+  statements = "{supply}; part D a=B3 k=C3; net P D.a; net N D.k"
+  expect not summary("... ... ...", statements).contains("reversed")
+}
+
+test "if either a turn or a moved leg would do, the turn is suggested" {
+  expect summary("... ...", "part J A1 B1 rigid; part R B3; net P J.1 R.1") == "reversed J"
+}

@@ -16,8 +16,11 @@ pub fn report_drilled_holes(edit plan: Plan) {
     }
 
     // Of the harmless ways to keep the copper, take the one that leaves the fewest breaks.
-    ways = ways_to_keep_copper(plan.current.layout, hole)
-      .filter_map(edits => (piece_count(try plan.preview(edits)), copy edits))
+    ways = ways_to_keep_copper(plan.current.layout, hole).filter_map(edits => {
+      after = try plan.preview(edits)
+      (after.layout.contact_count(after.islands), copy edits)
+    })
+
     if not plan.suggest_first(
       :no_copper(hole),
       ways.sorted_by(way => way.0).map(way => copy way.1),
@@ -27,11 +30,14 @@ pub fn report_drilled_holes(edit plan: Plan) {
   }
 }
 
-// A pin that's in no net needs no copper, so drilling its hole is a fair way to isolate it.
+// A pin that's in no net needs no copper, so drilling its hole is a fair way to isolate it. But
+// either leg of a symmetric part may be the one that's used.
 fn drilled_in_use(layout: Layout) -> List<Hole> {
-  listed = layout.pins.filter_map(pin => if layout.nets[pin.net] is none { none } else { pin.hole })
+  legs = layout.pins
+    .filter(pin => layout.nets[pin.net] is not none or pin.twin is not none)
+    .map(pin => pin.hole)
   ends = layout.board.links.flat_map(link => [link.from, link.to])
-  Set.of((listed + ends).filter(hole => layout.board.is_drilled(hole))).keys().sorted()
+  Set.of((legs + ends).filter(hole => layout.board.is_drilled(hole))).keys().sorted()
 }
 
 fn ways_to_keep_copper(layout: Layout, hole: Hole) -> List<List<Edit>> {
@@ -44,12 +50,6 @@ fn ways_to_keep_copper(layout: Layout, hole: Hole) -> List<List<Edit>> {
   }
 
   ways
-}
-
-fn piece_count(survey: Survey) -> Size {
-  Set.of(
-    List.filled_by(survey.islands.size, pin => (survey.layout.pins[pin].net, survey.islands[pin]))
-  ).size
 }
 
 pub fn report_crowded_holes(edit plan: Plan) {

@@ -45,13 +45,17 @@ pub fn Wiring.touched_by(self, pins: [Size]) -> List<(Size, Size)> {
   found.sorted().map(((_, a, b)) => (a, b))
 }
 
-// Returns the stretches of a path from pin a to pin b that passes no other pin. Links come first,
-// since a link that can be spared is the likeliest culprit, and then the longest copper.
+// Returns the stretches of a path from pin a to pin b that passes no other pin.
 pub fn Wiring.stretches_between(self, a: Size, b: Size) -> List<Stretch> {
   (start, end) = (@layout.pins[a].hole, @layout.pins[b].hole)
   path = find_path(@layout.board, start, end, hole => @pins_at(hole).is_empty()) else return []
+  @stretches_along(path)
+}
 
-  var stretches = List<Stretch>(), from = start
+// Links come first, since a link that can be spared is the likeliest culprit, and then the longest
+// copper.
+pub fn Wiring.stretches_along(self, path: [Hole]) -> List<Stretch> {
+  var stretches = List<Stretch>(), from = path[0]
   for i in 1..path.size {
     if @occupants.has(path[i]) {
       stretches.push(Stretch {

@@ -45,6 +45,13 @@ pub fn Layout.swap_legs(edit self, a: Size, b: Size) {
 // is a break.
 pub data Contact { net: Size, island: Size }
 
+pub fn Layout.contact_count(self, islands: [Size]) -> Size {
+  Set.of(List.filled_by(@pins.size, pin => Contact {
+    net: @pins[pin].net,
+    island: islands[pin],
+  })).size
+}
+
 // Counts the pins that could make each contact. A symmetric leg could be in either of its holes.
 pub fn Layout.possible_contacts(self, islands: [Size]) -> Map<Contact, Int> {
   var counts = Map<Contact, Int>()

@@ -4,6 +4,7 @@ import ./edits { Edit, edited }
 import ./layout { Layout }
 import ./plan { Plan }
 import ./rework { ways_to_evict, ways_to_return }
+import ./rules { Survey }
 
 // One fix can make way for another, so this goes round until it finds no more. It ends, because
 // each fix takes away copper or a link, or parts two pins that no later fix may join again.
@@ -69,7 +70,7 @@ fn only_spare_links_join(take layout: Layout, a: Size, b: Size) -> Bool {
   loop {
     wiring = Wiring(layout)
     stretches = wiring.stretches_between(a, b)
-    if stretches.is_empty() { return true }
+    if stretches.is_empty() { return not Survey(layout).connects(a, b) }
     spare = stretches.first_where(each => each.link is not none and not wiring.is_needed(each))
       else return false
     layout = edited(layout, [spare.severed()])

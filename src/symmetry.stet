@@ -1,8 +1,10 @@
 // Decides which leg of each symmetric part is which, in the way that's kindest to the board.
 import graph { UnionFind }
+import ./cutting { Wiring }
+import ./edits { edited }
 import ./holes { Hole }
 import ./layout { Contact, Layout, Pin }
-import ./tracing { explore }
+import ./tracing { explore, find_path }
 
 // The search tries both ways round for every part of a group, so its time doubles with each part.
 const max_searched_group = 12
@@ -72,6 +74,7 @@ pub fn orient(edit layout: Layout) {
   orient_by_votes(edit layout, apart)
   orient_by_search(edit layout, apart)
   orient_by_distance(edit layout, together)
+  orient_across_cuts(edit layout, together)
 }
 
 // The contacts that a part makes as it is, or would make if its legs were swapped.
@@ -158,7 +161,7 @@ fn groups_of(
 }
 
 // A part with both legs on one island is shorted either way round. Give each net the leg that's
-// nearer to it, so that a cut can go between them.
+// on its side, so that a cut can go between them.
 fn orient_by_distance(edit layout: Layout, parts: [Twins]) {
   var undecided = legs_of(parts)
   for twins in parts {
@@ -175,13 +178,47 @@ fn orient_by_distance(edit layout: Layout, parts: [Twins]) {
   }
 }
 
-// How many of the two legs have no clear way to their net, and how far the others have to go.
+// Lower is better. What counts first is how many pins of their own nets the legs reach without
+// passing another net's pin, and then how near the closest are.
 fn remoteness(layout: Layout, twins: Twins, nets: Map<Hole, Size>) -> (Int, Int) {
-  distances = [twins.a, twins.b].filter_map(leg => {
-    pin = layout.pins[leg]
-    visits = explore(layout.board, pin.hole, hole => not nets.has(hole))
-    visits.first_where(visit => nets.get(visit.hole) == pin.net)?.steps
-  })
+  var reached = 0, distance = 0
+  for (leg, twin) in [(twins.a, twins.b), (twins.b, twins.a)] {
+    (pin, blocked) = (layout.pins[leg], layout.pins[twin].hole)
+    visits = explore(
+      layout.board,
+      pin.hole,
+      hole => hole != blocked and (nets.get(hole) else pin.net) == pin.net,
+    )
+    mates = visits.filter(visit => nets.get(visit.hole) == pin.net)
+    reached += mates.size
+    if mates.first() is some(closest) { distance += closest.steps }
+  }
 
-  (2 - distances.size, distances.sum())
+  (-reached, distance)
+}
+
+// Distance can mislead, as when parts in parallel have a net to themselves. So if one cut could
+// part the legs without making a break, orient the parts as they'd be with that cut made.
+fn orient_across_cuts(edit layout: Layout, parts: [Twins]) {
+  var trial = copy layout
+  for twins in parts {
+    if with_legs_parted(trial, twins, parts) is some(parted) { trial = parted }
+  }
+
+  layout.pins = trial.pins
+}
+
+fn with_legs_parted(layout: Layout, twins: Twins, parts: [Twins]) -> Layout? {
+  path =
+    try find_path(layout.board, layout.pins[twins.a].hole, layout.pins[twins.b].hole, _ => true)
+  contacts = layout.contact_count(layout.islands())
+  for stretch in Wiring(layout).stretches_along(path) {
+    var trial = edited(layout, [stretch.severed()])
+    islands = trial.islands()
+    if islands[twins.a] == islands[twins.b] { continue }
+    orient_by_votes(edit trial, parts.filter(each => islands[each.a] != islands[each.b]))
+    if trial.contact_count(trial.islands()) <= contacts { return trial }
+  }
+
+  none
 }

@@ -28,6 +28,19 @@ test "across a missing cut, each leg goes to the side of its net" {
   expect oriented("......", "{parts}; net P J.1 R1.2 R2.1; net N J.2 R1.1 R2.2") == "A4 A3 A2 A5"
 }
 
+test "a leg that stands between two pins of a net is given to that net" {
+  expect oriented("....", "part J A2 A4; part R A1 A3 symmetric; net P J.1 J.2 R.1") == "A3 A1"
+}
+
+test "parts in parallel are turned so that one cut frees the net that only they are in" {
+  parts = "part J A2; part R1 A1 A4 symmetric; part R2 A3 A5 symmetric"
+  expect oriented(".....", "{parts}; net P J.1 R1.2 R2.2; net N R1.1 R2.1") == "A4 A1 A5 A3"
+  expect oriented(
+    ".......",
+    "part J A5; part R1 A1 A6 symmetric; part R2 A4 A7 symmetric; net P J.1 R1.1 R2.1; net N R1.2 R2.2",
+  ) == "A1 A6 A4 A7"
+}
+
 test "right boards are oriented even when there are too many parts to search" (
   flips: u32,
   is_ring: Bool,

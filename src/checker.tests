@@ -1,0 +1,127 @@
+// Compares the checker with the model, on random boards.
+import random
+import ./board { Link }
+import ./model {
+  Errors, conducts, errors_of, make_edit, random_layout, right_layout, shared_holes,
+  with_random_swaps,
+}
+import ./report
+
+fn any_layout(seed: u64) -> Layout {
+  var rng = random.new(seed)
+  random_layout(edit rng, is_tidy: seed % 2 == 0)
+}
+
+test "a right board passes, whichever way round its symmetric parts are" (seed: u64) {
+  var rng = random.new(seed)
+  layout = right_layout(edit rng)
+  expect diagnose(with_random_swaps(edit rng, layout)).fault_count() == 0
+}
+
+test "swapping symmetric legs doesn't change a word of the findings" (seed: u64) {
+  var rng = random.new(seed)
+  layout = any_layout(seed)
+  expect report.findings(diagnose(with_random_swaps(edit rng, layout)))
+    == report.findings(diagnose(layout))
+}
+
+test "the board that's judged is the one drawn, but for swapped and turned legs" (seed: u64) {
+  var layout = any_layout(seed)
+  diagnosis = diagnose(layout)
+  for reversal in diagnosis.reversals {
+    expect reversal.turns.map(turn => turn.from).sorted()
+      == reversal.turns.map(turn => turn.to).sorted()
+    for turn in reversal.turns {
+      expect layout.pins[turn.pin].hole == turn.from and layout.pins[turn.pin].twin is none
+      layout.pins[turn.pin].hole = turn.to
+    }
+  }
+
+  for a in 0..layout.pins.size {
+    if layout.pins[a].twin is some(b) and layout.pins[a] != diagnosis.plan.drawn.pins[a] {
+      layout.swap_legs(a, b)
+    }
+  }
+
+  expect layout == diagnosis.plan.drawn
+}
+
+test "every finding is real, and every short's path is continuous" (seed: u64) {
+  plan = diagnose(any_layout(seed)).plan
+  (pins, errors) = (plan.drawn.pins, errors_of(plan.drawn))
+  var crowded = shared_holes(plan.drawn)
+  for finding in plan.findings {
+    match finding.fault {
+      :short(a, b) => {
+        path = finding.path
+        expect errors.shorts.has((a, b))
+          and path.first() == pins[a].hole
+          and path.last() == pins[b].hole
+        for i in 1..path.size { expect conducts(plan.drawn.board, path[i - 1], path[i]) }
+      }
+      :broken(a, b) => expect errors.breaks.has((a, b))
+      :crowded(hole) => expect crowded.swap_remove(hole)
+      :no_copper(hole) => expect plan.drawn.board.cuts.has(:drill(hole))
+    }
+  }
+
+  expect crowded.is_empty()
+}
+
+test "no cut makes a break, no fix does harm, and together the fixes mend the board" (seed: u64) {
+  plan = diagnose(any_layout(seed)).plan
+  var layout = copy plan.drawn
+  for finding in plan.findings {
+    :edits(edits) = finding.fix else continue
+    before = errors_of(layout)
+    for change in edits {
+      make_edit(edit layout, change)
+      if change is :cut(_) { expect before.breaks.has_all(errors_of(layout).breaks) }
+    }
+
+    after = errors_of(layout)
+    expect before.shorts.has_all(after.shorts) and before.breaks.has_all(after.breaks)
+    expect shared_holes(plan.drawn).has_all(shared_holes(layout))
+  }
+
+  if plan.findings.all(finding => finding.fix is not :by_hand) {
+    expect errors_of(layout) == Errors {}
+    expect diagnose(layout).fault_count() == 0
+  }
+}
+
+// Expects that a board with one mistake in it gets one finding, which one edit clears.
+fn expect_one_small_fix(layout: Layout) {
+  if errors_of(layout) == Errors {} { return }
+  diagnosis = diagnose(layout)
+  expect diagnosis.reversals.is_empty()
+
+  // Now and then, symmetric parts can be read another way that puts the short on another island.
+  // With no break in either reading, nothing tells the two apart.
+  expect errors_of(diagnosis.plan.drawn).breaks.is_empty()
+  if model.pin_colors(diagnosis.plan.drawn) != model.pin_colors(layout) { return }
+
+  fixes = diagnosis.plan.findings.map(finding => copy finding.fix)
+
+  // A short that runs through several links which no net needs is blamed on those links.
+  expect fixes is [:edits([_])]
+    or (fixes.size > 1 and fixes.all(fix => fix is :edits([:remove_link(_)])))
+}
+
+test "one forgotten cut gets one small fix" (seed: u64) {
+  var rng = random.new(seed)
+  right = right_layout(edit rng)
+  for cut in right.board.cuts {
+    var layout = copy right
+    make_edit(edit layout, :restore(cut))
+    expect_one_small_fix(layout)
+  }
+}
+
+test "one stray link gets one small fix" (seed: u64) {
+  var rng = random.new(seed)
+  var layout = right_layout(edit rng)
+  [from, to] = rng.sample(model.empty_holes(layout), 2)[..] else return
+  make_edit(edit layout, :add_link(Link { from, to }))
+  expect_one_small_fix(layout)
+}

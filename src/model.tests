@@ -1,0 +1,158 @@
+// A slow model of a stripboard, which calls none of the code that it checks, and random boards.
+import random { Rng }
+import ./board { Board, Link }
+import ./edits { Edit }
+import ./holes { Hole }
+import ./layout { Layout, Part, Pin }
+
+pub fn conducts(board: Board, a: Hole, b: Hole) -> Bool {
+  if board.links.any(link => (link.from, link.to) == (a, b) or (link.from, link.to) == (b, a)) {
+    return true
+  }
+
+  left = Hole { row: a.row, column: min(a.column, b.column) }
+  a.row == b.row
+    and (a.column - b.column).abs() == 1
+    and not board.cuts.any(cut => cut == :drill(a) or cut == :drill(b) or cut == :knife(left))
+}
+
+fn all_holes(board: Board) -> List<Hole> {
+  var holes = List<Hole>()
+  for row in 0..board.rows {
+    for column in 0..board.columns { holes.push(Hole { row, column }) }
+  }
+
+  holes
+}
+
+// Gives each hole a color, and repaints until all that conducts matches. Returns each pin's color.
+pub fn pin_colors(layout: Layout) -> List<Hole> {
+  holes = all_holes(layout.board)
+  var colors = Map.of(holes, hole => (hole, hole))
+  pairs = List.filled_by(holes.size - 1, i => (holes[i], holes[i + 1]))
+    + layout.board.links.map(link => (link.from, link.to))
+  for (a, b) in pairs {
+    if not conducts(layout.board, a, b) { continue }
+    (kept, lost) = (colors[a], colors[b])
+    for _, edit color in colors {
+      if color == lost { color = kept }
+    }
+  }
+
+  layout.pins.map(pin => colors[pin.hole])
+}
+
+// The pairs of pins that are wrongly connected, and those that are wrongly apart.
+pub data Errors { shorts: Set<(Int, Int)> = Set(), breaks: Set<(Int, Int)> = Set() }
+
+pub fn errors_of(layout: Layout) -> Errors {
+  colors = pin_colors(layout)
+  var errors = Errors {}
+  for a, first in layout.pins {
+    for b, second in layout.pins {
+      if first.net != second.net and colors[a] == colors[b] { errors.shorts.add((a, b)) }
+      if first.net == second.net and colors[a] != colors[b] { errors.breaks.add((a, b)) }
+    }
+  }
+
+  errors
+}
+
+fn used_holes(layout: Layout) -> List<Hole> {
+  layout.pins.map(pin => pin.hole) + layout.board.links.flat_map(link => [link.from, link.to])
+}
+
+pub fn empty_holes(layout: Layout) -> List<Hole> {
+  used = used_holes(layout)
+  all_holes(layout.board)
+    .filter(hole => not (used.has(hole) or layout.board.cuts.has(:drill(hole))))
+}
+
+pub fn shared_holes(layout: Layout) -> Set<Hole> {
+  used = used_holes(layout)
+  Set.of(used.filter(hole => used.count(other => other == hole) > 1))
+}
+
+pub fn make_edit(edit layout: Layout, change: Edit) {
+  match change {
+    :cut(cut) => expect layout.board.cuts.add(cut)
+    :restore(cut) => expect layout.board.cuts.swap_remove(cut)
+    :add_link(link) => layout.board.links.push(link)
+    :remove_link(link) =>
+      layout.board.links.remove(layout.board.links.find(link) else panic("no such link"))
+    :move_leg(pin, from, to) => {
+      expect layout.pins[pin].hole == from and not layout.parts[layout.pins[pin].part].is_rigid
+      layout.pins[pin].hole = to
+    }
+  }
+}
+
+// A board with up to 18 pins in random nets. If it's tidy, no hole is shared or drilled and in use.
+pub fn random_layout(edit rng: Rng, is_tidy: Bool) -> Layout {
+  var board = Board { rows: rng.between(1, 6), columns: rng.between(1, 10) }
+  var free = List<Hole>()
+  rarity = rng.between(6, 30)
+  for hole in all_holes(board) {
+    if hole.column + 1 < board.columns and rng.below(rarity) == 0 { board.cuts.add(:knife(hole)) }
+    if rng.below(rarity) == 0 { board.cuts.add(:drill(hole)) } else { free.push(hole) }
+    if not is_tidy { free.extend([hole, hole]) }
+  }
+
+  rng.shuffle(edit free)
+  for _ in 0..rng.below(7) {
+    (some(from), some(to)) = (free.pop(), free.pop()) else break
+    if from != to { board.links.push(Link { from, to }) }
+  }
+
+  var layout = Layout { board, parts: [], pins: [], nets: ["A", "B", "C", "D"] }
+  for _ in 0..rng.below(7) {
+    holes = free.split_off(max(free.size - rng.between(1, 3), 0))
+    if not holes.is_empty() { add_part(edit rng, edit layout, holes) }
+  }
+
+  layout
+}
+
+fn add_part(edit rng: Rng, edit layout: Layout, holes: [Hole]) {
+  first = layout.pins.size
+  var part = Part { name: "P{layout.parts.size}", pins: [], is_rigid: rng.chance(0.2) }
+  for leg, hole in holes {
+    net = if rng.chance(0.2) { layout.nets.size } else { rng.below(4) }
+    layout.nets.push(none)
+    part.pins.push(layout.pins.size)
+    layout.pins.push(Pin { name: "{part.name}.{leg + 1}", part: layout.parts.size, net, hole })
+  }
+
+  if holes.size > 1 and rng.chance(0.5) {
+    layout.pins[first].twin = first + 1
+    layout.pins[first + 1].twin = first
+  }
+
+  layout.parts.push(part)
+}
+
+// A random board whose nets are just what it connects.
+pub fn right_layout(edit rng: Rng) -> Layout {
+  var layout = random_layout(edit rng, is_tidy: true)
+  colors = pin_colors(layout)
+  var palette = Set.of(colors).keys()
+  rng.shuffle(edit palette)
+  layout.nets = List.filled_by(palette.size, net => some("N{net}"))
+  for pin, color in colors {
+    layout.pins[pin].net = palette.find(color) else panic("it's listed")
+  }
+
+  layout
+}
+
+pub fn with_random_swaps(edit rng: Rng, layout: Layout) -> Layout {
+  var swapped = copy layout
+  for a, pin in layout.pins {
+    if pin.twin is some(b) and a < b and rng.chance(0.5) {
+      swapped.pins[a].hole = layout.pins[b].hole
+      swapped.pins[b].hole = pin.hole
+    }
+  }
+
+  swapped
+}

@@ -5,7 +5,7 @@ import ./edits { Edit }
 import ./holes { Hole }
 import ./layout { Layout }
 import ./plan { Plan }
-import ./room { taken_holes }
+import ./room { moves_to, taken_holes }
 import ./rules { Survey }
 
 pub fn report_drilled_holes(edit plan: Plan) {
@@ -79,13 +79,9 @@ fn spread_out(layout: Layout, hole: Hole) -> List<Edit>? {
     edits += [:add_link(moved), :remove_link(link)]
   }
 
-  for index, pin in found.pins.sorted_by(pin => layout.can_bend(pin)) {
-    if index == 0 { continue }
-    if not layout.can_bend(pin) { return none }
-    edits.push(:move_leg(pin, hole, try free.pop()))
-  }
-
-  edits
+  if found.pins.is_empty() { return edits }
+  legs = found.pins.sorted_by(pin => layout.can_bend(pin))
+  edits + try moves_to(layout, legs[1..], free.reversed())
 }
 
 fn free_along_strip(layout: Layout, hole: Hole) -> List<Hole> {

@@ -1,7 +1,8 @@
 // Fixes for a short that a single cut can't clear, or that comes from a leg in the wrong hole.
 import ./cutting { Stretch, Wiring }
 import ./edits { Edit, edited }
-import ./room { Room, max_moved_legs, moves_to }
+import ./layout { Layout }
+import ./room { Room, max_moved_legs, moves_to, taken_holes }
 import ./rules { Survey }
 
 // A fix with more cuts than this isn't small.
@@ -29,6 +30,7 @@ pub fn ways_to_return(survey: Survey, pin: Size) -> List<List<Edit>> {
 // Ways to take a pin's net off the island that the pin is on.
 pub fn ways_to_evict(survey: Survey, pin: Size) -> List<List<Edit>> {
   ways_to_move(survey, pin)
+    + ways_to_step_aside(survey.layout, pin)
     + [false, true].filter_map(is_tight => cut_and_bridge(survey, pin, is_tight))
 }
 
@@ -48,6 +50,21 @@ fn ways_to_move(survey: Survey, pin: Size) -> List<List<Edit>> {
   var targets = distant_mates(survey, pin).map(mate => copy room.free_with(mate))
   if room.spare_copper(layout.pins[pin].hole, piece.size) is some(holes) { targets.push(holes) }
   targets.filter_map(holes => moves_to(layout, piece, holes))
+}
+
+// A leg that shares a hole with another net could go to the next hole, with a cut between the two.
+fn ways_to_step_aside(layout: Layout, pin: Size) -> List<List<Edit>> {
+  if not layout.can_bend(pin) { return [] }
+  from = layout.pins[pin].hole
+  taken = taken_holes(layout)
+  var ways = List<List<Edit>>()
+  for (to, gap) in [(from.left(), from.left()), (from.right(), from)] {
+    if layout.board.has_copper_after(gap) and not taken.has(to) {
+      ways.push([:move_leg(pin, from, to), :cut(:knife(gap))])
+    }
+  }
+
+  ways
 }
 
 // Cuts the pin's net free of all that it touches on its island, and bridges whatever those cuts

@@ -28,3 +28,14 @@ test "with no room for that, no cut is suggested" {
 test "two nets in one hole are a short, and a crowded hole" {
   expect summary(". .", "part R A1; part C A1") == "short: move A1 B1; crowded: above"
 }
+
+test "one of two nets in a hole steps toward its own side, and is cut off" {
+  statements =
+    "part J A1 rigid; part R A3; part C A3; part K A5 rigid; net P J.1 C.1; net N K.1 R.1"
+  expect summary(".....", statements) == "short: move A3 A2, knife A2; crowded: above"
+}
+
+test "a leg isn't sent further than it could reach" {
+  expect summary(".xxxx.", "part R A1; part C A1") == "short: move A1 A6; crowded: above"
+  expect summary(".xxxxx.", "part R A1; part C A1") == "short: by hand; crowded: by hand"
+}

@@ -89,13 +89,17 @@ pub fn Room.link(self, a: Size, b: Size) -> Edit? {
 
 fn link_cost(from: Hole, to: Hole) -> (Bool, Int) { (from.column != to.column, from.distance(to)) }
 
-// Moves each pin to the nearest of these holes, if the legs bend and there are enough holes.
+// A leg isn't long enough to be moved by more holes than this.
+const max_reach = 5
+
+// Moves each pin to the nearest of these holes, if the legs bend and enough holes are within reach.
 pub fn moves_to(layout: Layout, pins: [Size], holes: [Hole]) -> List<Edit>? {
   var left = copy holes, moves = List<Edit>()
   for pin in pins {
     if not layout.can_bend(pin) { return none }
     from = layout.pins[pin].hole
     nearest = try left.find_min_by(hole => hole.distance(from))
+    if left[nearest].distance(from) > max_reach { return none }
     moves.push(:move_leg(pin, from, left.remove(nearest)))
   }
 

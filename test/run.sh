@@ -22,6 +22,10 @@ printf 'board\n.x.\nend\npart R1 A1 A3\n' > good
 expect_exit 0 "$PROGRAM" --connections good
 expect_text out 'R1.1 (alone)'
 
+printf 'board\n....\nend\npart R1 A1 A3\n' > shorted
+expect_exit 1 "$PROGRAM" - < shorted
+expect_text out 'Fix: drill out A2 (back A3)'
+
 expect_exit 2 "$PROGRAM" missing
 expect_text err 'no such file or folder'
 

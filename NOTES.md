@@ -12,6 +12,24 @@
 1. Swapping the legs of a part that I declared symmetric is never a fault.
 2. Every short comes with a continuous path of copper and wire that I can follow on my board.
 3. A suggested cut never separates two pins that should stay connected.
-4. No suggested fix makes a new short or a new break.
+4. No fix that cuts, links or moves a leg makes a new short or a new break.
 5. My board passes only if it connects exactly the pins that I listed, and a right board passes.
 6. The two coordinates of a hole name the same hole, from the front and from the back.
+
+## Other rules
+- Reversed parts are reported first, and the other findings describe the board with them turned.
+  Then come shorts, drilled holes that are in use, crowded holes and breaks.
+- A part is reversed if half a turn in the same holes brings more of its legs to their nets than it
+  takes away, and leaves most of them on their nets. A part that's declared symmetric never is. If
+  either of two parts could be the reversed one, the later in the file is blamed.
+- A short or a break that an earlier fix clears isn't listed again. A crowded hole always is.
+- Findings name a symmetric part's legs the way round that fits the board best, which may not be the
+  way that they were written. `--connections` and `--draw` show the board just as it was written.
+- On a faulty board where more than 12 symmetric parts all depend on each other, that way round may
+  not be the very best, so there may be more findings than necessary.
+- Parts don't conduct, even between legs that are joined inside them.
+- A link is stray only if it makes a short. One that does nothing isn't a fault.
+- A leg or a link in a drilled hole is a fault, except for a pin that's in no net and isn't symmetric.
+- A fix moves a leg by at most five holes. If no small, safe fix is found, the finding gives advice.
+- Only the first mistake in a layout file is reported. Holes may be in either case, but names match
+  exactly. A pin can be listed only once. A comment begins at a word that starts with `#`.

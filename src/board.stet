@@ -62,9 +62,6 @@ pub spec fn Board.connects(self, from: Hole, to: Hole) -> Bool {
 pub proof fn paths_connect(board: Board, path: [Hole], from: Hole, to: Hole) {
   require board.is_path(path, from, to)
   claim board.connects(from, to)
-
-  trail = Trail { holes: path }
-  prove board.is_path(trail.holes, from, to)
 }
 
 pub proof fn joined_holes_connect(board: Board, a: Hole, b: Hole) {

@@ -16,8 +16,6 @@ pub fn edited(layout: Layout, edits: [Edit]) -> Layout {
 
   var changed = copy layout
   for change in edits {
-    invariant has_same_nets(layout, changed)
-
     match change {
       :cut(cut) => changed.board.cuts.add(cut)
       :restore(cut) => changed.board.cuts.swap_remove(cut)

@@ -90,6 +90,8 @@ fn merge(board: Board, edit sets: UnionFind, a: Hole, b: Hole) {
     }
   } by {
     joined_holes_connect(board, a, b)
+
+    // A path from x runs to one end of the new join, across it, and on to y.
     connections_chain(board, x, a, b)
     connections_chain(board, x, b, a)
     connections_chain(board, x, a, y)
@@ -146,11 +148,6 @@ spec fn merges_copper_before(board: Board, sets: UnionFind, row: Int, column: In
   }
 }
 
-proof fn positions_differ(board: Board, a: Hole, b: Hole) {
-  require board.has(a), board.has(b), position(board, a) == position(board, b)
-  claim a == b
-}
-
 proof fn separate_holes_are_sound(board: Board, sets: UnionFind) {
   require every k: Int { sets.smallest_in_set(k) == k }
   claim merges_only_connected(board, sets)
@@ -161,7 +158,6 @@ proof fn separate_holes_are_sound(board: Board, sets: UnionFind) {
       }
     }
   } by {
-    positions_differ(board, a, b)
     paths_connect(board, [a], a, a)
   }
 }

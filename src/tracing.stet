@@ -23,10 +23,6 @@ pub fn explore(
     visit = visits[next]
     if next == 0 or can_pass(visit.hole) {
       for hole in neighbors(board, visit.hole) {
-        invariant leads_back_to(board, visits, start)
-          and next < visits.size
-          and visits[next] == visit
-
         if seen.add(hole) {
           visits.push(Visit { hole, previous: next, steps: visit.steps + 1 })
         }
@@ -69,8 +65,6 @@ fn neighbors(board: Board, hole: Hole) -> List<Hole> {
   if board.has_copper_after(hole.left()) { found.push(hole.left()) }
   if board.has_copper_after(hole) { found.push(hole.right()) }
   for link in board.links {
-    invariant every other in found { board.joins(other, hole) }
-
     if link.from == hole and board.has(link.to) { found.push(link.to) }
     if link.to == hole and board.has(link.from) { found.push(link.from) }
   }

@@ -45,3 +45,11 @@ test "a part that's one strip off isn't called reversed" {
 test "if either a turn or a moved leg would do, the turn is suggested" {
   expect summary("... ...", "part J A1 B1 rigid; part R B3; net P J.1 R.1") == "reversed J"
 }
+
+test "a five-pin relay doesn't fit its holes the other way round" {
+  relay = "part K coil1=C4 coil2=C2 com=B1 no=A4 nc=A2 rigid"
+  parts = "part J1 A1; part J2 A5; part J3 B5; part J4 C1; part J5 C5; {relay}"
+  nets =
+    "net A J1.1 K.coil1; net B J2.1 K.coil2; net C J3.1 K.com; net D J4.1 K.no; net E J5.1 K.nc"
+  expect not summary("..x.. ..... ..x..", "{parts}; {nets}").contains("reversed")
+}

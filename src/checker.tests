@@ -46,6 +46,17 @@ test "the board that's judged is the one drawn, but for swapped and turned legs"
   expect layout == diagnosis.plan.drawn
 }
 
+test "every turn can be made with the real part" (seed: u64) {
+  layout = any_layout(seed)
+  for reversal in diagnose(layout).reversals {
+    part = layout.parts[reversal.part]
+    var turned = copy layout
+    for turn in reversal.turns { turned.pins[turn.pin].hole = turn.to }
+    expect model.turned_legs(part.pins.map(pin => layout.pins[pin].hole), part.is_rigid)
+      == part.pins.map(pin => turned.pins[pin].hole)
+  }
+}
+
 test "every finding is real, and every short's path is continuous" (seed: u64) {
   plan = diagnose(any_layout(seed)).plan
   (pins, errors) = (plan.drawn.pins, errors_of(plan.drawn))

@@ -87,6 +87,29 @@ pub fn make_edit(edit layout: Layout, change: Edit) {
   }
 }
 
+// Where each leg of a part goes when it's turned round, or none if it can't be.
+pub fn turned_legs(legs: [Hole], is_rigid: Bool) -> List<Hole>? {
+  (rows, columns) = (legs.map(leg => leg.row).sorted(), legs.map(leg => leg.column).sorted())
+  spun = legs.map(leg => Hole {
+    row: rows[0] + rows[legs.size - 1] - leg.row,
+    column: columns[0] + columns[legs.size - 1] - leg.column,
+  })
+
+  if spun.sorted() == legs.sorted() { return spun }
+  if is_rigid { return none }
+
+  strips = Set.of(rows).size
+  if strips != 1 and strips != legs.size { return none }
+
+  // The legs line up along their strip or across the strips, and are bent to the opposite order.
+  order = List
+    .filled_by(legs.size, i => i)
+    .sorted_by(i => if strips == 1 { legs[i].column } else { legs[i].row })
+  var bent = copy legs
+  for place, i in order { bent[i] = legs[order[legs.size - 1 - place]] }
+  bent
+}
+
 // A board with up to 18 pins in random nets. If it's tidy, no hole is shared or drilled and in use.
 pub fn random_layout(edit rng: Rng, is_tidy: Bool) -> Layout {
   var board = Board { rows: rng.between(1, 6), columns: rng.between(1, 10) }

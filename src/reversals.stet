@@ -9,6 +9,27 @@ pub data Turn { pin: Size, from: Hole, to: Hole }
 
 pub data Reversal { part: Size, turns: List<Turn> }
 
+// Whether the part turns as one piece: each leg ends up in one of the part's holes, straight across
+// the same point from where it began. So a leg that doesn't move has to be at that point.
+spec fn bends_no_leg(layout: Layout, reversal: Reversal) -> Bool {
+  pins = layout.parts[reversal.part].pins
+  every turn in reversal.turns {
+    pins.has(turn.pin)
+      and turn.from == layout.pins[turn.pin].hole
+      and (any pin in pins { turn.to == layout.pins[pin].hole })
+      and (every other in reversal.turns { has_middle_of(turn, other.from, other.to) })
+      and every pin in pins {
+        (any other in reversal.turns { other.pin == pin })
+          or has_middle_of(turn, layout.pins[pin].hole, layout.pins[pin].hole)
+      }
+  }
+}
+
+spec fn has_middle_of(turn: Turn, a: Hole, b: Hole) -> Bool {
+  turn.from.row + turn.to.row == a.row + b.row
+    and turn.from.column + turn.to.column == a.column + b.column
+}
+
 // Turns each reversed part, the clearest case first, since it may be why another looks reversed.
 pub fn turn_reversed_parts(edit layout: Layout) -> List<Reversal> {
   var reversals = List<Reversal>()
@@ -21,6 +42,10 @@ pub fn turn_reversed_parts(edit layout: Layout) -> List<Reversal> {
 }
 
 fn clearest_reversal(layout: Layout, turned: Set<Size>) -> Reversal? {
+  claim if result is some(reversal) and layout.parts[reversal.part].is_rigid {
+    bends_no_leg(layout, reversal)
+  }
+
   evidence = Evidence(layout)
   var best: Reversal? = none, best_gain = 0
   for index, part in layout.parts {

@@ -1,4 +1,5 @@
-import ./helpers { summary }
+import ./helpers { names, summary }
+import ./model { turned_legs }
 
 const supply = "part J A1 B1; net P J.1; net N J.2"
 
@@ -52,4 +53,53 @@ test "a five-pin relay doesn't fit its holes the other way round" {
   nets =
     "net A J1.1 K.coil1; net B J2.1 K.coil2; net C J3.1 K.com; net D J4.1 K.no; net E J5.1 K.nc"
   expect not summary("..x.. ..... ..x..", "{parts}; {nets}").contains("reversed")
+}
+
+// Sums up a board that would be right if a part with legs in these holes had them in the opposite
+// order. Each of the holes shares its copper with one terminal, on its right.
+fn summary_of_crossed(legs: [Hole], is_rigid: Bool) -> Text {
+  var statements = "part X {names(legs)} " + if is_rigid { "rigid" } else { "" }
+  order = legs.sorted()
+  for i, leg in legs {
+    opposite = order[legs.size - 1 - legs.count(other => other < leg)]
+    statements += "; part T{i} {opposite.right().name()}; net N{i} X.{i + 1} T{i}.1"
+  }
+
+  summary("..|..|..|.. ".repeat(4), statements)
+}
+
+type Few = Int where 0 <= it < 4
+type Spots = List<(Few, Few)> where 2 <= it.size <= 6
+type Shape = scattered | balanced | on_one_strip | one_per_strip
+
+// Few scattered parts can be turned, so the spots are also drawn into the shapes that can.
+fn legs_in(shape: Shape, spots: Spots) -> List<Hole> {
+  var legs = Set<Hole>()
+  for (row, column) in spots {
+    leg = Hole { row, column: 2 * column }
+    match shape {
+      :scattered => legs.add(leg)
+      :balanced => legs.extend([leg, Hole { row: 3 - leg.row, column: 6 - leg.column }])
+      :on_one_strip => legs.add(Hole { ..leg, row: 0 })
+      :one_per_strip => if legs.all(other => other.row != row) { legs.add(leg) }
+    }
+  }
+
+  legs.keys()
+}
+
+test "a part of any shape is called reversed just when it can be turned" (spots: Spots) {
+  for shape in Shape.all {
+    legs = legs_in(shape, spots)
+    for is_rigid in [false, true] {
+      found = summary_of_crossed(legs, is_rigid)
+      if legs.size == 1 {
+        expect found == ""
+      } else if turned_legs(legs, is_rigid) is not none {
+        expect found == "reversed X"
+      } else {
+        expect found.contains("short") and not found.contains("reversed")
+      }
+    }
+  }
 }

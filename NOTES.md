@@ -1,12 +1,9 @@
 # Notes
 
 ## Open questions
-- Which way is the board turned over? We assume left to right, so a strip keeps its letter and
-  its holes are counted from the other end.
-- May a pin that is in no net touch anything? We assume not, since that is how a forgotten cut
-  under a chip shows up.
-- What does "symmetric" mean for a part with more than two legs? We have the layout name the two
-  legs that can be swapped, such as the ends of a potentiometer.
+- Should advice be worded differently for a rigid part? When no safe cut is found, it says to move
+  one of two pins to a strip of its own, even if they're rigid. We take that to mean placing the
+  whole part again, and not bending a leg (rule 8), so we've kept the usual words.
 
 ## Rules that must always hold
 1. Swapping the legs of a part that I declared symmetric is never a fault.
@@ -15,13 +12,18 @@
 4. No fix that cuts, links or moves a leg makes a new short or a new break.
 5. My board passes only if it connects exactly the pins that I listed, and a right board passes.
 6. The two coordinates of a hole name the same hole, from the front and from the back.
+7. Every turn that I'm told to make can be made with the real part, in the holes that it has.
+8. No fix bends a leg of a rigid part.
 
 ## Other rules
 - Reversed parts are reported first, and the other findings describe the board with them turned.
   Then come shorts, drilled holes that are in use, crowded holes and breaks.
-- A part is reversed if half a turn in the same holes brings more of its legs to their nets than it
-  takes away, and leaves most of them on their nets. A part that's declared symmetric never is. If
-  either of two parts could be the reversed one, the later in the file is blamed.
+- A part that can be turned (README.md says which can) is reversed if that brings more of its legs
+  to their nets than it takes away, and leaves most of them on their nets. A part that's declared
+  symmetric never is. If either of two such parts could be the reversed one, the later in the file
+  is blamed. A part that can't be turned is never blamed, but its pins count in judging the others.
+- For turning, a strip is a whole lettered row, even if it's cut. Half a turn fits only if it leaves
+  as many legs in each hole as before.
 - A short or a break that an earlier fix clears isn't listed again. A crowded hole always is.
 - Findings name a symmetric part's legs the way round that fits the board best, which may not be the
   way that they were written. `--connections` and `--draw` show the board just as it was written.

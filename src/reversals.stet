@@ -49,8 +49,12 @@ fn clearest_reversal(layout: Layout, turned: Set<Size>) -> Reversal? {
   evidence = Evidence(layout)
   var best: Reversal? = none, best_gain = 0
   for index, part in layout.parts {
+    invariant if best is some(found) and layout.parts[found.part].is_rigid {
+      bends_no_leg(layout, found)
+    }
+
     if turned.has(index) or part.pins.any(pin => layout.pins[pin].twin is not none) { continue }
-    reversal = half_turn(layout, index)
+    reversal = half_turn(layout, index) else continue
 
     // In a tie we blame the later part, since layouts tend to begin with connectors and chips.
     if evidence.gain(reversal) is some(gain) and gain >= best_gain {
@@ -63,8 +67,12 @@ fn clearest_reversal(layout: Layout, turned: Set<Size>) -> Reversal? {
 }
 
 // Half a turn takes the first hole in reading order to the last, the second to the last but one,
-// and so on.
-fn half_turn(layout: Layout, part: Size) -> Reversal {
+// and so on. Returns none if the part wouldn't go back in its holes that way.
+fn half_turn(layout: Layout, part: Size) -> Reversal? {
+  claim if result is some(reversal) and layout.parts[reversal.part].is_rigid {
+    bends_no_leg(layout, reversal)
+  }
+
   pins = layout.parts[part].pins.sorted_by(pin => layout.pins[pin].hole)
   turns = List.filled_by(pins.size, i => {
     Turn {
@@ -74,7 +82,51 @@ fn half_turn(layout: Layout, part: Size) -> Reversal {
     }
   })
 
-  Reversal { part, turns: turns.filter(turn => turn.from != turn.to).sorted_by(turn => turn.pin) }
+  if not (has_one_middle(turns) or (not layout.parts[part].is_rigid and is_in_line(turns))) {
+    return none
+  }
+
+  moved = turns.filter(turn => turn.from != turn.to).sorted_by(turn => turn.pin)
+  spec own = layout.parts[part].pins
+  prove every pin in pins { own.has(pin) }
+  prove every pin in own { pins.has(pin) }
+  prove every turn in turns {
+    own.has(turn.pin) and turn.from == layout.pins[turn.pin].hole
+  }
+
+  prove every turn in turns {
+    any pin in own { turn.to == layout.pins[pin].hole }
+  }
+
+  prove every i in 0..pins.size { turns[i].pin == pins[i] }
+  prove every pin in own {
+    any turn in turns { turn.pin == pin }
+  }
+
+  prove every turn in moved { turns.has(turn) }
+  prove every turn in turns { turn.from == turn.to or moved.has(turn) }
+  prove if layout.parts[part].is_rigid {
+    every a in turns {
+      every b in turns { has_middle_of(a, b.from, b.to) }
+    }
+  }
+
+  Reversal { part, turns: moved }
+}
+
+// Whether every leg crosses the same point, halfway to its new hole. Then none has to be bent.
+fn has_one_middle(turns: [Turn]) -> Bool {
+  turns.all(turn => turn.doubled_middle() == turns[0].doubled_middle())
+}
+
+// The middle may lie between holes, so its row and column are doubled to keep them whole.
+fn Turn.doubled_middle(self) -> (Int, Int) { (@from.row + @to.row, @from.column + @to.column) }
+
+// Legs that are all on one strip, or each on its own, have an order that they can be bent to
+// reverse.
+fn is_in_line(turns: [Turn]) -> Bool {
+  strips = Set.of(turns.map(turn => turn.from.row)).size
+  strips == 1 or strips == turns.size
 }
 
 // Where each net's pins are.

@@ -103,3 +103,8 @@ test "a part of any shape is called reversed just when it can be turned" (spots:
     }
   }
 }
+
+test "a rigid part isn't turned if that would split two legs that share a hole" {
+  statements = "part J A1; part K B1; part X B2 B2 A2 rigid; net P J.1 X.1; net N K.1 X.3"
+  expect not summary(".. ..", statements).contains("reversed")
+}

@@ -35,3 +35,7 @@ pub spec fn has_same_nets(before: Layout, after: Layout) -> Bool {
   before.pins.size == after.pins.size
     and every i in 0..before.pins.size { before.pins[i].net == after.pins[i].net }
 }
+
+pub fn spares_rigid_legs(layout: Layout, edits: [Edit]) -> Bool {
+  edits.all(change => if change is :move_leg(pin, _, _) { layout.can_bend(pin) } else { true })
+}

@@ -1,7 +1,7 @@
 // The findings so far. Other modules look for faults and propose fixes, and this one decides which
 // fixes may be suggested. Each is tried on the board that the earlier ones leave, so they can all
 // be made together.
-import ./edits { Edit, edited }
+import ./edits { Edit, edited, spares_rigid_legs }
 import ./holes { Hole }
 import ./layout { Layout }
 import ./rules { Survey, does_no_harm }
@@ -39,6 +39,9 @@ pub type Plan {
 }
   claim does_no_harm(@drawn, @current.layout)
   claim shorts_have_paths(@drawn, @findings)
+  claim every finding in @findings {
+    if finding.fix is :edits(edits) { spares_rigid_legs(@drawn, edits) }
+  }
 
 pub fn Plan.new(layout: Layout) -> Plan { Plan { drawn: layout, current: Survey(layout) } }
 
@@ -53,6 +56,7 @@ pub fn Plan.preview(self, edits: [Edit]) -> Survey? {
 
 // Reports a fault with these edits as its fix, unless they'd do harm.
 pub fn Plan.suggest(edit self, fault: Fault, edits: [Edit]) -> Bool {
+  require spares_rigid_legs(@drawn, edits)
   claim result == does_no_harm(old @current.layout, edited(old @current.layout, edits))
   claim if result {
     identical(@current.layout, edited(old @current.layout, edits))

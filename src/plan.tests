@@ -8,3 +8,9 @@ test "of two cuts that are each safe alone, only the first is accepted" {
   expect not plan.suggest(:short(0, 1), [:cut(:drill(at("B4")))])
   expect plan.findings.map(finding => names(finding.path)) == ["A2 A3 A4"]
 }
+
+test "only the legs of a part that isn't rigid may be moved" {
+  layout = layout_of("...", "part R A1; part J A2 rigid")
+  expect spares_rigid_legs(layout, [:move_leg(0, at("A1"), at("A3")), :cut(:knife(at("A2")))])
+  expect not spares_rigid_legs(layout, [:cut(:knife(at("A1"))), :move_leg(1, at("A2"), at("A3"))])
+}

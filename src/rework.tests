@@ -11,6 +11,12 @@ test "a transistor's crossed legs are swapped" {
   expect summary(".. .. ..", statements) == "short: move B2 C2, move C2 B2"
 }
 
+test "a rigid part's crossed legs are cut off and linked, and not swapped" {
+  parts = "part J A1 B1 C1 rigid; part Q e=A6 c=B6 b=C6 rigid"
+  expect summary("...... ".repeat(3), "{parts}; net E J.1 Q.e; net B J.2 Q.b; net C J.3 Q.c")
+    == "short: drill B3; short: drill C3; broken: link B2 C4; broken: link C2 B4"
+}
+
 const wedged = "part J A1 rigid; part U A3 rigid; part K A5 rigid; net P J.1 K.1"
 
 test "a leg between two pins of another net moves to spare copper" {

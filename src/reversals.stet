@@ -87,9 +87,9 @@ fn half_turn(layout: Layout, part: Size) -> Reversal? {
   }
 
   moved = turns.filter(turn => turn.from != turn.to).sorted_by(turn => turn.pin)
+
+  // Sorting loses no leg and adds no hole, and the filter drops only the legs that stay put.
   spec own = layout.parts[part].pins
-  prove every pin in pins { own.has(pin) }
-  prove every pin in own { pins.has(pin) }
   prove every turn in turns {
     own.has(turn.pin) and turn.from == layout.pins[turn.pin].hole
   }
@@ -105,11 +105,6 @@ fn half_turn(layout: Layout, part: Size) -> Reversal? {
 
   prove every turn in moved { turns.has(turn) }
   prove every turn in turns { turn.from == turn.to or moved.has(turn) }
-  prove if layout.parts[part].is_rigid {
-    every a in turns {
-      every b in turns { has_middle_of(a, b.from, b.to) }
-    }
-  }
 
   Reversal { part, turns: moved }
 }

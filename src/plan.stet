@@ -56,7 +56,6 @@ pub fn Plan.preview(self, edits: [Edit]) -> Survey? {
 
 // Reports a fault with these edits as its fix, unless they'd do harm.
 pub fn Plan.suggest(edit self, fault: Fault, edits: [Edit]) -> Bool {
-  require spares_rigid_legs(@drawn, edits)
   claim result == does_no_harm(old @current.layout, edited(old @current.layout, edits))
   claim if result {
     identical(@current.layout, edited(old @current.layout, edits))
@@ -65,6 +64,7 @@ pub fn Plan.suggest(edit self, fault: Fault, edits: [Edit]) -> Bool {
     identical(self, old self)
   }
 
+  if not spares_rigid_legs(@drawn, edits) { panic("no search proposes to bend a rigid leg") }
   after = @preview(edits) else return false
   @findings.push(finding_of(@drawn, fault, :edits(edits)))
   @current = after

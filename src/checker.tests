@@ -101,6 +101,19 @@ test "no cut makes a break, no fix does harm, and together the fixes mend the bo
   }
 }
 
+test "no fix puts anything under a rigid part" (seed: u64) {
+  var rng = random.new(seed)
+
+  // Few boards have a fix that comes near a rigid part, so each seed tries several.
+  for round in 0..20 {
+    plan = diagnose(random_layout(edit rng, is_tidy: round % 2 == 0)).plan
+    for finding in plan.findings {
+      :edits(edits) = finding.fix else continue
+      expect not model.filled_holes(edits).any(hole => model.is_under_rigid_part(plan.drawn, hole))
+    }
+  }
+}
+
 // Expects that a board with one mistake in it gets one finding, which one edit clears.
 fn expect_one_small_fix(layout: Layout) {
   if errors_of(layout) == Errors {} { return }

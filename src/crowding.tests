@@ -13,6 +13,11 @@ test "a rigid leg stays, and everything else goes" {
   expect summary("...", "part R A2 rigid; part J A2 rigid; net P R.1 J.1") == "crowded: by hand"
 }
 
+test "a link between two rigid legs is moved off them, one end at a time" {
+  expect summary(".. ..", "part J A1 B1 rigid; link A1 B1; net P J.1 J.2")
+    == "crowded: link B1 A2, unlink A1 B1; crowded: link A2 B2, unlink B1 A2"
+}
+
 test "two links can't share a hole" {
   expect summary(".. .. ..", "link A1 B1; link B1 C1") == "crowded: link C1 B2, unlink B1 C1"
 }

@@ -73,6 +73,32 @@ pub fn shared_holes(layout: Layout) -> Set<Hole> {
   Set.of(used.filter(hole => used.count(other => other == hole) > 1))
 }
 
+pub fn is_under_rigid_part(layout: Layout, hole: Hole) -> Bool {
+  layout.parts.filter(part => part.is_rigid).any(part => {
+    legs = part.pins.map(pin => layout.pins[pin].hole)
+    (rows, columns) = (legs.map(leg => leg.row).sorted(), legs.map(leg => leg.column).sorted())
+    rows[0] <= hole.row <= rows[legs.size - 1]
+      and columns[0] <= hole.column <= columns[legs.size - 1]
+  })
+}
+
+// The holes that a fix puts something in. If it moves one end of a link, the other end stays put.
+pub fn filled_holes(edits: [Edit]) -> List<Hole> {
+  var filled = List<Hole>()
+  for change in edits {
+    match change {
+      :move_leg(_, _, to) => filled.push(to)
+      :add_link(link) => filled.extend([link.from, link.to])
+      :remove_link(link) => for end in [link.from, link.to] {
+        if filled.find(end) is some(index) { filled.remove(index) }
+      }
+      :cut(_) | :restore(_) => {}
+    }
+  }
+
+  filled
+}
+
 pub fn make_edit(edit layout: Layout, change: Edit) {
   match change {
     :cut(cut) => expect layout.board.cuts.add(cut)

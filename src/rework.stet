@@ -2,7 +2,7 @@
 import ./cutting { Stretch, Wiring }
 import ./edits { Edit, edited }
 import ./layout { Layout }
-import ./room { Room, max_moved_legs, moves_to, taken_holes }
+import ./room { Room, covered_holes, max_moved_legs, moves_to, taken_holes }
 import ./rules { Survey }
 
 // A fix with more cuts than this isn't small.
@@ -15,10 +15,12 @@ pub fn ways_to_return(survey: Survey, pin: Size) -> List<List<Edit>> {
   mates = distant_mates(survey, pin)
   if mates.is_empty() or survey.piece_of(pin).size > 1 or not layout.can_bend(pin) { return [] }
 
+  covered = covered_holes(layout)
   var ways = List<List<Edit>>()
   for other in layout.parts[layout.pins[pin].part].pins {
+    (here, there) = (layout.pins[pin].hole, layout.pins[other].hole)
+    if covered.has(here) or covered.has(there) { continue }
     if mates.any(mate => survey.connects(mate, other)) {
-      (here, there) = (layout.pins[pin].hole, layout.pins[other].hole)
       ways.push([:move_leg(pin, here, there), :move_leg(other, there, here)])
     }
   }

@@ -17,6 +17,15 @@ test "a rigid part's crossed legs are cut off and linked, and not swapped" {
     == "short: drill B3; short: drill C3; broken: link B2 C4; broken: link C2 B4"
 }
 
+test "crossed legs aren't swapped if either is under a rigid part" {
+  parts = "part J A1 B1 C1 rigid; part Q e=A4 c=B4 b=C4"
+  statements = "{parts}; net E J.1 Q.e; net B J.2 Q.b; net C J.3 Q.c"
+  expect summary("..... ".repeat(3), "{statements}; part K B3 B5 rigid; net B K.1 K.2")
+    == "short: drill C2; short: by hand; broken: by hand; broken: by hand"
+  expect summary("..... ".repeat(3), "{statements}; part K C3 C5 rigid; net C K.1 K.2")
+    == "short: drill B2; short: by hand; broken: by hand; broken: by hand"
+}
+
 const wedged = "part J A1 rigid; part U A3 rigid; part K A5 rigid; net P J.1 K.1"
 
 test "a leg between two pins of another net moves to spare copper" {

@@ -7,13 +7,20 @@ import ./layout { Layout, Part }
 
 // The holes that a fix can't use: those with something in them, and those under a rigid part.
 pub fn taken_holes(layout: Layout) -> Set<Hole> {
-  var taken = Set.of(layout.pins.map(pin => pin.hole))
+  var taken = covered_holes(layout)
+  taken.extend(layout.pins.map(pin => pin.hole))
   for link in layout.board.links { taken.extend([link.from, link.to]) }
+  taken
+}
+
+// The holes that are under a rigid part.
+pub fn covered_holes(layout: Layout) -> Set<Hole> {
+  var covered = Set<Hole>()
   for part in layout.parts {
-    if part.is_rigid { taken.extend(holes_under(layout, part)) }
+    if part.is_rigid { covered.extend(holes_under(layout, part)) }
   }
 
-  taken
+  covered
 }
 
 fn holes_under(layout: Layout, part: Part) -> List<Hole> {

@@ -18,6 +18,32 @@ pub data Part { name: Text, pins: List<Size>, is_rigid: Bool }
 // net to itself.
 pub data Layout { board: Board, parts: List<Part>, pins: List<Pin>, nets: List<Text?> }
 
+// Each pin is listed once, by its own part, and symmetric legs come in pairs within a part.
+pub spec fn Layout.is_well_formed(self) -> Bool {
+  parts_list_their_pins(@parts, @pins) and has_paired_twins(@pins)
+}
+
+pub spec fn parts_list_their_pins(parts: [Part], pins: [Pin]) -> Bool {
+  (every i in 0..pins.size {
+    pins[i].part < parts.size and parts[pins[i].part].pins.any(leg => leg == i)
+  })
+    and every p in 0..parts.size {
+      parts[p].pins.all_distinct(leg => leg)
+        and every leg in parts[p].pins { leg < pins.size and pins[leg].part == p }
+    }
+}
+
+pub spec fn has_paired_twins(pins: [Pin]) -> Bool {
+  every i in 0..pins.size {
+    if pins[i].twin is some(twin) {
+      twin < pins.size
+        and pins[twin].twin is some(back)
+        and back == i
+        and pins[twin].part == pins[i].part
+    }
+  }
+}
+
 // Whether a path of copper and wire runs between two pins.
 pub spec fn Layout.connects(self, a: Int, b: Int) -> Bool {
   0 <= a < @pins.size and 0 <= b < @pins.size and @board.connects(@pins[a].hole, @pins[b].hole)

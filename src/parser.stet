@@ -17,6 +17,8 @@ type Parser {
 }
 
 pub fn parse(text: Str) -> Layout {
+  claim if succeeds { result.is_well_formed() }
+
   lines = lines_of(text)
   first = lines.first() else fail ParseError { line_number: 1, message: "the layout is empty" }
   if first.words != ["board"] {
@@ -40,6 +42,8 @@ pub fn parse(text: Str) -> Layout {
   // Nets are read last, so that they may come before the parts that they name.
   var parser = Parser { layout: Layout { board, parts: [], pins: [], nets: [] } }
   for line in lines[end + 1..].sorted_by(line => line.words[0] == "net") {
+    invariant parser.layout.is_well_formed()
+
     parser.read_statement(line.words) catch e {
       fail ParseError { line_number: line.number, message: e.message }
     }
@@ -63,6 +67,9 @@ fn lines_of(text: Str) -> List<Line> {
 fn mistake(message: Str) -> Mistake { Mistake { message } }
 
 fn Parser.read_statement(edit self, words: [Text]) {
+  proved require @layout.is_well_formed()
+  claim if succeeds { @layout.is_well_formed() }
+
   match words {
     ["part", name, _, ..] => @read_part(name, words[2..])
     ["part", ..] => fail mistake("expected a name and holes, as in 'part R1 A3 D3'")
@@ -101,6 +108,9 @@ fn Parser.read_link(edit self, from: Str, to: Str) {
 }
 
 fn Parser.read_part(edit self, name: Str, details: [Text]) {
+  proved require @layout.is_well_formed()
+  claim if succeeds { @layout.is_well_formed() }
+
   words = details.filter(word => word != "rigid")
   legs_end = words.find_where(word => word == "symmetric") else words.size
   if legs_end == 0 { fail mistake("{name} has no legs") }
@@ -156,11 +166,31 @@ fn Parser.dip_legs(self, first_word: Str, last_word: Str) -> List<Leg> {
 }
 
 fn Parser.add_part(edit self, name: Str, legs: [Leg], is_rigid: Bool) {
+  proved require @layout.is_well_formed()
+  claim if succeeds { @layout.is_well_formed() }
+  claim if succeeds {
+    @layout.pins.size == old @layout.pins.size + legs.size
+      and every i in old @layout.pins.size..@layout.pins.size {
+        @layout.pins[i].twin is none and @layout.pins[i].part == old @layout.parts.size
+      }
+  }
+
   if name.has('=') { fail mistake("a part's name comes before its legs") }
   if @layout.parts.any(part => part.name == name) { fail mistake("there's already a part {name}") }
 
   var part = Part { name, pins: [], is_rigid }
-  for leg in legs {
+  spec before = @layout.pins
+  for at, leg in legs {
+    invariant @layout.pins.size == before.size + at and part.pins.size == at
+    invariant every i in 0..before.size { @layout.pins[i] == before[i] }
+    invariant every i in before.size..@layout.pins.size {
+      @layout.pins[i].twin is none
+        and @layout.pins[i].part == @layout.parts.size
+        and part.pins[i - before.size] == i
+    }
+
+    invariant every i in 0..at { part.pins[i] == before.size + i }
+
     pin_name = "{name}.{leg.name}"
     if @pin_numbers.has(pin_name) { fail mistake("there's already a pin {pin_name}") }
     @pin_numbers[pin_name] = @layout.pins.size
@@ -179,6 +209,9 @@ fn Parser.add_part(edit self, name: Str, legs: [Leg], is_rigid: Bool) {
 }
 
 fn Parser.read_net(edit self, name: Str, pin_names: [Text]) {
+  proved require @layout.is_well_formed()
+  claim if succeeds { @layout.is_well_formed() }
+
   if @pin_numbers.has(name) {
     fail mistake("{name} is a pin, and a net's name comes first")
   }
@@ -189,6 +222,8 @@ fn Parser.read_net(edit self, name: Str, pin_names: [Text]) {
   }
 
   for pin_name in pin_names {
+    invariant @layout.is_well_formed()
+
     number = @pin_numbers.get(pin_name) else fail mistake("no part has a pin {pin_name}")
     if @layout.nets[@layout.pins[number].net] is some(other) {
       fail mistake("{pin_name} is already in net {other}")

@@ -14,6 +14,8 @@ pub data Diagnosis { reversals: List<Reversal>, plan: Plan }
 pub fn Diagnosis.fault_count(self) -> Int { @reversals.size + @plan.findings.size }
 
 pub fn diagnose(layout: Layout) -> Diagnosis {
+  proved require layout.is_well_formed()
+
   // A board never passes unless it's right.
   claim if result.plan.findings.is_empty() { is_wired_right(result.plan.drawn) }
 
@@ -22,7 +24,7 @@ pub fn diagnose(layout: Layout) -> Diagnosis {
 
 // Swapping the legs of symmetric parts changes nothing that's found.
 pub proof fn swaps_are_never_faults(first: Layout, second: Layout) {
-  require differs_by_swaps(first, second)
+  require first.is_well_formed(), differs_by_swaps(first, second)
   claim if diagnose(first) returns a {
     if diagnose(second) returns b { identical(a, b) }
   }
@@ -31,6 +33,8 @@ pub proof fn swaps_are_never_faults(first: Layout, second: Layout) {
 }
 
 fn diagnose_sorted(take layout: Layout) -> Diagnosis {
+  proved require layout.is_well_formed()
+
   reversals = turn_reversed_parts(edit layout)
   orient(edit layout)
 

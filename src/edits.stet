@@ -13,6 +13,7 @@ pub type Edit =
 pub fn edited(layout: Layout, edits: [Edit]) -> Layout {
   // No edit changes what should be connected.
   claim has_same_nets(layout, result)
+  claim if every change in edits { change is not :move_leg(_, _, _) } { result.pins == layout.pins }
 
   var changed = copy layout
   for change in edits {

@@ -32,6 +32,9 @@ spec fn has_middle_of(turn: Turn, a: Hole, b: Hole) -> Bool {
 
 // Turns each reversed part, the clearest case first, since it may be why another looks reversed.
 pub fn turn_reversed_parts(edit layout: Layout) -> List<Reversal> {
+  proved require layout.is_well_formed()
+  claim layout.is_well_formed()
+
   var reversals = List<Reversal>()
   while clearest_reversal(layout, Set.of(reversals.map(done => done.part))) is some(reversal) {
     for turn in reversal.turns { layout.pins[turn.pin].hole = turn.to }

@@ -3,7 +3,7 @@ import graph { UnionFind }
 import ./cutting { Wiring }
 import ./edits { edited }
 import ./holes { Hole }
-import ./layout { Contact, Layout, Pin }
+import ./layout { Contact, Layout, Pin, has_paired_twins }
 import ./tracing { explore, find_path }
 
 // The search tries both ways round for every part of a group, so its time doubles with each part.
@@ -11,11 +11,16 @@ const max_searched_group = 12
 
 data Twins { a: Size, b: Size }
 
+spec fn are_twins(pins: [Pin], parts: [Twins]) -> Bool {
+  every twins in parts { twins.a < pins.size and pins[twins.a].twin == twins.b }
+}
+
 // Forgets which way round the symmetric legs were written, by putting their holes in reading order.
 pub fn with_sorted_legs(layout: Layout) -> Layout {
   claim identical(result, Layout { ..layout, pins: result.pins })
   claim result.pins.size == layout.pins.size
   claim every i in 0..layout.pins.size { result.pins[i] == sorted_leg(layout.pins, i) }
+  claim if has_paired_twins(layout.pins) { differs_by_swaps(layout, result) }
 
   Layout {
     ..layout,
@@ -33,15 +38,17 @@ fn sorted_leg(pins: [Pin], index: Int) -> Pin {
 
 // Whether the layouts differ only in that some symmetric parts have their legs swapped.
 pub spec fn differs_by_swaps(first: Layout, second: Layout) -> Bool {
-  identical(second, Layout { ..first, pins: second.pins })
-    and first.pins.size == second.pins.size
-    and every i in 0..first.pins.size {
-      second.pins[i] == Pin { ..first.pins[i], hole: second.pins[i].hole }
-        and has_same_holes(first.pins, second.pins, i, first.pins[i].twin else i)
-    }
+  identical(second, Layout { ..first, pins: second.pins }) and only_swaps(first.pins, second.pins)
 }
 
-spec fn has_same_holes(first: [Pin], second: [Pin], a: Int, b: Int) -> Bool {
+spec fn only_swaps(first: [Pin], second: [Pin]) -> Bool {
+  first.size == second.size and every i in 0..first.size {
+    second[i] == Pin { ..first[i], hole: second[i].hole }
+      and has_same_holes(first, second, i, first[i].twin else i)
+  }
+}
+
+pub spec fn has_same_holes(first: [Pin], second: [Pin], a: Int, b: Int) -> Bool {
   0 <= a < first.size
     and 0 <= b < first.size
     and first.size == second.size
@@ -59,9 +66,14 @@ pub proof fn sorting_forgets_swaps(first: Layout, second: Layout) {
 // Swaps symmetric legs so that there are as few contacts as it can find. A swap doesn't change
 // which islands have pins, so that gives both the fewest breaks and the fewest shorts.
 pub fn orient(edit layout: Layout) {
+  proved require has_paired_twins(layout.pins)
+  claim differs_by_swaps(old layout, layout)
+
   islands = layout.islands()
   var apart = List<Twins>(), together = List<Twins>()
   for a, pin in layout.pins {
+    invariant are_twins(layout.pins, apart) and are_twins(layout.pins, together)
+
     if pin.twin is some(b) and a < b and pin.net != layout.pins[b].net {
       if islands[a] == islands[b] {
         together.push(Twins { a, b })
@@ -90,9 +102,14 @@ fn Twins.contacts(self, layout: Layout, islands: [Size], is_swapped: Bool) -> [C
 // the right way round gets every vote, and a tie means that both nets hold only parts in parallel,
 // which the tie-break turns alike.
 fn orient_by_votes(edit layout: Layout, parts: [Twins]) {
+  proved require has_paired_twins(layout.pins) and are_twins(layout.pins, parts)
+  claim differs_by_swaps(old layout, layout)
+
   islands = layout.islands()
   votes = layout.possible_contacts(islands)
   for twins in parts {
+    invariant differs_by_swaps(old layout, layout)
+
     [a, b] = twins.contacts(layout, islands, false)
     gain =
       twins.contacts(layout, islands, true).sum(contact => votes[contact]) - votes[a] - votes[b]
@@ -104,6 +121,9 @@ fn orient_by_votes(edit layout: Layout, parts: [Twins]) {
 
 // Votes can mislead on a faulty board, so try every combination for parts that affect each other.
 fn orient_by_search(edit layout: Layout, parts: [Twins]) {
+  proved require has_paired_twins(layout.pins) and are_twins(layout.pins, parts)
+  claim differs_by_swaps(old layout, layout)
+
   islands = layout.islands()
   legs = legs_of(parts)
   var certain = Set<Contact>()
@@ -114,6 +134,8 @@ fn orient_by_search(edit layout: Layout, parts: [Twins]) {
   }
 
   for group in groups_of(layout, islands, parts, certain) {
+    invariant differs_by_swaps(old layout, layout)
+
     if group.size > max_searched_group { continue }
 
     // Bit i of an index says whether to swap the group's part i.
@@ -128,6 +150,8 @@ fn orient_by_search(edit layout: Layout, parts: [Twins]) {
 
     best = costs.find_min_by(cost => cost) else panic("a group has a combination")
     for i, twins in group {
+      invariant differs_by_swaps(old layout, layout)
+
       if has_bit(best, i) { layout.swap_legs(twins.a, twins.b) }
     }
   }
@@ -144,6 +168,10 @@ fn groups_of(
   parts: [Twins],
   certain: Set<Contact>,
 ) -> List<List<Twins>> {
+  claim every group in result {
+    every twins in group { parts.has(twins) }
+  }
+
   var sets = UnionFind.new(), first_part = Map<Contact, Size>()
   for index, twins in parts {
     for is_swapped in [false, true] {
@@ -156,15 +184,27 @@ fn groups_of(
   }
 
   var groups = Map<Size, List<Twins>>()
-  for index, twins in parts { groups.get_or_insert(sets.find(index), []).push(twins) }
+  for index, twins in parts {
+    invariant every _, group in groups {
+      every member in group { parts.has(member) }
+    }
+
+    groups.get_or_insert(sets.find(index), []).push(twins)
+  }
+
   groups.values()
 }
 
 // A part with both legs on one island is shorted either way round. Give each net the leg that's
 // on its side, so that a cut can go between them.
 fn orient_by_distance(edit layout: Layout, parts: [Twins]) {
+  proved require has_paired_twins(layout.pins) and are_twins(layout.pins, parts)
+  claim differs_by_swaps(old layout, layout)
+
   var undecided = legs_of(parts)
   for twins in parts {
+    invariant differs_by_swaps(old layout, layout)
+
     var nets = Map<Hole, Size>()
     for index, pin in layout.pins {
       if not undecided.has(index) { nets[pin.hole] = pin.net }
@@ -200,8 +240,13 @@ fn remoteness(layout: Layout, twins: Twins, nets: Map<Hole, Size>) -> (Int, Int)
 // Distance can mislead, as when parts in parallel have a net to themselves. So if one cut could
 // part the legs without making a break, orient the parts as they'd be with that cut made.
 fn orient_across_cuts(edit layout: Layout, parts: [Twins]) {
+  proved require has_paired_twins(layout.pins) and are_twins(layout.pins, parts)
+  claim differs_by_swaps(old layout, layout)
+
   var trial = copy layout
   for twins in parts {
+    invariant only_swaps(layout.pins, trial.pins)
+
     if with_legs_parted(trial, twins, parts) is some(parted) { trial = parted }
   }
 
@@ -209,6 +254,9 @@ fn orient_across_cuts(edit layout: Layout, parts: [Twins]) {
 }
 
 fn with_legs_parted(layout: Layout, twins: Twins, parts: [Twins]) -> Layout? {
+  proved require has_paired_twins(layout.pins) and are_twins(layout.pins, parts)
+  claim if result is some(parted) { only_swaps(layout.pins, parted.pins) }
+
   path =
     try find_path(layout.board, layout.pins[twins.a].hole, layout.pins[twins.b].hole, _ => true)
   contacts = layout.contact_count(layout.islands())

@@ -9,6 +9,25 @@ pub data Turn { pin: Size, from: Hole, to: Hole }
 
 pub data Reversal { part: Size, turns: List<Turn> }
 
+// Whether the real part could be turned like this, in the holes that it has.
+pub spec fn can_be_made(layout: Layout, reversal: Reversal) -> Bool {
+  opaque
+  reversal.part < layout.parts.size
+    and trades_own_holes(layout, reversal)
+    and (bends_no_leg(layout, reversal)
+      or (not layout.parts[reversal.part].is_rigid and reverses_a_line(layout, reversal)))
+}
+
+// Each turn takes a different leg of the part from where it is, and trades holes with another.
+spec fn trades_own_holes(layout: Layout, reversal: Reversal) -> Bool {
+  reversal.turns.all_distinct(turn => turn.pin) and every turn in reversal.turns {
+    layout.parts[reversal.part].pins.has(turn.pin)
+      and turn.from == layout.pins[turn.pin].hole
+      and turn.from != turn.to
+      and any other in reversal.turns { other.from == turn.to and other.to == turn.from }
+  }
+}
+
 // Whether the part turns as one piece: each leg ends up in one of the part's holes, straight across
 // the same point from where it began. So a leg that doesn't move has to be at that point.
 spec fn bends_no_leg(layout: Layout, reversal: Reversal) -> Bool {
@@ -22,6 +41,31 @@ spec fn bends_no_leg(layout: Layout, reversal: Reversal) -> Bool {
         (any other in reversal.turns { other.pin == pin })
           or has_middle_of(turn, layout.pins[pin].hole, layout.pins[pin].hole)
       }
+  }
+}
+
+// Whether the legs are all on one strip or each on its own, and end up in the opposite order.
+spec fn reverses_a_line(layout: Layout, reversal: Reversal) -> Bool {
+  pins = layout.parts[reversal.part].pins
+  ((every a in pins {
+    every b in pins { layout.pins[a].hole.row == layout.pins[b].hole.row }
+  })
+      or every a in pins {
+        every b in pins { a == b or layout.pins[a].hole.row != layout.pins[b].hole.row }
+      })
+    and every a in pins {
+      every b in pins {
+        not (comes_before(layout.pins[a].hole, layout.pins[b].hole)
+          and comes_before(hole_after(layout, reversal, a), hole_after(layout, reversal, b)))
+      }
+    }
+}
+
+// Where a pin is once the part has been turned.
+pub spec fn hole_after(layout: Layout, reversal: Reversal, pin: Int) -> Hole {
+  match reversal.turns.find_where(turn => turn.pin == pin) {
+    some(at) => reversal.turns[at].to
+    none => layout.pins[pin].hole
   }
 }
 
@@ -45,16 +89,13 @@ pub fn turn_reversed_parts(edit layout: Layout) -> List<Reversal> {
 }
 
 fn clearest_reversal(layout: Layout, turned: Set<Size>) -> Reversal? {
-  claim if result is some(reversal) and layout.parts[reversal.part].is_rigid {
-    bends_no_leg(layout, reversal)
-  }
+  proved require layout.is_well_formed()
+  claim if result is some(reversal) { can_be_made(layout, reversal) }
 
   evidence = Evidence(layout)
   var best: Reversal? = none, best_gain = 0
   for index, part in layout.parts {
-    invariant if best is some(found) and layout.parts[found.part].is_rigid {
-      bends_no_leg(layout, found)
-    }
+    invariant if best is some(found) { can_be_made(layout, found) }
 
     if turned.has(index) or part.pins.any(pin => layout.pins[pin].twin is not none) { continue }
     reversal = half_turn(layout, index) else continue
@@ -69,14 +110,38 @@ fn clearest_reversal(layout: Layout, turned: Set<Size>) -> Reversal? {
   best
 }
 
-// Half a turn takes the first hole in reading order to the last, the second to the last but one,
-// and so on. Returns none if the part wouldn't go back in its holes that way.
+// Returns none if the part wouldn't go back in its holes after half a turn.
 fn half_turn(layout: Layout, part: Size) -> Reversal? {
-  claim if result is some(reversal) and layout.parts[reversal.part].is_rigid {
-    bends_no_leg(layout, reversal)
+  proved require layout.is_well_formed()
+  claim if result is some(reversal) { reversal.part == part and can_be_made(layout, reversal) }
+
+  turns = opposite_holes(layout, part)
+  if not (has_one_middle(turns) or (not layout.parts[part].is_rigid and is_in_line(turns))) {
+    return none
   }
 
-  pins = layout.parts[part].pins.sorted_by(pin => layout.pins[pin].hole)
+  reversal = Reversal { part, turns: without_still_legs(turns) }
+  proof opposite_legs_trade(layout, reversal, turns)
+  prove if has_one_middle(turns) { bends_no_leg(layout, reversal) } by {
+    one_middle_bends_no_leg(layout, reversal, turns)
+  }
+
+  prove if is_in_line(turns) { reverses_a_line(layout, reversal) } by {
+    lines_are_reversed(layout, reversal, turns)
+  }
+
+  reversal
+}
+
+// Half a turn takes the first hole in reading order to the last, the second to the last but one,
+// and so on.
+fn opposite_holes(layout: Layout, part: Size) -> List<Turn> {
+  proved require layout.is_well_formed()
+  claim has_each_leg(layout, part, result) and reverses_order(result)
+
+  pins = layout.parts[part].pins.sorted_by(
+    pin => (layout.pins[pin].hole.row, layout.pins[pin].hole.column)
+  )
   turns = List.filled_by(pins.size, i => {
     Turn {
       pin: pins[i],
@@ -85,31 +150,81 @@ fn half_turn(layout: Layout, part: Size) -> Reversal? {
     }
   })
 
-  if not (has_one_middle(turns) or (not layout.parts[part].is_rigid and is_in_line(turns))) {
-    return none
-  }
-
-  moved = turns.filter(turn => turn.from != turn.to).sorted_by(turn => turn.pin)
-
-  // Sorting loses no leg and adds no hole, and the filter drops only the legs that stay put.
-  spec own = layout.parts[part].pins
-  prove every turn in turns {
-    own.has(turn.pin) and turn.from == layout.pins[turn.pin].hole
-  }
-
-  prove every turn in turns {
-    any pin in own { turn.to == layout.pins[pin].hole }
-  }
-
   prove every i in 0..pins.size { turns[i].pin == pins[i] }
-  prove every pin in own {
-    any turn in turns { turn.pin == pin }
+  prove pins.all_distinct(pin => pin)
+  prove every i in 0..turns.size {
+    turns[turns.size - 1 - i].from == turns[i].to and turns[turns.size - 1 - i].to == turns[i].from
   }
 
-  prove every turn in moved { turns.has(turn) }
-  prove every turn in turns { turn.from == turn.to or moved.has(turn) }
+  turns
+}
 
-  Reversal { part, turns: moved }
+fn without_still_legs(turns: [Turn]) -> List<Turn> {
+  claim are_moves_of(result, turns)
+  claim if turns.all_distinct(turn => turn.pin) { result.all_distinct(turn => turn.pin) }
+
+  turns.filter(turn => turn.from != turn.to).sorted_by(turn => turn.pin)
+}
+
+spec fn has_each_leg(layout: Layout, part: Int, turns: [Turn]) -> Bool {
+  0 <= part < layout.parts.size
+    and turns.all_distinct(turn => turn.pin)
+    and (every turn in turns {
+      layout.parts[part].pins.has(turn.pin)
+        and turn.pin < layout.pins.size
+        and turn.from == layout.pins[turn.pin].hole
+    })
+    and every pin in layout.parts[part].pins {
+      any turn in turns { turn.pin == pin }
+    }
+}
+
+spec fn reverses_order(turns: [Turn]) -> Bool {
+  (every turn in turns {
+    any other in turns { other.from == turn.to and other.to == turn.from }
+  })
+    and every a in turns {
+      every b in turns {
+        not (comes_before(a.from, b.from) and comes_before(a.to, b.to))
+      }
+    }
+}
+
+spec fn comes_before(a: Hole, b: Hole) -> Bool {
+  a.row < b.row or (a.row == b.row and a.column < b.column)
+}
+
+spec fn are_moves_of(moves: [Turn], turns: [Turn]) -> Bool {
+  (every turn in moves { turn.from != turn.to and turns.has(turn) })
+    and every turn in turns { turn.from == turn.to or moves.has(turn) }
+}
+
+proof fn opposite_legs_trade(layout: Layout, reversal: Reversal, turns: [Turn]) {
+  require has_each_leg(layout, reversal.part, turns), reverses_order(turns)
+  require are_moves_of(reversal.turns, turns), reversal.turns.all_distinct(turn => turn.pin)
+  claim trades_own_holes(layout, reversal)
+}
+
+proof fn one_middle_bends_no_leg(layout: Layout, reversal: Reversal, turns: [Turn]) {
+  require has_each_leg(layout, reversal.part, turns), trades_own_holes(layout, reversal)
+  require are_moves_of(reversal.turns, turns)
+  require every a in turns {
+    every b in turns { has_middle_of(a, b.from, b.to) }
+  }
+
+  claim bends_no_leg(layout, reversal)
+}
+
+proof fn lines_are_reversed(layout: Layout, reversal: Reversal, turns: [Turn]) {
+  require has_each_leg(layout, reversal.part, turns), reverses_order(turns)
+  require are_moves_of(reversal.turns, turns)
+  require (every a in turns {
+    every b in turns { a.from.row == b.from.row }
+  }) or turns.all_distinct(turn => turn.from.row)
+
+  claim reverses_a_line(layout, reversal)
+
+  prove every turn in turns { hole_after(layout, reversal, turn.pin) == turn.to }
 }
 
 // Whether every leg crosses the same point, halfway to its new hole. Then none has to be bent.
@@ -123,6 +238,12 @@ fn Turn.doubled_middle(self) -> (Int, Int) { (@from.row + @to.row, @from.column 
 // Legs that are all on one strip, or each on its own, have an order that they can be bent to
 // reverse.
 fn is_in_line(turns: [Turn]) -> Bool {
+  claim if result {
+    (every a in turns {
+      every b in turns { a.from.row == b.from.row }
+    }) or turns.all_distinct(turn => turn.from.row)
+  }
+
   strips = Set.of(turns.map(turn => turn.from.row)).size
   strips == 1 or strips == turns.size
 }

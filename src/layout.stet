@@ -44,6 +44,15 @@ pub spec fn has_paired_twins(pins: [Pin]) -> Bool {
   }
 }
 
+// Whether two layouts are the same, apart from which holes the pins are in.
+pub spec fn differs_only_in_holes(first: Layout, second: Layout) -> Bool {
+  identical(second, Layout { ..first, pins: second.pins })
+    and first.pins.size == second.pins.size
+    and every i in 0..first.pins.size {
+      second.pins[i] == Pin { ..first.pins[i], hole: second.pins[i].hole }
+    }
+}
+
 // Whether a path of copper and wire runs between two pins.
 pub spec fn Layout.connects(self, a: Int, b: Int) -> Bool {
   0 <= a < @pins.size and 0 <= b < @pins.size and @board.connects(@pins[a].hole, @pins[b].hole)

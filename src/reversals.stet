@@ -1,13 +1,32 @@
 // Finds the parts that were put in the wrong way round. A reversed chip makes a dozen shorts and
 // breaks, so it's turned before those are looked for.
+part proofs/reversals
+
 import ./holes { Hole }
-import ./layout { Contact, Layout }
+import ./layout { Contact, Layout, differs_only_in_holes }
 import ./tracing { explore }
 
 // Turning a part takes this pin from one hole to another.
 pub data Turn { pin: Size, from: Hole, to: Hole }
 
 pub data Reversal { part: Size, turns: List<Turn> }
+
+// Whether each reversal is of a different part, which isn't symmetric, can be turned that way from
+// where it was `before`, and has been `after`.
+pub spec fn are_made(before: Layout, reversals: [Reversal], after: Layout) -> Bool {
+  reversals.all_distinct(reversal => reversal.part)
+    and every reversal in reversals { is_made(before, reversal, after) }
+}
+
+spec fn is_made(before: Layout, reversal: Reversal, after: Layout) -> Bool {
+  can_be_made(before, reversal) and every pin in before.parts[reversal.part].pins {
+    before.pins[pin].twin is none and after.pins[pin].hole == hole_after(before, reversal, pin)
+  }
+}
+
+pub spec fn names_part(reversals: [Reversal], part: Int) -> Bool {
+  any reversal in reversals { reversal.part == part }
+}
 
 // Whether the real part could be turned like this, in the holes that it has.
 pub spec fn can_be_made(layout: Layout, reversal: Reversal) -> Bool {
@@ -77,25 +96,60 @@ spec fn has_middle_of(turn: Turn, a: Hole, b: Hole) -> Bool {
 // Turns each reversed part, the clearest case first, since it may be why another looks reversed.
 pub fn turn_reversed_parts(edit layout: Layout) -> List<Reversal> {
   proved require layout.is_well_formed()
-  claim layout.is_well_formed()
+  claim differs_only_in_holes(old layout, layout) and are_made(old layout, result, layout)
+  claim leaves_other_parts(old layout, result, layout)
 
   var reversals = List<Reversal>()
   while clearest_reversal(layout, Set.of(reversals.map(done => done.part))) is some(reversal) {
-    for turn in reversal.turns { layout.pins[turn.pin].hole = turn.to }
+    invariant differs_only_in_holes(old layout, layout) and are_made(old layout, reversals, layout)
+    invariant leaves_other_parts(old layout, reversals, layout)
+
+    spec before = layout
+    prove not names_part(reversals, reversal.part)
+    turn_part(edit layout, reversal)
+    proof one_more_is_made(old layout, before, layout, reversals, reversal)
     reversals.push(reversal)
   }
 
   reversals
 }
 
+pub spec fn leaves_other_parts(before: Layout, reversals: [Reversal], after: Layout) -> Bool {
+  every i in 0..before.pins.size {
+    names_part(reversals, before.pins[i].part) or after.pins[i].hole == before.pins[i].hole
+  }
+}
+
+fn turn_part(edit layout: Layout, reversal: Reversal) {
+  proved require reversal.turns.all_distinct(turn => turn.pin)
+  claim differs_only_in_holes(old layout, layout)
+  claim every pin in 0..layout.pins.size {
+    layout.pins[pin].hole == hole_after(old layout, reversal, pin)
+  }
+
+  for at, turn in reversal.turns {
+    invariant differs_only_in_holes(old layout, layout)
+    invariant every done in reversal.turns[..at] {
+      done.pin < layout.pins.size and layout.pins[done.pin].hole == done.to
+    }
+
+    invariant every pin in 0..layout.pins.size {
+      layout.pins[pin].hole == (old layout).pins[pin].hole
+        or any done in reversal.turns[..at] { done.pin == pin }
+    }
+
+    layout.pins[turn.pin].hole = turn.to
+  }
+}
+
 fn clearest_reversal(layout: Layout, turned: Set<Size>) -> Reversal? {
   proved require layout.is_well_formed()
-  claim if result is some(reversal) { can_be_made(layout, reversal) }
+  claim if result is some(reversal) { may_be_next(layout, turned, reversal) }
 
   evidence = Evidence(layout)
   var best: Reversal? = none, best_gain = 0
   for index, part in layout.parts {
-    invariant if best is some(found) { can_be_made(layout, found) }
+    invariant if best is some(found) { may_be_next(layout, turned, found) }
 
     if turned.has(index) or part.pins.any(pin => layout.pins[pin].twin is not none) { continue }
     reversal = half_turn(layout, index) else continue
@@ -108,6 +162,12 @@ fn clearest_reversal(layout: Layout, turned: Set<Size>) -> Reversal? {
   }
 
   best
+}
+
+spec fn may_be_next(layout: Layout, turned: Set<Size>, reversal: Reversal) -> Bool {
+  can_be_made(layout, reversal)
+    and not turned.has(reversal.part)
+    and every pin in layout.parts[reversal.part].pins { layout.pins[pin].twin is none }
 }
 
 // Returns none if the part wouldn't go back in its holes after half a turn.
@@ -197,34 +257,6 @@ spec fn comes_before(a: Hole, b: Hole) -> Bool {
 spec fn are_moves_of(moves: [Turn], turns: [Turn]) -> Bool {
   (every turn in moves { turn.from != turn.to and turns.has(turn) })
     and every turn in turns { turn.from == turn.to or moves.has(turn) }
-}
-
-proof fn opposite_legs_trade(layout: Layout, reversal: Reversal, turns: [Turn]) {
-  require has_each_leg(layout, reversal.part, turns), reverses_order(turns)
-  require are_moves_of(reversal.turns, turns), reversal.turns.all_distinct(turn => turn.pin)
-  claim trades_own_holes(layout, reversal)
-}
-
-proof fn one_middle_bends_no_leg(layout: Layout, reversal: Reversal, turns: [Turn]) {
-  require has_each_leg(layout, reversal.part, turns), trades_own_holes(layout, reversal)
-  require are_moves_of(reversal.turns, turns)
-  require every a in turns {
-    every b in turns { has_middle_of(a, b.from, b.to) }
-  }
-
-  claim bends_no_leg(layout, reversal)
-}
-
-proof fn lines_are_reversed(layout: Layout, reversal: Reversal, turns: [Turn]) {
-  require has_each_leg(layout, reversal.part, turns), reverses_order(turns)
-  require are_moves_of(reversal.turns, turns)
-  require (every a in turns {
-    every b in turns { a.from.row == b.from.row }
-  }) or turns.all_distinct(turn => turn.from.row)
-
-  claim reverses_a_line(layout, reversal)
-
-  prove every turn in turns { hole_after(layout, reversal, turn.pin) == turn.to }
 }
 
 // Whether every leg crosses the same point, halfway to its new hole. Then none has to be bent.

@@ -1,25 +1,71 @@
 // Checks a layout against its nets.
+part proofs/checker
+
 import ./breaks { report_breaks }
 import ./crowding { report_crowded_holes, report_drilled_holes }
-import ./layout { Layout }
+import ./layout { Layout, differs_only_in_holes }
 import ./plan { Plan }
-import ./reversals { Reversal, turn_reversed_parts }
+import ./reversals {
+  Reversal, are_made, can_be_made, leaves_other_parts, names_part, only_own_legs_matter,
+  turn_reversed_parts,
+}
 import ./rules { Survey, is_wired_right }
 import ./shorts { report_shorts }
-import ./symmetry { differs_by_swaps, orient, sorting_forgets_swaps, with_sorted_legs }
+import ./symmetry {
+  differs_by_swaps, has_same_holes, orient, sorting_forgets_swaps, with_sorted_legs,
+}
 
 // The plan starts from the board as drawn, with the reversed parts turned.
 pub data Diagnosis { reversals: List<Reversal>, plan: Plan }
 
 pub fn Diagnosis.fault_count(self) -> Int { @reversals.size + @plan.findings.size }
 
+// Whether the board that's judged is the one that was written, but for these reversals and the way
+// round of symmetric legs.
+pub spec fn is_judged_as(written: Layout, reversals: [Reversal], judged: Layout) -> Bool {
+  differs_only_in_holes(written, judged)
+    and are_made(written, reversals, judged)
+    and every i, pin in written.pins {
+      names_part(reversals, pin.part)
+        or has_same_holes(written.pins, judged.pins, i, pin.twin else i)
+    }
+}
+
+// Whether every two legs of a rigid part are as far apart as they were, down and across. Symmetric
+// legs are left out, since they only trade names.
+spec fn keeps_rigid_shapes(before: Layout, after: Layout) -> Bool {
+  every a, first in before.pins {
+    every b, second in before.pins {
+      if first.part == second.part
+          and before.parts[first.part].is_rigid
+          and first.twin is none
+          and second.twin is none {
+        (after.pins[a].hole.row - after.pins[b].hole.row).abs()
+            == (first.hole.row - second.hole.row).abs()
+          and (after.pins[a].hole.column - after.pins[b].hole.column).abs()
+            == (first.hole.column - second.hole.column).abs()
+      }
+    }
+  }
+}
+
 pub fn diagnose(layout: Layout) -> Diagnosis {
   proved require layout.is_well_formed()
+  claim is_judged_as(layout, result.reversals, result.plan.drawn)
+  claim keeps_rigid_shapes(layout, result.plan.drawn)
 
   // A board never passes unless it's right.
   claim if result.plan.findings.is_empty() { is_wired_right(result.plan.drawn) }
+  claim if result.fault_count() == 0 {
+    differs_by_swaps(layout, result.plan.drawn) and is_wired_right(result.plan.drawn)
+  }
 
-  diagnose_sorted(with_sorted_legs(layout))
+  sorted = with_sorted_legs(layout)
+  spec swapped = sorted
+  diagnosis = diagnose_sorted(sorted)
+  proof earlier_swaps_keep_turns(layout, swapped, diagnosis.reversals, diagnosis.plan.drawn)
+  proof turns_keep_rigid_shapes(layout, diagnosis.reversals, diagnosis.plan.drawn)
+  diagnosis
 }
 
 // Swapping the legs of symmetric parts changes nothing that's found.
@@ -34,9 +80,12 @@ pub proof fn swaps_are_never_faults(first: Layout, second: Layout) {
 
 fn diagnose_sorted(take layout: Layout) -> Diagnosis {
   proved require layout.is_well_formed()
+  claim is_judged_as(old layout, result.reversals, result.plan.drawn)
 
   reversals = turn_reversed_parts(edit layout)
+  spec turned = layout
   orient(edit layout)
+  proof later_swaps_keep_turns(old layout, reversals, turned, layout)
 
   var plan = Plan(layout)
   report_shorts(edit plan)

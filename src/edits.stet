@@ -1,7 +1,7 @@
 // The changes that a fix is made of.
-import ./board { Cut, Link }
+import ./board { Board, Cut, Link }
 import ./holes { Hole }
-import ./layout { Layout }
+import ./layout { Layout, Pin }
 
 pub type Edit =
   | cut(Cut)
@@ -10,13 +10,61 @@ pub type Edit =
   | remove_link(Link)
   | move_leg(pin: Size, from: Hole, to: Hole)
 
+// Whether making these edits, in order, turns one layout into the other.
+pub spec fn results_from(before: Layout, edits: [Edit], after: Layout) -> Bool {
+  after.parts == before.parts
+    and after.board.rows == before.board.rows
+    and after.board.columns == before.board.columns
+    and (every cut: Cut {
+      after.board.cuts.has(cut) == has_cut_after(before.board, edits, cut)
+    })
+    and after.board.links == links_after(before.board, edits)
+    and after.pins.size == before.pins.size
+    and every i, pin in before.pins {
+      after.pins[i] == Pin { ..pin, hole: leg_after(i, pin.hole, edits) }
+    }
+}
+
+spec fn has_cut_after(board: Board, edits: [Edit], cut: Cut) -> Bool {
+  last = edits.last() else return board.cuts.has(cut)
+  last == :cut(cut)
+    or (last != :restore(cut) and has_cut_after(board, edits[..edits.size - 1], cut))
+}
+
+spec fn links_after(board: Board, edits: [Edit]) -> [Link] {
+  last = edits.last() else return board.links
+  links = links_after(board, edits[..edits.size - 1])
+  match last {
+    :add_link(link) => links + [link]
+    :remove_link(link) => if links.find_where(each => each == link) is some(at) {
+      links.without(at)
+    } else {
+      links
+    }
+    :cut(_) | :restore(_) | :move_leg(_, _, _) => links
+  }
+}
+
+spec fn leg_after(pin: Int, start: Hole, edits: [Edit]) -> Hole {
+  last = edits.last() else return start
+  if last is :move_leg(moved, _, to) and moved == pin {
+    to
+  } else {
+    leg_after(pin, start, edits[..edits.size - 1])
+  }
+}
+
 pub fn edited(layout: Layout, edits: [Edit]) -> Layout {
+  claim results_from(layout, edits, result)
+
   // No edit changes what should be connected.
   claim has_same_nets(layout, result)
   claim if every change in edits { change is not :move_leg(_, _, _) } { result.pins == layout.pins }
 
   var changed = copy layout
-  for change in edits {
+  for at, change in edits {
+    invariant results_from(layout, edits[..at], changed)
+
     match change {
       :cut(cut) => changed.board.cuts.add(cut)
       :restore(cut) => changed.board.cuts.swap_remove(cut)

@@ -1,7 +1,7 @@
 // The findings so far. Other modules look for faults and propose fixes, and this one decides which
 // fixes may be suggested. Each is tried on the board that the earlier ones leave, so they can all
 // be made together.
-import ./edits { Edit, edited, spares_rigid_legs }
+import ./edits { Edit, edited, results_from, spares_rigid_legs }
 import ./holes { Hole }
 import ./layout { Layout }
 import ./rules { Survey, does_no_harm }
@@ -32,18 +32,31 @@ spec fn has_path(layout: Layout, finding: Finding) -> Bool {
     and layout.board.is_path(finding.path, layout.pins[from].hole, layout.pins[to].hole)
 }
 
+// Whether a fix takes the board from one stage to the next, and does no harm on the way.
+spec fn is_safe_step(before: Layout, fix: Fix, after: Layout) -> Bool {
+  :edits(edits) = fix else return identical(before, after)
+  results_from(before, edits, after) and does_no_harm(before, after)
+}
+
 pub type Plan {
   pub readonly drawn: Layout,
   pub readonly current: Survey,  // with every fix so far made
   pub readonly findings: List<Finding> = [],
+  stages: ProofOnly<List<Layout>>,  // the board before each finding's fix, and after the last
 }
+  claim @stages.size == @findings.size + 1
+    and identical(@stages[0], @drawn)
+    and identical(@stages[@findings.size], @current.layout)
+    and every i, finding in @findings { is_safe_step(@stages[i], finding.fix, @stages[i + 1]) }
   claim does_no_harm(@drawn, @current.layout)
   claim shorts_have_paths(@drawn, @findings)
   claim every finding in @findings {
     if finding.fix is :edits(edits) { spares_rigid_legs(@drawn, edits) }
   }
 
-pub fn Plan.new(layout: Layout) -> Plan { Plan { drawn: layout, current: Survey(layout) } }
+pub fn Plan.new(layout: Layout) -> Plan {
+  Plan { drawn: layout, current: Survey(layout), stages: proof_only([layout]) }
+}
 
 // Returns the board that these edits would leave, or none if they'd do harm.
 pub fn Plan.preview(self, edits: [Edit]) -> Survey? {
@@ -68,6 +81,7 @@ pub fn Plan.suggest(edit self, fault: Fault, edits: [Edit]) -> Bool {
   after = @preview(edits) else return false
   @findings.push(finding_of(@drawn, fault, :edits(edits)))
   @current = after
+  @stages = proof_only(@stages + [@current.layout])
   true
 }
 
@@ -93,6 +107,7 @@ pub fn Plan.note(edit self, fault: Fault, fix: Fix) {
   proved require fix is not :edits(_)
 
   @findings.push(finding_of(@drawn, fault, fix))
+  @stages = proof_only(@stages + [@current.layout])
 }
 
 spec fn adds_one(before: [Finding], after: [Finding], fault: Fault, fix: Fix) -> Bool {

@@ -1,6 +1,6 @@
 // Reports each piece of a net that's cut off from the rest, with the smallest fix that we can find.
 import ./board { Cut }
-import ./edits { Edit }
+import ./edits { Edit, are_workable }
 import ./layout { Layout }
 import ./plan { Plan }
 import ./room { Room, max_moved_legs, moves_to }
@@ -32,6 +32,8 @@ fn closest_pins(layout: Layout, firsts: [Size], seconds: [Size]) -> (Size, Size)
 
 // The likeliest mistakes come first.
 fn ways_to_join(plan: Plan, a: Size, b: Size) -> List<List<Edit>> {
+  claim are_workable(plan.current.layout, result)
+
   survey = plan.current
   room = Room(survey.layout)
   var ways = List<List<Edit>>()

@@ -1,7 +1,7 @@
 // Reports the holes that can't be soldered: those that are drilled out, or hold more than one
 // thing.
 import ./board { Cut, Link }
-import ./edits { Edit }
+import ./edits { Edit, are_workable, is_workable }
 import ./holes { Hole }
 import ./layout { Layout }
 import ./plan { Plan }
@@ -41,6 +41,8 @@ fn drilled_in_use(layout: Layout) -> List<Hole> {
 }
 
 fn ways_to_keep_copper(layout: Layout, hole: Hole) -> List<List<Edit>> {
+  claim are_workable(layout, result)
+
   board = layout.board
   var ways: List<List<Edit>> = [[:restore(:drill(hole))]]
   for left in [hole.left(), hole] {
@@ -71,6 +73,8 @@ fn crowded_holes(layout: Layout) -> List<Hole> {
 
 // Moves all but one of a hole's occupants along its strip. Links are the first to go.
 fn spread_out(layout: Layout, hole: Hole) -> List<Edit>? {
+  claim if result is some(edits) { is_workable(layout, edits) }
+
   found = layout.occupants()[hole]
   var free = free_along_strip(layout, hole).sorted_by(other => -other.distance(hole))
   var edits = List<Edit>()

@@ -85,6 +85,47 @@ pub spec fn has_same_nets(before: Layout, after: Layout) -> Bool {
     and every i in 0..before.pins.size { before.pins[i].net == after.pins[i].net }
 }
 
-pub fn spares_rigid_legs(layout: Layout, edits: [Edit]) -> Bool {
-  edits.all(change => if change is :move_leg(pin, _, _) { layout.can_bend(pin) } else { true })
+// Whether an edit only takes copper or wire off the board.
+pub spec fn takes_away(change: Edit) -> Bool { change is :cut(_) | :remove_link(_) }
+
+// What every search has to prove of a fix, before the plan will try it.
+pub spec fn is_workable(layout: Layout, edits: [Edit]) -> Bool { spares_rigid_legs(layout, edits) }
+
+pub spec fn are_workable(layout: Layout, ways: [List<Edit>]) -> Bool {
+  every edits in ways { is_workable(layout, edits) }
+}
+
+pub spec fn spares_rigid_legs(layout: Layout, edits: [Edit]) -> Bool {
+  every change in edits {
+    if change is :move_leg(pin, _, _) { not layout.is_rigid_leg(pin) }
+  }
+}
+
+// Whether the parts are the same, with each leg of a rigid one in the same hole.
+pub spec fn has_same_rigid_parts(before: Layout, after: Layout) -> Bool {
+  after.parts == before.parts
+    and after.pins.size == before.pins.size
+    and every i, pin in before.pins {
+      after.pins[i] == Pin { ..pin, hole: after.pins[i].hole }
+        and (after.pins[i].hole == pin.hole or not before.is_rigid_leg(i))
+    }
+}
+
+proof fn unnamed_legs_stay(pin: Int, start: Hole, edits: [Edit]) {
+  require every change in edits {
+    if change is :move_leg(moved, _, _) { moved != pin }
+  }
+
+  claim leg_after(pin, start, edits) == start
+}
+
+pub proof fn rigid_parts_stay(before: Layout, edits: [Edit], after: Layout) {
+  require results_from(before, edits, after), spares_rigid_legs(before, edits)
+  claim has_same_rigid_parts(before, after)
+
+  prove every i, pin in before.pins {
+    if before.is_rigid_leg(i) { after.pins[i].hole == pin.hole }
+  } by {
+    unnamed_legs_stay(i, pin.hole, edits)
+  }
 }

@@ -68,7 +68,15 @@ pub fn Layout.islands(self) -> List<Size> {
   islands_of(@board, @pins.map(pin => pin.hole))
 }
 
-pub fn Layout.can_bend(self, pin: Size) -> Bool { not @parts[@pins[pin].part].is_rigid }
+pub spec fn Layout.is_rigid_leg(self, pin: Int) -> Bool {
+  @pins.get(pin) is some(leg) and @parts.get(leg.part) is some(part) and part.is_rigid
+}
+
+pub fn Layout.can_bend(self, pin: Size) -> Bool {
+  claim result == not @is_rigid_leg(pin)
+
+  not @parts[@pins[pin].part].is_rigid
+}
 
 pub fn Layout.swap_legs(edit self, a: Size, b: Size) {
   (hole_a, hole_b) = (@pins[a].hole, @pins[b].hole)

@@ -1,7 +1,10 @@
 // The findings so far. Other modules look for faults and propose fixes, and this one decides which
 // fixes may be suggested. Each is tried on the board that the earlier ones leave, so they can all
 // be made together.
-import ./edits { Edit, edited, results_from, spares_rigid_legs }
+import ./edits {
+  Edit, are_workable, edited, has_same_rigid_parts, is_workable, results_from, rigid_parts_stay,
+  spares_rigid_legs,
+}
 import ./holes { Hole }
 import ./layout { Layout }
 import ./rules { Survey, does_no_harm }
@@ -50,11 +53,14 @@ pub type Plan {
     and every i, finding in @findings { is_safe_step(@stages[i], finding.fix, @stages[i + 1]) }
   claim does_no_harm(@drawn, @current.layout)
   claim shorts_have_paths(@drawn, @findings)
+  claim @drawn.is_well_formed() and has_same_rigid_parts(@drawn, @current.layout)
   claim every finding in @findings {
     if finding.fix is :edits(edits) { spares_rigid_legs(@drawn, edits) }
   }
 
 pub fn Plan.new(layout: Layout) -> Plan {
+  proved require layout.is_well_formed()
+
   Plan { drawn: layout, current: Survey(layout), stages: proof_only([layout]) }
 }
 
@@ -69,6 +75,7 @@ pub fn Plan.preview(self, edits: [Edit]) -> Survey? {
 
 // Reports a fault with these edits as its fix, unless they'd do harm.
 pub fn Plan.suggest(edit self, fault: Fault, edits: [Edit]) -> Bool {
+  proved require is_workable(@current.layout, edits)
   claim result == does_no_harm(old @current.layout, edited(old @current.layout, edits))
   claim if result {
     identical(@current.layout, edited(old @current.layout, edits))
@@ -77,8 +84,8 @@ pub fn Plan.suggest(edit self, fault: Fault, edits: [Edit]) -> Bool {
     identical(self, old self)
   }
 
-  if not spares_rigid_legs(@drawn, edits) { panic("no search proposes to bend a rigid leg") }
   after = @preview(edits) else return false
+  proof rigid_parts_stay(@current.layout, edits, after.layout)
   @findings.push(finding_of(@drawn, fault, :edits(edits)))
   @current = after
   @stages = proof_only(@stages + [@current.layout])
@@ -88,6 +95,8 @@ pub fn Plan.suggest(edit self, fault: Fault, edits: [Edit]) -> Bool {
 // Suggests the first of these fixes that does no harm and leaves the fault's pins as they should
 // be, if there is one.
 pub fn Plan.suggest_first(edit self, fault: Fault, fixes: [List<Edit>]) -> Bool {
+  proved require are_workable(@current.layout, fixes)
+
   for edits in fixes {
     after = @preview(edits) else continue
     is_enough = match fault {

@@ -1,4 +1,5 @@
 import ./helpers { at, layout_of, names }
+import ./room { moves_to }
 
 test "of two cuts that are each safe alone, only the first is accepted" {
   var plan =
@@ -11,6 +12,6 @@ test "of two cuts that are each safe alone, only the first is accepted" {
 
 test "only the legs of a part that isn't rigid may be moved" {
   layout = layout_of("...", "part R A1; part J A2 rigid")
-  expect spares_rigid_legs(layout, [:move_leg(0, at("A1"), at("A3")), :cut(:knife(at("A2")))])
-  expect not spares_rigid_legs(layout, [:cut(:knife(at("A1"))), :move_leg(1, at("A2"), at("A3"))])
+  expect moves_to(layout, [0], [at("A3")]) == [Edit.move_leg(0, at("A1"), at("A3"))]
+  expect moves_to(layout, [1], [at("A3")]) is none
 }

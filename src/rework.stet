@@ -1,6 +1,6 @@
 // Fixes for a short that a single cut can't clear, or that comes from a leg in the wrong hole.
 import ./cutting { Stretch, Wiring }
-import ./edits { Edit, edited }
+import ./edits { Edit, are_workable, edited, is_workable, takes_away }
 import ./layout { Layout }
 import ./room { Room, covered_holes, max_moved_legs, moves_to, taken_holes }
 import ./rules { Survey }
@@ -11,6 +11,9 @@ const max_cuts = 4
 // Ways to put a leg that's strayed from the rest of its net back: it may be crossed with another
 // leg of its part, or have just missed its strip.
 pub fn ways_to_return(survey: Survey, pin: Size) -> List<List<Edit>> {
+  proved require survey.layout.is_well_formed()
+  claim are_workable(survey.layout, result)
+
   layout = survey.layout
   mates = distant_mates(survey, pin)
   if mates.is_empty() or survey.piece_of(pin).size > 1 or not layout.can_bend(pin) { return [] }
@@ -31,6 +34,8 @@ pub fn ways_to_return(survey: Survey, pin: Size) -> List<List<Edit>> {
 
 // Ways to take a pin's net off the island that the pin is on.
 pub fn ways_to_evict(survey: Survey, pin: Size) -> List<List<Edit>> {
+  claim are_workable(survey.layout, result)
+
   ways_to_move(survey, pin)
     + ways_to_step_aside(survey.layout, pin)
     + [false, true].filter_map(is_tight => cut_and_bridge(survey, pin, is_tight))
@@ -44,6 +49,8 @@ fn distant_mates(survey: Survey, pin: Size) -> List<Size> {
 
 // The legs could go to another piece of their net, or to the nearest copper that nothing uses.
 fn ways_to_move(survey: Survey, pin: Size) -> List<List<Edit>> {
+  claim are_workable(survey.layout, result)
+
   layout = survey.layout
   piece = survey.piece_of(pin)
   if piece.size > max_moved_legs or not piece.all(leg => layout.can_bend(leg)) { return [] }
@@ -56,6 +63,8 @@ fn ways_to_move(survey: Survey, pin: Size) -> List<List<Edit>> {
 
 // A leg that shares a hole with another net could go to the next hole, with a cut between the two.
 fn ways_to_step_aside(layout: Layout, pin: Size) -> List<List<Edit>> {
+  claim are_workable(layout, result)
+
   if not layout.can_bend(pin) { return [] }
   from = layout.pins[pin].hole
   taken = taken_holes(layout)
@@ -72,6 +81,8 @@ fn ways_to_step_aside(layout: Layout, pin: Size) -> List<List<Edit>> {
 // Cuts the pin's net free of all that it touches on its island, and bridges whatever those cuts
 // would separate. The links are listed first, so that no cut separates anything even for a moment.
 fn cut_and_bridge(survey: Survey, pin: Size, is_tight: Bool) -> List<Edit>? {
+  claim if result is some(edits) { is_workable(survey.layout, edits) }
+
   cuts = try cuts_around(survey, survey.piece_of(pin), is_tight)
   var trial = Survey(edited(survey.layout, cuts)), links = List<Edit>()
   var first_of_piece = Map<(Size, Size), Size>()
@@ -88,6 +99,10 @@ fn cut_and_bridge(survey: Survey, pin: Size, is_tight: Bool) -> List<Edit>? {
 }
 
 fn cuts_around(survey: Survey, piece: [Size], is_tight: Bool) -> List<Edit>? {
+  claim if result is some(cuts) {
+    every cut in cuts { takes_away(cut) }
+  }
+
   var cuts = List<Edit>(), trial = copy survey.layout
   for (inner, outer) in Wiring(survey.layout).touched_by(piece) {
     loop {

@@ -1,6 +1,6 @@
 // Finds free holes for a new link or a moved leg.
 import ./board { Link }
-import ./edits { Edit }
+import ./edits { Edit, is_workable }
 import ./holes { Hole }
 import ./islands { islands_of }
 import ./layout { Layout, Part }
@@ -35,12 +35,14 @@ fn holes_under(layout: Layout, part: Part) -> List<Hole> {
 }
 
 pub type Room {
-  layout: read Layout,
+  pub readonly layout: read Layout,
   islands: List<Size>,          // of every hole, in reading order
   free: Map<Size, List<Hole>>,  // by island
 }
 
 pub fn Room.new(layout: Layout) -> Room {
+  claim identical(result.layout, layout)
+
   board = layout.board
   holes = List.filled_by(board.rows * board.columns, i => Hole {
     row: i / board.columns,
@@ -86,6 +88,8 @@ pub fn Room.spare_copper(self, near: Hole, count: Size) -> List<Hole>? {
 // The shortest link that would join two pins. A link straight across the strips is the easiest to
 // fit, so it's preferred to any other.
 pub fn Room.link(self, a: Size, b: Size) -> Edit? {
+  claim if result is some(change) { change is :add_link(_) }
+
   near = @layout.pins[b].hole
   options = @free_with(a).filter_map(from => {
     Link { from, to: try @free_with(b).min_by(to => link_cost(from, to)) }
@@ -101,6 +105,8 @@ const max_reach = 5
 
 // Moves each pin to the nearest of these holes, if the legs bend and enough holes are within reach.
 pub fn moves_to(layout: Layout, pins: [Size], holes: [Hole]) -> List<Edit>? {
+  claim if result is some(moves) { is_workable(layout, moves) }
+
   var left = copy holes, moves = List<Edit>()
   for pin in pins {
     if not layout.can_bend(pin) { return none }
@@ -118,6 +124,8 @@ const max_slip = 2
 
 // Moves a leg that just missed the island of `mate` onto it.
 pub fn Room.nudge(self, pin: Size, mate: Size) -> List<Edit>? {
+  claim if result is some(moves) { is_workable(@layout, moves) }
+
   from = @layout.pins[pin].hole
   moves_to(@layout, [pin], @free_with(mate).filter(hole => hole.distance(from) <= max_slip))
 }

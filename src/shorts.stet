@@ -1,6 +1,6 @@
 // Reports each short, with the smallest fix that we can find for it.
 import ./cutting { Wiring }
-import ./edits { Edit, edited }
+import ./edits { Edit, edited, takes_away }
 import ./layout { Layout }
 import ./plan { Plan }
 import ./rework { ways_to_evict, ways_to_return }
@@ -48,6 +48,8 @@ fn part_simply(edit plan: Plan, a: Size, b: Size) {
 
 // Prefers a cut that parts the pins to one that only opens a loop.
 fn best_cut(plan: Plan, a: Size, b: Size) -> Edit? {
+  claim if result is some(cut) { takes_away(cut) }
+
   wiring = Wiring(plan.current.layout)
   var opens_loop: Edit? = none
   for stretch in wiring.stretches_between(a, b) {

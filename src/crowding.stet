@@ -79,6 +79,8 @@ fn spread_out(layout: Layout, hole: Hole) -> List<Edit>? {
   var free = free_along_strip(layout, hole).sorted_by(other => -other.distance(hole))
   var edits = List<Edit>()
   for link in if found.pins.is_empty() { found.links[1..] } else { found.links } {
+    invariant layout.are_uncovered(free) and is_workable(layout, edits)
+
     moved = Link { from: link.other_end(hole), to: try free.pop() }
     edits += [:add_link(moved), :remove_link(link)]
   }
@@ -89,6 +91,8 @@ fn spread_out(layout: Layout, hole: Hole) -> List<Edit>? {
 }
 
 fn free_along_strip(layout: Layout, hole: Hole) -> List<Hole> {
+  claim layout.are_uncovered(result)
+
   var left = hole, right = hole
   while layout.board.has_copper_after(left.left()) { left = left.left() }
   while layout.board.has_copper_after(right) { right = right.right() }

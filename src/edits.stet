@@ -89,7 +89,9 @@ pub spec fn has_same_nets(before: Layout, after: Layout) -> Bool {
 pub spec fn takes_away(change: Edit) -> Bool { change is :cut(_) | :remove_link(_) }
 
 // What every search has to prove of a fix, before the plan will try it.
-pub spec fn is_workable(layout: Layout, edits: [Edit]) -> Bool { spares_rigid_legs(layout, edits) }
+pub spec fn is_workable(layout: Layout, edits: [Edit]) -> Bool {
+  spares_rigid_legs(layout, edits) and spares_covered_holes(layout, edits)
+}
 
 pub spec fn are_workable(layout: Layout, ways: [List<Edit>]) -> Bool {
   every edits in ways { is_workable(layout, edits) }
@@ -98,6 +100,25 @@ pub spec fn are_workable(layout: Layout, ways: [List<Edit>]) -> Bool {
 pub spec fn spares_rigid_legs(layout: Layout, edits: [Edit]) -> Bool {
   every change in edits {
     if change is :move_leg(pin, _, _) { not layout.is_rigid_leg(pin) }
+  }
+}
+
+// Whether nothing is put in a hole under a rigid part. A fix moves one end of a link by adding a
+// new link and removing the old one, and the end that stays put may be anywhere.
+pub spec fn spares_covered_holes(layout: Layout, edits: [Edit]) -> Bool {
+  every change in edits {
+    match change {
+      :move_leg(_, _, to) => not layout.is_covered(to)
+      :add_link(link) => not layout.is_covered(link.to)
+        and (not layout.is_covered(link.from) or removes_link_at(edits, link.from))
+      :cut(_) | :restore(_) | :remove_link(_) => true
+    }
+  }
+}
+
+spec fn removes_link_at(edits: [Edit], end: Hole) -> Bool {
+  any change in edits {
+    change is :remove_link(link) and (link.from == end or link.to == end)
   }
 }
 
@@ -128,4 +149,9 @@ pub proof fn rigid_parts_stay(before: Layout, edits: [Edit], after: Layout) {
   } by {
     unnamed_legs_stay(i, pin.hole, edits)
   }
+}
+
+pub proof fn covered_holes_stay(before: Layout, after: Layout) {
+  require before.is_well_formed(), has_same_rigid_parts(before, after)
+  claim every hole: Hole { after.is_covered(hole) == before.is_covered(hole) }
 }

@@ -72,6 +72,24 @@ pub spec fn Layout.is_rigid_leg(self, pin: Int) -> Bool {
   @pins.get(pin) is some(leg) and @parts.get(leg.part) is some(part) and part.is_rigid
 }
 
+// Whether a hole is under a rigid part.
+pub spec fn Layout.is_covered(self, hole: Hole) -> Bool {
+  any part in @parts { part.is_rigid and @lies_over(part, hole) }
+}
+
+// Whether the part has a leg level with the hole, or beyond it, in each of the four directions.
+pub spec fn Layout.lies_over(self, part: Part, hole: Hole) -> Bool {
+  opaque
+  (any leg in part.pins { leg < @pins.size and @pins[leg].hole.row <= hole.row })
+    and (any leg in part.pins { leg < @pins.size and @pins[leg].hole.row >= hole.row })
+    and (any leg in part.pins { leg < @pins.size and @pins[leg].hole.column <= hole.column })
+    and (any leg in part.pins { leg < @pins.size and @pins[leg].hole.column >= hole.column })
+}
+
+pub spec fn Layout.are_uncovered(self, holes: [Hole]) -> Bool {
+  every hole in holes { not @is_covered(hole) }
+}
+
 pub fn Layout.can_bend(self, pin: Size) -> Bool {
   claim result == not @is_rigid_leg(pin)
 

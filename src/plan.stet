@@ -2,8 +2,8 @@
 // fixes may be suggested. Each is tried on the board that the earlier ones leave, so they can all
 // be made together.
 import ./edits {
-  Edit, are_workable, edited, has_same_rigid_parts, is_workable, results_from, rigid_parts_stay,
-  spares_rigid_legs,
+  Edit, are_workable, covered_holes_stay, edited, has_same_rigid_parts, is_workable, results_from,
+  rigid_parts_stay, spares_covered_holes, spares_rigid_legs,
 }
 import ./holes { Hole }
 import ./layout { Layout }
@@ -55,7 +55,9 @@ pub type Plan {
   claim shorts_have_paths(@drawn, @findings)
   claim @drawn.is_well_formed() and has_same_rigid_parts(@drawn, @current.layout)
   claim every finding in @findings {
-    if finding.fix is :edits(edits) { spares_rigid_legs(@drawn, edits) }
+    if finding.fix is :edits(edits) {
+      spares_rigid_legs(@drawn, edits) and spares_covered_holes(@drawn, edits)
+    }
   }
 
 pub fn Plan.new(layout: Layout) -> Plan {
@@ -85,6 +87,7 @@ pub fn Plan.suggest(edit self, fault: Fault, edits: [Edit]) -> Bool {
   }
 
   after = @preview(edits) else return false
+  proof covered_holes_stay(@drawn, @current.layout)
   proof rigid_parts_stay(@current.layout, edits, after.layout)
   @findings.push(finding_of(@drawn, fault, :edits(edits)))
   @current = after

@@ -87,6 +87,9 @@ fn cut_and_bridge(survey: Survey, pin: Size, is_tight: Bool) -> List<Edit>? {
   var trial = Survey(edited(survey.layout, cuts)), links = List<Edit>()
   var first_of_piece = Map<(Size, Size), Size>()
   for index, each in survey.layout.pins {
+    invariant trial.layout.pins == survey.layout.pins and trial.layout.parts == survey.layout.parts
+    invariant is_workable(survey.layout, links)
+
     first = first_of_piece.get_or_insert((each.net, survey.islands[index]), index)
     if not trial.connects(first, index) {
       link = try Room(trial.layout).link(first, index)

@@ -7,6 +7,10 @@ import ./layout { Layout, Part }
 
 // The holes that a fix can't use: those with something in them, and those under a rigid part.
 pub fn taken_holes(layout: Layout) -> Set<Hole> {
+  claim every hole: Hole {
+    if layout.is_covered(hole) { result.has(hole) }
+  }
+
   var taken = covered_holes(layout)
   taken.extend(layout.pins.map(pin => pin.hole))
   for link in layout.board.links { taken.extend([link.from, link.to]) }
@@ -15,8 +19,18 @@ pub fn taken_holes(layout: Layout) -> Set<Hole> {
 
 // The holes that are under a rigid part.
 pub fn covered_holes(layout: Layout) -> Set<Hole> {
+  claim every hole: Hole {
+    if layout.is_covered(hole) { result.has(hole) }
+  }
+
   var covered = Set<Hole>()
-  for part in layout.parts {
+  for at, part in layout.parts {
+    invariant every done in layout.parts[..at] {
+      every hole: Hole {
+        if done.is_rigid and layout.lies_over(done, hole) { covered.has(hole) }
+      }
+    }
+
     if part.is_rigid { covered.extend(holes_under(layout, part)) }
   }
 
@@ -24,11 +38,50 @@ pub fn covered_holes(layout: Layout) -> Set<Hole> {
 }
 
 fn holes_under(layout: Layout, part: Part) -> List<Hole> {
+  claim every hole: Hole {
+    if layout.lies_over(part, hole) { result.has(hole) }
+  }
+
   rows = part.pins.map(pin => layout.pins[pin].hole.row).sorted()
   columns = part.pins.map(pin => layout.pins[pin].hole.column).sorted()
+  prove every leg in part.pins { rows[0] <= layout.pins[leg].hole.row <= rows[rows.size - 1] }
+  prove every leg in part.pins {
+    columns[0] <= layout.pins[leg].hole.column <= columns[columns.size - 1]
+  }
+
+  holes_between(
+    Hole { row: rows[0], column: columns[0] },
+    Hole { row: rows[rows.size - 1], column: columns[columns.size - 1] },
+  )
+}
+
+// The rectangle that has these two corners.
+fn holes_between(first: Hole, last: Hole) -> List<Hole> {
+  claim every hole: Hole {
+    if first.row <= hole.row <= last.row and first.column <= hole.column <= last.column {
+      result.has(hole)
+    }
+  }
+
   var holes = List<Hole>()
-  for row in rows[0]..=rows[rows.size - 1] {
-    for column in columns[0]..=columns[columns.size - 1] { holes.push(Hole { row, column }) }
+  for row in first.row..last.row + 1 {
+    invariant every hole: Hole {
+      if first.row <= hole.row < row and first.column <= hole.column <= last.column {
+        holes.has(hole)
+      }
+    }
+
+    for column in first.column..last.column + 1 {
+      invariant every hole: Hole {
+        if first.row <= hole.row
+            and first.column <= hole.column <= last.column
+            and (hole.row < row or (hole.row == row and hole.column < column)) {
+          holes.has(hole)
+        }
+      }
+
+      holes.push(Hole { row, column })
+    }
   }
 
   holes
@@ -39,6 +92,7 @@ pub type Room {
   islands: List<Size>,          // of every hole, in reading order
   free: Map<Size, List<Hole>>,  // by island
 }
+  claim every _, holes in @free { @layout.are_uncovered(holes) }
 
 pub fn Room.new(layout: Layout) -> Room {
   claim identical(result.layout, layout)
@@ -53,6 +107,8 @@ pub fn Room.new(layout: Layout) -> Room {
   taken = taken_holes(layout)
   var free = Map<Size, List<Hole>>()
   for i, hole in holes {
+    invariant every _, found in free { layout.are_uncovered(found) }
+
     if not (taken.has(hole) or board.is_drilled(hole)) {
       free.get_or_insert(islands[i], []).push(hole)
     }
@@ -75,11 +131,15 @@ pub fn Room.island_of_pin(self, pin: Size) -> Size {
 
 // The free holes that are connected to a pin.
 pub fn Room.free_with(self, pin: Size) -> [Hole] {
+  claim @layout.are_uncovered(result)
+
   if @free.get(@island_of_pin(pin)) is some(holes) { holes } else { [] }
 }
 
 // The free holes of the nearest island that has no pin on it, and room for `count`.
 pub fn Room.spare_copper(self, near: Hole, count: Size) -> List<Hole>? {
+  claim if result is some(holes) { @layout.are_uncovered(holes) }
+
   used = Set.of(List.filled_by(@layout.pins.size, pin => @island_of_pin(pin)))
   spare = @free.filter((island, holes) => holes.size >= count and not used.has(island)).values()
   spare.min_by(holes => holes.map(hole => hole.distance(near)).sorted())
@@ -88,7 +148,11 @@ pub fn Room.spare_copper(self, near: Hole, count: Size) -> List<Hole>? {
 // The shortest link that would join two pins. A link straight across the strips is the easiest to
 // fit, so it's preferred to any other.
 pub fn Room.link(self, a: Size, b: Size) -> Edit? {
-  claim if result is some(change) { change is :add_link(_) }
+  claim if result is some(change) {
+    change is :add_link(link)
+      and not @layout.is_covered(link.from)
+      and not @layout.is_covered(link.to)
+  }
 
   near = @layout.pins[b].hole
   options = @free_with(a).filter_map(from => {
@@ -105,10 +169,13 @@ const max_reach = 5
 
 // Moves each pin to the nearest of these holes, if the legs bend and enough holes are within reach.
 pub fn moves_to(layout: Layout, pins: [Size], holes: [Hole]) -> List<Edit>? {
+  proved require layout.are_uncovered(holes)
   claim if result is some(moves) { is_workable(layout, moves) }
 
   var left = copy holes, moves = List<Edit>()
   for pin in pins {
+    invariant layout.are_uncovered(left) and is_workable(layout, moves)
+
     if not layout.can_bend(pin) { return none }
     from = layout.pins[pin].hole
     nearest = try left.find_min_by(hole => hole.distance(from))

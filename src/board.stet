@@ -84,3 +84,21 @@ pub proof fn connections_chain(board: Board, a: Hole, b: Hole, c: Hole) {
     paths_connect(board, first.holes + second.holes[1..], a, c)
   }
 }
+
+// Whether this board has all the copper and wire that the other has.
+pub spec fn Board.includes(self, other: Board) -> Bool {
+  @rows == other.rows
+    and @columns == other.columns
+    and (every cut: Cut { other.cuts.has(cut) or not @cuts.has(cut) })
+    and every link in other.links { @links.has(link) }
+}
+
+pub proof fn more_copper_keeps_connections(more: Board, less: Board, from: Hole, to: Hole) {
+  require more.includes(less), less.connects(from, to)
+  claim more.connects(from, to)
+  prove every trail: Trail {
+    if less.is_path(trail.holes, from, to) { more.connects(from, to) }
+  } by {
+    paths_connect(more, trail.holes, from, to)
+  }
+}

@@ -87,7 +87,9 @@ test "no cut makes a break, no fix does harm, and together the fixes mend the bo
     before = errors_of(layout)
     for change in edits {
       make_edit(edit layout, change)
-      if change is :cut(_) { expect before.breaks.has_all(errors_of(layout).breaks) }
+      if change is :cut(_) | :remove_link(_) {
+        expect before.breaks.has_all(errors_of(layout).breaks)
+      }
     }
 
     after = errors_of(layout)

@@ -90,11 +90,18 @@ pub spec fn takes_away(change: Edit) -> Bool { change is :cut(_) | :remove_link(
 
 // What every search has to prove of a fix, before the plan will try it.
 pub spec fn is_workable(layout: Layout, edits: [Edit]) -> Bool {
-  spares_rigid_legs(layout, edits) and spares_covered_holes(layout, edits)
+  spares_rigid_legs(layout, edits) and spares_covered_holes(layout, edits) and has_cuts_last(edits)
 }
 
 pub spec fn are_workable(layout: Layout, ways: [List<Edit>]) -> Bool {
   every edits in ways { is_workable(layout, edits) }
+}
+
+// Whether all that's added or moved comes before the first cut.
+pub spec fn has_cuts_last(edits: [Edit]) -> Bool {
+  every i in 0..edits.size {
+    every j in i..edits.size { edits[i] is not :cut(_) or takes_away(edits[j]) }
+  }
 }
 
 pub spec fn spares_rigid_legs(layout: Layout, edits: [Edit]) -> Bool {
@@ -154,4 +161,38 @@ pub proof fn rigid_parts_stay(before: Layout, edits: [Edit], after: Layout) {
 pub proof fn covered_holes_stay(before: Layout, after: Layout) {
   require before.is_well_formed(), has_same_rigid_parts(before, after)
   claim every hole: Hole { after.is_covered(hole) == before.is_covered(hole) }
+}
+
+// If the edits after the first `count` only take away, they add no cut or link and move no leg.
+proof fn late_edits_add_nothing(before: Layout, edits: [Edit], count: Int) {
+  require 0 <= count <= edits.size, every i in count..edits.size { takes_away(edits[i]) }
+  claim every cut: Cut {
+    has_cut_after(before.board, edits, cut) or not has_cut_after(before.board, edits[..count], cut)
+  }
+
+  claim every link in links_after(before.board, edits) {
+    links_after(before.board, edits[..count]).has(link)
+  }
+
+  claim every i, pin in before.pins {
+    leg_after(i, pin.hole, edits) == leg_after(i, pin.hole, edits[..count])
+  }
+
+  if count < edits.size {
+    late_edits_add_nothing(before, edits[..edits.size - 1], count)
+  }
+}
+
+pub proof fn last_cuts_only_take_away(
+  before: Layout,
+  edits: [Edit],
+  at: Int,
+  partway: Layout,
+  after: Layout,
+) {
+  require has_cuts_last(edits), 0 <= at < edits.size, edits[at] is :cut(_)
+  require results_from(before, edits[..at + 1], partway), results_from(before, edits, after)
+  claim partway.board.includes(after.board) and partway.pins == after.pins
+
+  late_edits_add_nothing(before, edits, at + 1)
 }

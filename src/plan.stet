@@ -7,7 +7,7 @@ import ./edits {
 }
 import ./holes { Hole }
 import ./layout { Layout }
-import ./rules { Survey, does_no_harm }
+import ./rules { Survey, cuts_separate_nothing, does_no_harm, last_cuts_are_safe }
 import ./tracing { find_path }
 
 pub type Fault =
@@ -38,7 +38,9 @@ spec fn has_path(layout: Layout, finding: Finding) -> Bool {
 // Whether a fix takes the board from one stage to the next, and does no harm on the way.
 spec fn is_safe_step(before: Layout, fix: Fix, after: Layout) -> Bool {
   :edits(edits) = fix else return identical(before, after)
-  results_from(before, edits, after) and does_no_harm(before, after)
+  results_from(before, edits, after)
+    and does_no_harm(before, after)
+    and cuts_separate_nothing(before, edits)
 }
 
 pub type Plan {
@@ -88,6 +90,7 @@ pub fn Plan.suggest(edit self, fault: Fault, edits: [Edit]) -> Bool {
 
   after = @preview(edits) else return false
   proof covered_holes_stay(@drawn, @current.layout)
+  proof last_cuts_are_safe(@current.layout, edits, after.layout)
   proof rigid_parts_stay(@current.layout, edits, after.layout)
   @findings.push(finding_of(@drawn, fault, :edits(edits)))
   @current = after

@@ -88,7 +88,7 @@ fn cut_and_bridge(survey: Survey, pin: Size, is_tight: Bool) -> List<Edit>? {
   var first_of_piece = Map<(Size, Size), Size>()
   for index, each in survey.layout.pins {
     invariant trial.layout.pins == survey.layout.pins and trial.layout.parts == survey.layout.parts
-    invariant is_workable(survey.layout, links)
+    invariant is_workable(survey.layout, links) and every link in links { link is :add_link(_) }
 
     first = first_of_piece.get_or_insert((each.net, survey.islands[index]), index)
     if not trial.connects(first, index) {

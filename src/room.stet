@@ -170,7 +170,9 @@ const max_reach = 5
 // Moves each pin to the nearest of these holes, if the legs bend and enough holes are within reach.
 pub fn moves_to(layout: Layout, pins: [Size], holes: [Hole]) -> List<Edit>? {
   proved require layout.are_uncovered(holes)
-  claim if result is some(moves) { is_workable(layout, moves) }
+  claim if result is some(moves) {
+    is_workable(layout, moves) and every move in moves { move is :move_leg(_, _, _) }
+  }
 
   var left = copy holes, moves = List<Edit>()
   for pin in pins {

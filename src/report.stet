@@ -3,7 +3,7 @@ import ./board { Board, Cut }
 import ./checker { Diagnosis }
 import ./drawing { draw }
 import ./edits { Edit }
-import ./holes { Hole }
+import ./holes { Hole, coordinate }
 import ./layout { Layout }
 import ./plan { Fault, Finding }
 import ./reversals { Reversal }
@@ -126,7 +126,17 @@ fn advice(layout: Layout, fault: Fault) -> Text {
   }
 }
 
+// From the back, a strip has the same letters, and its holes are counted from the other end.
+spec fn both_coordinates(board: Board, hole: Hole) -> [u8] {
+  coordinate(hole.row, hole.column + 1)
+    + " (back "
+    + coordinate(hole.row, board.columns - hole.column)
+    + ")"
+}
+
 fn place(board: Board, hole: Hole) -> Text {
+  claim result == both_coordinates(board, hole)
+
   "{hole.name()} (back {hole.mirrored(board.columns).name()})"
 }
 

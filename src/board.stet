@@ -44,6 +44,21 @@ pub spec fn Board.joins(self, a: Hole, b: Hole) -> Bool {
       or @links.has(Link { from: b, to: a }))
 }
 
+// Whether two holes are on one strip, with no cut anywhere between them.
+pub spec fn Board.has_copper_between(self, a: Hole, b: Hole) -> Bool {
+  @has(a) and @has(b) and a.row == b.row and every left: Hole {
+    if left.row == a.row and min(a.column, b.column) <= left.column < max(a.column, b.column) {
+      not @cuts.has(:knife(left))
+        and not @cuts.has(:drill(left))
+        and not @cuts.has(:drill(left.right()))
+    }
+  }
+}
+
+pub spec fn Board.has_link_between(self, a: Hole, b: Hole) -> Bool {
+  @links.has(Link { from: a, to: b }) or @links.has(Link { from: b, to: a })
+}
+
 pub spec fn Board.is_path(self, path: [Hole], from: Hole, to: Hole) -> Bool {
   path.size > 0
     and path[0] == from

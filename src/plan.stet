@@ -28,7 +28,7 @@ pub spec fn shorts_have_paths(layout: Layout, findings: [Finding]) -> Bool {
   every finding in findings { has_path(layout, finding) }
 }
 
-spec fn has_path(layout: Layout, finding: Finding) -> Bool {
+pub spec fn has_path(layout: Layout, finding: Finding) -> Bool {
   :short(from, to) = finding.fault else return true
   from < layout.pins.size
     and to < layout.pins.size

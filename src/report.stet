@@ -1,11 +1,11 @@
 // Puts what was found into words. Each section is a list of lines.
-import ./board { Board, Cut }
+import ./board { Board, Cut, Trail }
 import ./checker { Diagnosis }
 import ./drawing { draw }
 import ./edits { Edit }
 import ./holes { Hole, coordinate }
 import ./layout { Layout }
-import ./plan { Fault, Finding }
+import ./plan { Fault, Finding, has_path }
 import ./reversals { Reversal }
 
 pub fn findings(diagnosis: Diagnosis) -> List<Text> {
@@ -40,6 +40,8 @@ fn reversal_entry(layout: Layout, reversal: Reversal) -> List<Text> {
 }
 
 fn entry(layout: Layout, finding: Finding) -> List<Text> {
+  proved require has_path(layout, finding)
+
   steps: List<Text> = match finding.fix {
     :edits(edits) => edits.map(change => instruction(layout, change))
     :made_above => ["nothing more, since a fix above clears this too"]
@@ -54,6 +56,8 @@ fn entry(layout: Layout, finding: Finding) -> List<Text> {
 }
 
 fn description(layout: Layout, finding: Finding) -> List<Text> {
+  proved require has_path(layout, finding)
+
   board = layout.board
   match finding.fault {
     :short(from, to) => {
@@ -83,19 +87,69 @@ fn cause(finding: Finding) -> Str {
   }
 }
 
+// Whether a reader who follows these lines gets from one hole to the other, and finds the copper or
+// the link that each line speaks of.
+spec fn gives_directions(board: Board, lines: [Text], from: Hole, to: Hole) -> Bool {
+  opaque
+  (from == to
+      and lines.size == 1
+      and lines[0] == "Path: both are in " + both_coordinates(board, from))
+    or any stops: Trail { leads_through(board, lines, stops.holes, from, to) }
+}
+
+spec fn leads_through(board: Board, lines: [Text], stops: [Hole], from: Hole, to: Hole) -> Bool {
+  stops.size > 0
+    and stops[0] == from
+    and stops[stops.size - 1] == to
+    and lines.size == stops.size
+    and lines[0] == "Path: from " + both_coordinates(board, from)
+    and every i in 1..lines.size { is_true_step(board, lines[i], stops[i - 1], stops[i]) }
+}
+
+spec fn is_true_step(board: Board, line: [u8], from: Hole, to: Hole) -> Bool {
+  opaque
+  (line == "      along the copper to " + both_coordinates(board, to)
+      and board.has_copper_between(from, to))
+    or (line == "      through the link to " + both_coordinates(board, to)
+      and board.has_link_between(from, to))
+}
+
+proof fn stops_give_directions(board: Board, lines: [Text], stops: Trail, from: Hole, to: Hole) {
+  require leads_through(board, lines, stops.holes, from, to)
+  claim gives_directions(board, lines, from, to)
+}
+
 // Gives a line to each run of copper and to each link.
 fn route(board: Board, path: [Hole]) -> List<Text> {
+  proved require path.size > 0 and board.is_path(path, path[0], path[path.size - 1])
+  claim gives_directions(board, result, path[0], path[path.size - 1])
+
   if path is [hole] { return ["Path: both are in {place(board, hole)}"] }
 
   var lines: List<Text> = ["Path: from {place(board, path[0])}"]
+  spec var stops = path[..1]
+  spec var last = path[0]
   for i in 1..path.size {
+    invariant leads_through(board, lines, stops, path[0], last)
+    invariant last == path[i - 1]
+      or (i < path.size
+        and is_copper(board, path[i - 1], path[i])
+        and board.has_copper_between(last, path[i - 1]))
+
     if not is_copper(board, path[i - 1], path[i]) {
       lines.push("      through the link to {place(board, path[i])}")
     } else if i + 1 == path.size or not is_copper(board, path[i], path[i + 1]) {
       lines.push("      along the copper to {place(board, path[i])}")
+    } else {
+      continue
     }
+
+    prove is_true_step(board, lines[lines.size - 1], last, path[i])
+    spec stops = stops + [path[i]]
+    spec last = path[i]
   }
 
+  proof stops_give_directions(board, lines, Trail { holes: stops }, path[0], last)
   lines
 }
 

@@ -8,7 +8,46 @@ import ./layout { Layout }
 import ./plan { Fault, Finding, has_path }
 import ./reversals { Reversal }
 
+spec data Paragraph { lines: List<Text> }
+
+// Whether the report has a paragraph that gives the way from one pin of this short to the other.
+spec fn shows_path(report: [Text], layout: Layout, short: Fault) -> Bool {
+  any paragraph: Paragraph {
+    has_paragraph(report, paragraph.lines) and has_directions(paragraph.lines, layout, short)
+  }
+}
+
+// A short's paragraph has a title, then the path, and then the fix.
+spec fn has_directions(paragraph: [Text], layout: Layout, short: Fault) -> Bool {
+  short is :short(from, to)
+    and from < layout.pins.size
+    and to < layout.pins.size
+    and any end in 1..=paragraph.size {
+      gives_directions(
+        layout.board,
+        paragraph[1..end],
+        layout.pins[from].hole,
+        layout.pins[to].hole,
+      )
+    }
+}
+
+// Whether the report has these lines in a row, each after a margin.
+spec fn has_paragraph(report: [Text], paragraph: [Text]) -> Bool {
+  any start in 0..=report.size { has_paragraph_at(report, paragraph, start) }
+}
+
+spec fn has_paragraph_at(report: [Text], paragraph: [Text], start: Int) -> Bool {
+  0 <= start
+    and start + paragraph.size <= report.size
+    and every i, line in paragraph { report[start + i].ends_with(line) }
+}
+
 pub fn findings(diagnosis: Diagnosis) -> List<Text> {
+  claim every finding in diagnosis.plan.findings {
+    if finding.fault is :short(_, _) { shows_path(result, diagnosis.plan.drawn, finding.fault) }
+  }
+
   count = diagnosis.fault_count()
   if count == 0 {
     return ["No faults: the board connects exactly the pins that are listed."]
@@ -17,16 +56,53 @@ pub fn findings(diagnosis: Diagnosis) -> List<Text> {
   layout = diagnosis.plan.drawn
   entries = diagnosis.reversals.map(reversal => reversal_entry(layout, reversal))
     + diagnosis.plan.findings.map(finding => entry(layout, finding))
+  total: Text = if count == 1 {
+    "1 fault."
+  } else {
+    "{count} faults. Each fix assumes the ones above it."
+  }
+
+  report = numbered(entries, total)
+  prove every i, finding in diagnosis.plan.findings {
+    if finding.fault is :short(_, _) { shows_path(report, layout, finding.fault) }
+  } by {
+    paragraphs_show_paths(
+      report,
+      Paragraph { lines: entries[diagnosis.reversals.size + i] },
+      layout,
+      finding.fault,
+    )
+  }
+
+  report
+}
+
+proof fn paragraphs_show_paths(report: [Text], paragraph: Paragraph, layout: Layout, short: Fault) {
+  require has_paragraph(report, paragraph.lines), has_directions(paragraph.lines, layout, short)
+  claim shows_path(report, layout, short)
+}
+
+fn numbered(paragraphs: [List<Text>], last_line: Str) -> List<Text> {
+  claim every paragraph in paragraphs { has_paragraph(result, paragraph) }
+
   var lines = List<Text>()
-  for index, paragraph in entries {
+  spec var starts: List<Int> = []
+  for index, paragraph in paragraphs {
+    invariant starts.size == index
+      and every i in 0..index { has_paragraph_at(lines, paragraphs[i], starts[i]) }
+
+    spec start = lines.size
     number = "{index + 1}. "
     lines.push(number + paragraph[0])
     lines += paragraph[1..].map(line => " ".repeat(number.size) + line)
     lines.push("")
+    prove has_paragraph_at(lines, paragraph, start)
+    spec starts = starts + [start]
   }
 
+  lines.push(last_line)
+  prove every i in 0..paragraphs.size { has_paragraph_at(lines, paragraphs[i], starts[i]) }
   lines
-    + [if count == 1 { "1 fault." } else { "{count} faults. Each fix assumes the ones above it." }]
 }
 
 fn reversal_entry(layout: Layout, reversal: Reversal) -> List<Text> {
@@ -41,6 +117,7 @@ fn reversal_entry(layout: Layout, reversal: Reversal) -> List<Text> {
 
 fn entry(layout: Layout, finding: Finding) -> List<Text> {
   proved require has_path(layout, finding)
+  claim if finding.fault is :short(_, _) { has_directions(result, layout, finding.fault) }
 
   steps: List<Text> = match finding.fix {
     :edits(edits) => edits.map(change => instruction(layout, change))
@@ -57,6 +134,10 @@ fn entry(layout: Layout, finding: Finding) -> List<Text> {
 
 fn description(layout: Layout, finding: Finding) -> List<Text> {
   proved require has_path(layout, finding)
+  claim if finding.fault is :short(from, to) {
+    result.size > 0
+      and gives_directions(layout.board, result[1..], layout.pins[from].hole, layout.pins[to].hole)
+  }
 
   board = layout.board
   match finding.fault {

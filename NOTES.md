@@ -4,8 +4,8 @@
 - Should advice be worded differently for a rigid part? When no safe cut is found, it says to move
   one of two pins to a strip of its own, even if they're rigid. We take that to mean placing the
   whole part again, and not bending a leg (rule 8), so we've kept the usual words.
-- May a part's crossed legs be swapped when one of them is already under a rigid part? README.md
-  says that no fix puts anything there, so they aren't (rule 9), and the fixes that are given
+- May a part's crossed legs be swapped when one is already under a rigid part, or when they're more
+  than five holes apart? Rules 9 and 10 say no, so they aren't, though the fixes that are given
   instead can be longer. A reversed part is still turned in its own holes, wherever they are.
 
 ## Rules that must always hold
@@ -18,6 +18,7 @@
 7. Every turn that I'm told to make can be made with the real part, in the holes that it has.
 8. No fix bends a leg of a rigid part.
 9. No fix moves a leg to a hole under a rigid part, or puts a new end of a link there.
+10. A fix moves a leg by at most five holes, counting down and across.
 
 ## Other rules
 - Reversed parts are reported first, and the other findings describe the board with them turned.
@@ -38,6 +39,6 @@
 - A leg or a link in a drilled hole is a fault, except for a pin that's in no net and isn't symmetric.
 - A rigid part covers the smallest rectangle that holds its legs. The copper there may still be cut.
   When a fix moves one end of a link, the other end stays put, even if it's under a rigid part.
-- A fix moves a leg by at most five holes. If no small, safe fix is found, the finding gives advice.
+- If no small, safe fix is found, the finding gives advice.
 - Only the first mistake in a layout file is reported. Holes may be in either case, but names match
   exactly. A pin can be listed only once. A comment begins at a word that starts with `#`.

@@ -103,7 +103,7 @@ test "no cut makes a break, no fix does harm, and together the fixes mend the bo
   }
 }
 
-test "no fix puts anything under a rigid part" (seed: u64) {
+test "no fix puts anything under a rigid part, or moves a leg out of reach" (seed: u64) {
   var rng = random.new(seed)
 
   // Few boards have a fix that comes near a rigid part, so each seed tries several.
@@ -112,6 +112,10 @@ test "no fix puts anything under a rigid part" (seed: u64) {
     for finding in plan.findings {
       :edits(edits) = finding.fix else continue
       expect not model.filled_holes(edits).any(hole => model.is_under_rigid_part(plan.drawn, hole))
+      for change in edits {
+        :move_leg(_, from, to) = change else continue
+        expect (from.row - to.row).abs() + (from.column - to.column).abs() <= 5
+      }
     }
   }
 }

@@ -90,7 +90,10 @@ pub spec fn takes_away(change: Edit) -> Bool { change is :cut(_) | :remove_link(
 
 // What every search has to prove of a fix, before the plan will try it.
 pub spec fn is_workable(layout: Layout, edits: [Edit]) -> Bool {
-  spares_rigid_legs(layout, edits) and spares_covered_holes(layout, edits) and has_cuts_last(edits)
+  spares_rigid_legs(layout, edits)
+    and spares_covered_holes(layout, edits)
+    and has_cuts_last(edits)
+    and has_short_moves(layout, edits)
 }
 
 pub spec fn are_workable(layout: Layout, ways: [List<Edit>]) -> Bool {
@@ -101,6 +104,17 @@ pub spec fn are_workable(layout: Layout, ways: [List<Edit>]) -> Bool {
 pub spec fn has_cuts_last(edits: [Edit]) -> Bool {
   every i in 0..edits.size {
     every j in i..edits.size { edits[i] is not :cut(_) or takes_away(edits[j]) }
+  }
+}
+
+// Whether each leg that's moved starts where the fix says, and goes by at most five holes.
+pub spec fn has_short_moves(layout: Layout, edits: [Edit]) -> Bool {
+  every change in edits {
+    if change is :move_leg(pin, from, to) {
+      pin < layout.pins.size
+        and layout.pins[pin].hole == from
+        and (from.row - to.row).abs() + (from.column - to.column).abs() <= 5
+    }
   }
 }
 

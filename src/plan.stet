@@ -2,8 +2,8 @@
 // fixes may be suggested. Each is tried on the board that the earlier ones leave, so they can all
 // be made together.
 import ./edits {
-  Edit, are_workable, covered_holes_stay, edited, has_same_rigid_parts, is_workable, results_from,
-  rigid_parts_stay, spares_covered_holes, spares_rigid_legs,
+  Edit, are_workable, covered_holes_stay, edited, has_same_rigid_parts, has_short_moves,
+  is_workable, results_from, rigid_parts_stay, spares_covered_holes, spares_rigid_legs,
 }
 import ./holes { Hole }
 import ./layout { Layout }
@@ -41,6 +41,7 @@ spec fn is_safe_step(before: Layout, fix: Fix, after: Layout) -> Bool {
   results_from(before, edits, after)
     and does_no_harm(before, after)
     and cuts_separate_nothing(before, edits)
+    and has_short_moves(before, edits)
 }
 
 pub type Plan {

@@ -54,3 +54,12 @@ test "a leg isn't sent further than it could reach" {
   expect summary(".xxxx.", "part R A1; part C A1") == "short: move A1 A6; crowded: above"
   expect summary(".xxxxx.", "part R A1; part C A1") == "short: by hand; crowded: by hand"
 }
+
+test "crossed legs are swapped only if they're within reach of each other" {
+  nets = "net E J.1 Q.e; net B J.2 Q.b; net C J.3 Q.c"
+  strips = "......... ".repeat(3)
+  expect summary(strips, "part J A1 B1 C1 rigid; part Q e=A4 c=B4 b=C8; {nets}")
+    == "short: move B4 C8, move C8 B4"
+  expect summary(strips, "part J A1 B1 C1 rigid; part Q e=A4 c=B4 b=C9; {nets}")
+    == "short: drill B2; short: drill C5; broken: by hand; broken: move B4 C4"
+}

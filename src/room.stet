@@ -165,7 +165,7 @@ pub fn Room.link(self, a: Size, b: Size) -> Edit? {
 fn link_cost(from: Hole, to: Hole) -> (Bool, Int) { (from.column != to.column, from.distance(to)) }
 
 // A leg isn't long enough to be moved by more holes than this.
-const max_reach = 5
+pub const max_reach = 5
 
 // Moves each pin to the nearest of these holes, if the legs bend and enough holes are within reach.
 pub fn moves_to(layout: Layout, pins: [Size], holes: [Hole]) -> List<Edit>? {

@@ -1,4 +1,6 @@
+import random
 import ./helpers { file_of, layout_of, names }
+import ./model { random_layout }
 
 const blank = "..... ..... ..... ..... ....."
 
@@ -26,6 +28,39 @@ test "parts, links and nets come in any order, and a net may take several lines"
   expect layout.pins[0].net != layout.pins[3].net
   expect layout.pins.map(pin => pin.twin) == [1, 0, none, none]
   expect layout.board.links.size == 1
+}
+
+// Writes a line for each part, each link and each pin that's in a net.
+fn statements_of(layout: Layout) -> List<Text> {
+  parts = layout.parts.map(part => {
+    pins = part.pins.map(pin => copy layout.pins[pin])
+    var line = "part {part.name} {names(pins.map(pin => pin.hole))}"
+    if pins.any(pin => pin.twin is not none) { line += " symmetric" }
+    for leg, pin in pins {
+      if pin.twin is not none { line += " {leg + 1}" }
+    }
+
+    line + if part.is_rigid { " rigid" } else { "" }
+  })
+
+  links = layout.board.links.map(link => "link {names([link.from, link.to])}")
+  parts + links + layout.pins.filter_map(pin => "net {try layout.nets[pin.net]} {pin.name}")
+}
+
+test "a layout that's written out reads back, with the same pins in each net" (seed: u64) {
+  var rng = random.new(seed)
+  layout = random_layout(edit rng, is_tidy: false)
+  strips = drawing.draw(layout.board, :front, _ => '.')
+  found = parse((["board"] + strips + ["end"] + statements_of(layout)).join("\n"))
+  expect found.board == layout.board and found.parts == layout.parts
+  expect found.pins.size == layout.pins.size
+  for a, pin in layout.pins {
+    expect Pin { ..found.pins[a], net: pin.net } == pin
+    expect found.nets[found.pins[a].net] == layout.nets[pin.net]
+    for b, other in layout.pins {
+      expect (found.pins[a].net == found.pins[b].net) == (pin.net == other.net)
+    }
+  }
 }
 
 test "a part with more legs names its two symmetric ones" {

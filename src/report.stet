@@ -1,4 +1,6 @@
 // Puts what was found into words. Each section is a list of lines.
+part proofs/report
+
 import ./board { Board, Cut, Trail }
 import ./checker { Diagnosis }
 import ./drawing { draw }
@@ -75,11 +77,6 @@ pub fn findings(diagnosis: Diagnosis) -> List<Text> {
   }
 
   report
-}
-
-proof fn paragraphs_show_paths(report: [Text], paragraph: Paragraph, layout: Layout, short: Fault) {
-  require has_paragraph(report, paragraph.lines), has_directions(paragraph.lines, layout, short)
-  claim shows_path(report, layout, short)
 }
 
 fn numbered(paragraphs: [List<Text>], last_line: Str) -> List<Text> {
@@ -193,11 +190,6 @@ spec fn is_true_step(board: Board, line: [u8], from: Hole, to: Hole) -> Bool {
       and board.has_copper_between(from, to))
     or (line == "      through the link to " + both_coordinates(board, to)
       and board.has_link_between(from, to))
-}
-
-proof fn stops_give_directions(board: Board, lines: [Text], stops: Trail, from: Hole, to: Hole) {
-  require leads_through(board, lines, stops.holes, from, to)
-  claim gives_directions(board, lines, from, to)
 }
 
 // Gives a line to each run of copper and to each link.

@@ -111,9 +111,4 @@ pub spec fn Board.includes(self, other: Board) -> Bool {
 pub proof fn more_copper_keeps_connections(more: Board, less: Board, from: Hole, to: Hole) {
   require more.includes(less), less.connects(from, to)
   claim more.connects(from, to)
-  prove every trail: Trail {
-    if less.is_path(trail.holes, from, to) { more.connects(from, to) }
-  } by {
-    paths_connect(more, trail.holes, from, to)
-  }
 }

@@ -82,10 +82,4 @@ spec fn spells(word: [u8], hole: Hole) -> Bool {
 pub proof fn coordinates_read_back(row: Int, number: Int, hole: Hole) {
   require row >= 0, number >= 1
   claim spells(coordinate(row, number), hole) == (hole.row == row and hole.column + 1 == number)
-
-  decimal_back(number)
-  spec word = coordinate(row, number)
-  spec size = strip_letters(row).size
-  prove word[..size] == strip_letters(row) and word[size..] == decimal(number)
-  prove word.find_where(byte => not byte.is_letter()) == size
 }

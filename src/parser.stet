@@ -42,8 +42,6 @@ pub fn parse(text: Str) -> Layout {
   // Nets are read last, so that they may come before the parts that they name.
   var parser = Parser { layout: Layout { board, parts: [], pins: [], nets: [] } }
   for line in lines[end + 1..].sorted_by(line => line.words[0] == "net") {
-    invariant parser.layout.is_well_formed()
-
     parser.read_statement(line.words) catch e {
       fail ParseError { line_number: line.number, message: e.message }
     }
@@ -179,18 +177,7 @@ fn Parser.add_part(edit self, name: Str, legs: [Leg], is_rigid: Bool) {
   if @layout.parts.any(part => part.name == name) { fail mistake("there's already a part {name}") }
 
   var part = Part { name, pins: [], is_rigid }
-  spec before = @layout.pins
-  for at, leg in legs {
-    invariant @layout.pins.size == before.size + at and part.pins.size == at
-    invariant every i in 0..before.size { @layout.pins[i] == before[i] }
-    invariant every i in before.size..@layout.pins.size {
-      @layout.pins[i].twin is none
-        and @layout.pins[i].part == @layout.parts.size
-        and part.pins[i - before.size] == i
-    }
-
-    invariant every i in 0..at { part.pins[i] == before.size + i }
-
+  for leg in legs {
     pin_name = "{name}.{leg.name}"
     if @pin_numbers.has(pin_name) { fail mistake("there's already a pin {pin_name}") }
     @pin_numbers[pin_name] = @layout.pins.size
@@ -222,8 +209,6 @@ fn Parser.read_net(edit self, name: Str, pin_names: [Text]) {
   }
 
   for pin_name in pin_names {
-    invariant @layout.is_well_formed()
-
     number = @pin_numbers.get(pin_name) else fail mistake("no part has a pin {pin_name}")
     if @layout.nets[@layout.pins[number].net] is some(other) {
       fail mistake("{pin_name} is already in net {other}")

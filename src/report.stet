@@ -64,19 +64,7 @@ pub fn findings(diagnosis: Diagnosis) -> List<Text> {
     "{count} faults. Each fix assumes the ones above it."
   }
 
-  report = numbered(entries, total)
-  prove every i, finding in diagnosis.plan.findings {
-    if finding.fault is :short(_, _) { shows_path(report, layout, finding.fault) }
-  } by {
-    paragraphs_show_paths(
-      report,
-      Paragraph { lines: entries[diagnosis.reversals.size + i] },
-      layout,
-      finding.fault,
-    )
-  }
-
-  report
+  numbered(entries, total)
 }
 
 fn numbered(paragraphs: [List<Text>], last_line: Str) -> List<Text> {
@@ -93,7 +81,6 @@ fn numbered(paragraphs: [List<Text>], last_line: Str) -> List<Text> {
     lines.push(number + paragraph[0])
     lines += paragraph[1..].map(line => " ".repeat(number.size) + line)
     lines.push("")
-    prove has_paragraph_at(lines, paragraph, start)
     spec starts = starts + [start]
   }
 

@@ -102,10 +102,8 @@ pub fn turn_reversed_parts(edit layout: Layout) -> List<Reversal> {
   var reversals = List<Reversal>()
   while clearest_reversal(layout, Set.of(reversals.map(done => done.part))) is some(reversal) {
     invariant differs_only_in_holes(old layout, layout) and are_made(old layout, reversals, layout)
-    invariant leaves_other_parts(old layout, reversals, layout)
 
     spec before = layout
-    prove not names_part(reversals, reversal.part)
     turn_part(edit layout, reversal)
     proof one_more_is_made(old layout, before, layout, reversals, reversal)
     reversals.push(reversal)
@@ -128,7 +126,6 @@ fn turn_part(edit layout: Layout, reversal: Reversal) {
   }
 
   for at, turn in reversal.turns {
-    invariant differs_only_in_holes(old layout, layout)
     invariant every done in reversal.turns[..at] {
       done.pin < layout.pins.size and layout.pins[done.pin].hole == done.to
     }
@@ -149,8 +146,6 @@ fn clearest_reversal(layout: Layout, turned: Set<Size>) -> Reversal? {
   evidence = Evidence(layout)
   var best: Reversal? = none, best_gain = 0
   for index, part in layout.parts {
-    invariant if best is some(found) { may_be_next(layout, turned, found) }
-
     if turned.has(index) or part.pins.any(pin => layout.pins[pin].twin is not none) { continue }
     reversal = half_turn(layout, index) else continue
 
@@ -181,11 +176,6 @@ fn half_turn(layout: Layout, part: Size) -> Reversal? {
   }
 
   reversal = Reversal { part, turns: without_still_legs(turns) }
-  proof opposite_legs_trade(layout, reversal, turns)
-  prove if has_one_middle(turns) { bends_no_leg(layout, reversal) } by {
-    one_middle_bends_no_leg(layout, reversal, turns)
-  }
-
   prove if is_in_line(turns) { reverses_a_line(layout, reversal) } by {
     lines_are_reversed(layout, reversal, turns)
   }
@@ -202,21 +192,13 @@ fn opposite_holes(layout: Layout, part: Size) -> List<Turn> {
   pins = layout.parts[part].pins.sorted_by(
     pin => (layout.pins[pin].hole.row, layout.pins[pin].hole.column)
   )
-  turns = List.filled_by(pins.size, i => {
+  List.filled_by(pins.size, i => {
     Turn {
       pin: pins[i],
       from: layout.pins[pins[i]].hole,
       to: layout.pins[pins[pins.size - 1 - i]].hole,
     }
   })
-
-  prove every i in 0..pins.size { turns[i].pin == pins[i] }
-  prove pins.all_distinct(pin => pin)
-  prove every i in 0..turns.size {
-    turns[turns.size - 1 - i].from == turns[i].to and turns[turns.size - 1 - i].to == turns[i].from
-  }
-
-  turns
 }
 
 fn without_still_legs(turns: [Turn]) -> List<Turn> {

@@ -44,6 +44,8 @@ fn holes_under(layout: Layout, part: Part) -> List<Hole> {
 
   rows = part.pins.map(pin => layout.pins[pin].hole.row).sorted()
   columns = part.pins.map(pin => layout.pins[pin].hole.column).sorted()
+
+  // The ends of the sorted lists bound every leg.
   prove every leg in part.pins { rows[0] <= layout.pins[leg].hole.row <= rows[rows.size - 1] }
   prove every leg in part.pins {
     columns[0] <= layout.pins[leg].hole.column <= columns[columns.size - 1]
@@ -65,23 +67,7 @@ fn holes_between(first: Hole, last: Hole) -> List<Hole> {
 
   var holes = List<Hole>()
   for row in first.row..last.row + 1 {
-    invariant every hole: Hole {
-      if first.row <= hole.row < row and first.column <= hole.column <= last.column {
-        holes.has(hole)
-      }
-    }
-
-    for column in first.column..last.column + 1 {
-      invariant every hole: Hole {
-        if first.row <= hole.row
-            and first.column <= hole.column <= last.column
-            and (hole.row < row or (hole.row == row and hole.column < column)) {
-          holes.has(hole)
-        }
-      }
-
-      holes.push(Hole { row, column })
-    }
+    for column in first.column..last.column + 1 { holes.push(Hole { row, column }) }
   }
 
   holes

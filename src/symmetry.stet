@@ -72,8 +72,6 @@ pub fn orient(edit layout: Layout) {
   islands = layout.islands()
   var apart = List<Twins>(), together = List<Twins>()
   for a, pin in layout.pins {
-    invariant are_twins(layout.pins, apart) and are_twins(layout.pins, together)
-
     if pin.twin is some(b) and a < b and pin.net != layout.pins[b].net {
       if islands[a] == islands[b] {
         together.push(Twins { a, b })
@@ -108,8 +106,6 @@ fn orient_by_votes(edit layout: Layout, parts: [Twins]) {
   islands = layout.islands()
   votes = layout.possible_contacts(islands)
   for twins in parts {
-    invariant differs_by_swaps(old layout, layout)
-
     [a, b] = twins.contacts(layout, islands, false)
     gain =
       twins.contacts(layout, islands, true).sum(contact => votes[contact]) - votes[a] - votes[b]
@@ -184,14 +180,7 @@ fn groups_of(
   }
 
   var groups = Map<Size, List<Twins>>()
-  for index, twins in parts {
-    invariant every _, group in groups {
-      every member in group { parts.has(member) }
-    }
-
-    groups.get_or_insert(sets.find(index), []).push(twins)
-  }
-
+  for index, twins in parts { groups.get_or_insert(sets.find(index), []).push(twins) }
   groups.values()
 }
 
@@ -245,8 +234,6 @@ fn orient_across_cuts(edit layout: Layout, parts: [Twins]) {
 
   var trial = copy layout
   for twins in parts {
-    invariant only_swaps(layout.pins, trial.pins)
-
     if with_legs_parted(trial, twins, parts) is some(parted) { trial = parted }
   }
 

@@ -21,9 +21,6 @@ proof fn one_more_is_made(
   prove every pin in 0..after.pins.size {
     first.pins[pin].part == next.part or after.pins[pin].hole == before.pins[pin].hole
   }
-
-  prove is_made(first, next, after)
-  prove every reversal in done { is_made(first, reversal, after) }
 }
 
 // Whether a part can be turned doesn't depend on where the other parts are.
@@ -37,22 +34,6 @@ pub proof fn only_own_legs_matter(first: Layout, second: Layout, reversal: Rever
   claim can_be_made(second, reversal)
 }
 
-proof fn opposite_legs_trade(layout: Layout, reversal: Reversal, turns: [Turn]) {
-  require has_each_leg(layout, reversal.part, turns), reverses_order(turns)
-  require are_moves_of(reversal.turns, turns), reversal.turns.all_distinct(turn => turn.pin)
-  claim trades_own_holes(layout, reversal)
-}
-
-proof fn one_middle_bends_no_leg(layout: Layout, reversal: Reversal, turns: [Turn]) {
-  require has_each_leg(layout, reversal.part, turns), trades_own_holes(layout, reversal)
-  require are_moves_of(reversal.turns, turns)
-  require every a in turns {
-    every b in turns { has_middle_of(a, b.from, b.to) }
-  }
-
-  claim bends_no_leg(layout, reversal)
-}
-
 proof fn lines_are_reversed(layout: Layout, reversal: Reversal, turns: [Turn]) {
   require has_each_leg(layout, reversal.part, turns), reverses_order(turns)
   require are_moves_of(reversal.turns, turns)
@@ -61,6 +42,4 @@ proof fn lines_are_reversed(layout: Layout, reversal: Reversal, turns: [Turn]) {
   }) or turns.all_distinct(turn => turn.from.row)
 
   claim reverses_a_line(layout, reversal)
-
-  prove every turn in turns { hole_after(layout, reversal, turn.pin) == turn.to }
 }

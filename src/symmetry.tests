@@ -1,4 +1,4 @@
-import ./helpers { layout_of, names }
+import ./helpers { layout_of, names, summary }
 import ./holes { row_name }
 
 fn oriented(strips: Str, statements: Str) -> Text {
@@ -80,4 +80,14 @@ test "no other way round has fewer faults" (resistors: Resistors) {
 
     expect contact_count(layout) <= contact_count(other)
   }
+}
+
+test "a stray link across a long chain of resistors is its only fault" {
+  var statements = "link L4 N4"
+  for i in 0..13 {
+    statements += "; part R{i} {row_name(i)}{i % 2 + 1} {row_name(i + 1)}{i % 2 + 1} symmetric"
+    statements += "; net N{i} R{i}.1; net N{i + 1} R{i}.2"
+  }
+
+  expect summary(".... ".repeat(14), statements) == "short: unlink L4 N4"
 }

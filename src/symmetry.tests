@@ -1,5 +1,7 @@
+import random
 import ./helpers { layout_of, names, summary }
 import ./holes { row_name }
+import ./model
 
 fn oriented(strips: Str, statements: Str) -> Text {
   var layout = layout_of(strips, statements)
@@ -90,4 +92,25 @@ test "a stray link across a long chain of resistors is its only fault" {
   }
 
   expect summary(".... ".repeat(14), statements) == "short: unlink L4 N4"
+}
+
+// The resistors are wired right, and then a few of their legs slip to another strip.
+test "a large network with a few mistakes is read as kindly as it was meant" (seed: u64) {
+  var rng = random.new(seed)
+  (count, strips) = (rng.between(13, 60), rng.between(6, 30))
+  var statements = ""
+  for i in 0..count {
+    [from, to] = rng.sample(List.filled_by(strips, row => row), 2)[..] else panic("two strips")
+    statements += "part R{i} {row_name(from)}{i + 1} {row_name(to)}{i + 1} symmetric;"
+    statements += "net N{from} R{i}.1; net N{to} R{i}.2;"
+  }
+
+  var meant = layout_of((".".repeat(count) + " ").repeat(strips), statements)
+  for _ in 0..rng.between(1, 6) {
+    meant.pins[rng.below(2 * count)].hole.row = rng.below(strips)
+  }
+
+  var layout = model.with_random_swaps(edit rng, meant)
+  orient(edit layout)
+  expect contact_count(layout) <= contact_count(meant)
 }

@@ -32,8 +32,9 @@
 - A short or a break that an earlier fix clears isn't listed again. A crowded hole always is.
 - Findings name a symmetric part's legs the way round that fits the board best, which may not be the
   way that they were written. `--connections` and `--draw` show the board just as it was written.
-- On a faulty board where more than 12 symmetric parts all depend on each other, that way round may
-  not be the very best, so there may be more findings than necessary.
+- That way round has the fewest breaks. The search for it keeps the best 2,048 readings at a time, so
+  it can fall short only if more than 12 symmetric parts depend on each other, on a board with many
+  faults. There may then be more findings than necessary.
 - Parts don't conduct, even between legs that are joined inside them.
 - A link is stray only if it makes a short. One that does nothing isn't a fault.
 - A leg or a link in a drilled hole is a fault, except for a pin that's in no net and isn't symmetric.

@@ -106,6 +106,8 @@ pub fn Layout.swap_legs(edit self, a: Size, b: Size) {
 // is a break.
 pub data Contact { net: Size, island: Size }
 
+pub Contact is Ordered
+
 pub fn Layout.contact_count(self, islands: [Size]) -> Size {
   Set.of(List.filled_by(@pins.size, pin => Contact {
     net: @pins[pin].net,

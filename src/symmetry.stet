@@ -1,13 +1,10 @@
 // Decides which leg of each symmetric part is which, in the way that's kindest to the board.
-import graph { UnionFind }
 import ./cutting { Wiring }
 import ./edits { edited }
 import ./holes { Hole }
 import ./layout { Contact, Layout, Pin, has_paired_twins }
+import ./swaps { Choice, best_swaps }
 import ./tracing { explore, find_path }
-
-// The search tries both ways round for every part of a group, so its time doubles with each part.
-const max_searched_group = 12
 
 data Twins { a: Size, b: Size }
 
@@ -115,7 +112,7 @@ fn orient_by_votes(edit layout: Layout, parts: [Twins]) {
   }
 }
 
-// Votes can mislead on a faulty board, so try every combination for parts that affect each other.
+// Votes can mislead on a faulty board, so search for a better way round.
 fn orient_by_search(edit layout: Layout, parts: [Twins]) {
   proved require has_paired_twins(layout.pins) and are_twins(layout.pins, parts)
   claim differs_by_swaps(old layout, layout)
@@ -129,60 +126,19 @@ fn orient_by_search(edit layout: Layout, parts: [Twins]) {
     }
   }
 
-  for group in groups_of(layout, islands, parts, certain) {
+  choices = parts.map(twins => Choice {
+    kept: twins.contacts(layout, islands, false),
+    swapped: twins.contacts(layout, islands, true),
+  })
+
+  for index in best_swaps(choices, certain) {
     invariant differs_by_swaps(old layout, layout)
 
-    if group.size > max_searched_group { continue }
-
-    // Bit i of an index says whether to swap the group's part i.
-    costs = List.filled_by(1 << group.size, swaps => {
-      var made = Set<Contact>()
-      for i, twins in group {
-        made.extend(twins.contacts(layout, islands, has_bit(swaps, i)))
-      }
-
-      made.count(contact => not certain.has(contact))
-    })
-
-    best = costs.find_min_by(cost => cost) else panic("a group has a combination")
-    for i, twins in group {
-      invariant differs_by_swaps(old layout, layout)
-
-      if has_bit(best, i) { layout.swap_legs(twins.a, twins.b) }
-    }
+    layout.swap_legs(parts[index].a, parts[index].b)
   }
 }
-
-fn has_bit(bits: Int, position: Int) -> Bool { ((bits >> position) & 1) == 1 }
 
 fn legs_of(parts: [Twins]) -> Set<Size> { Set.of(parts.flat_map(twins => [twins.a, twins.b])) }
-
-// Groups the parts that could share a contact, apart from the contacts that are made anyway.
-fn groups_of(
-  layout: Layout,
-  islands: [Size],
-  parts: [Twins],
-  certain: Set<Contact>,
-) -> List<List<Twins>> {
-  claim every group in result {
-    every twins in group { parts.has(twins) }
-  }
-
-  var sets = UnionFind.new(), first_part = Map<Contact, Size>()
-  for index, twins in parts {
-    for is_swapped in [false, true] {
-      for contact in twins.contacts(layout, islands, is_swapped) {
-        if not certain.has(contact) {
-          _ = sets.union(index, first_part.get_or_insert(contact, index))
-        }
-      }
-    }
-  }
-
-  var groups = Map<Size, List<Twins>>()
-  for index, twins in parts { groups.get_or_insert(sets.find(index), []).push(twins) }
-  groups.values()
-}
 
 // A part with both legs on one island is shorted either way round. Give each net the leg that's
 // on its side, so that a cut can go between them.

@@ -9,6 +9,8 @@ fn oriented(strips: Str, statements: Str) -> Text {
   names(layout.pins.filter(pin => pin.name.starts_with("R")).map(pin => pin.hole))
 }
 
+fn has_bit(bits: Int, position: Int) -> Bool { ((bits >> position) & 1) == 1 }
+
 fn contact_count(layout: Layout) -> Int {
   // These tests' strips are whole, so a strip is an island.
   Set.of(layout.pins.map(pin => (pin.net, pin.hole.row))).size
@@ -43,7 +45,7 @@ test "parts in parallel are turned so that one cut frees the net that only they 
   ) == "A1 A6 A4 A7"
 }
 
-test "right boards are oriented even when there are too many parts to search" (
+test "right boards are oriented however many parts depend on each other" (
   flips: u32,
   is_ring: Bool,
 ) {

@@ -357,3 +357,21 @@ test "a rigid square is turned" with scenarios {
       """,
   )
 }
+
+test "a wire is soldered to where a leg has been moved, and not to the hole that it left"
+    with scenarios {
+  expect_faults(
+    file_of(".. .. .. .. .. ..", "part R D2 C1; part J F1 rigid; part C E2 B1; net P R.1 J.1 C.1"),
+    """
+      1. Break (misplaced leg): R.1 (P) doesn't reach J.1
+         No path from D2 (back D1) to F1 (back F2)
+         Fix: move R.1 from D2 (back D1) to F2 (back F1)
+
+      2. Break: R.1 (P) doesn't reach C.1
+         No path from D2 (back D1) to E2 (back E1)
+         Fix: once the legs are moved and no short is left, solder a wire between F2 (back F1) and E2 (back E1) on the back
+
+      2 faults. Each fix assumes the ones above it.
+      """,
+  )
+}

@@ -114,9 +114,18 @@ fn entries_in(report: [Text]) -> List<Entry> {
   entries
 }
 
-test "the report is true of the board, and doing what it says mends it" (seed: u64) {
-  var rng = random.new(seed)
-  var layout = random_layout(edit rng, is_tidy: seed % 2 == 0)
+// Returns the wire that a break's advice asks for, which may be between "those two joints".
+fn wire_in(board: Board, found: Entry) -> Link? {
+  step = found.steps[0]
+  if not step.contains("solder a wire") { return none }
+  [from, to] = holes_in(
+    board,
+    if step.contains("those two joints") { found.fault[1] } else { step },
+  )[..] else panic("a wire has two ends")
+  Link { from, to }
+}
+
+fn expect_report_to_mend(take layout: Layout) {
   diagnosis = diagnose(layout)
   entries = entries_in(findings(diagnosis))
   expect entries.size == diagnosis.fault_count()
@@ -132,15 +141,37 @@ test "the report is true of the board, and doing what it says mends it" (seed: u
   for turn in entries[..turn_count] { turn_as_told(edit layout, turn.fault[0], turn.steps[0]) }
   for each in entries[turn_count..] { expect_fault(layout, each.fault) }
 
-  var has_advice = false
-  for step in entries[turn_count..].flat_map(each => copy each.steps) {
-    match edit_in(layout, step) {
-      some(change) => make_edit(edit layout, change)
-      none => if not step.starts_with("nothing more") { has_advice = true }
+  var wires = List<Link>(), has_short_left = false, has_crowding_left = false
+  for found in entries[turn_count..] {
+    if wire_in(layout.board, found) is some(wire) {
+      wires.push(wire)
+      continue
+    }
+
+    for step in found.steps {
+      match edit_in(layout, step) {
+        some(change) => make_edit(edit layout, change)
+        none => if found.fault[0].starts_with("Short") {
+          has_short_left = true
+        } else if not step.starts_with("nothing more") {
+          has_crowding_left = true
+        }
+      }
     }
   }
 
-  expect has_advice or (errors_of(layout) == Errors {} and shared_holes(layout).is_empty())
+  // The wires are on the back, so they take up no holes.
+  expect has_crowding_left or shared_holes(layout).is_empty()
+  layout.board.links += wires
+  errors = errors_of(layout)
+  expect errors.breaks.is_empty() and (has_short_left or errors.shorts.is_empty())
+}
+
+test "the report is true of the board, and doing what it says mends it" (seed: u64) {
+  var rng = random.new(seed)
+  for round in 0..10 {
+    expect_report_to_mend(random_layout(edit rng, is_tidy: round % 2 == 0))
+  }
 }
 
 test "a leg is drawn at each of its two coordinates" (seed: u64) {

@@ -40,6 +40,7 @@
 - A leg or a link in a drilled hole is a fault, except for a pin that's in no net and isn't symmetric.
 - A rigid part covers the smallest rectangle that holds its legs. The copper there may still be cut.
   When a fix moves one end of a link, the other end stays put, even if it's under a rigid part.
-- If no small, safe fix is found, the finding gives advice.
+- If no small, safe fix is found, the finding gives advice. For a break that's a wire on the back,
+  between the holes that the two pins are in once every fix is made.
 - Only the first mistake in a layout file is reported. Holes may be in either case, but names match
   exactly. A pin can be listed only once. A comment begins at a word that starts with `#`.

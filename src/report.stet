@@ -55,9 +55,9 @@ pub fn findings(diagnosis: Diagnosis) -> List<Text> {
     return ["No faults: the board connects exactly the pins that are listed."]
   }
 
-  layout = diagnosis.plan.drawn
+  (layout, mended) = (diagnosis.plan.drawn, diagnosis.plan.current.layout)
   entries = diagnosis.reversals.map(reversal => reversal_entry(layout, reversal))
-    + diagnosis.plan.findings.map(finding => entry(layout, finding))
+    + diagnosis.plan.findings.map(finding => entry(layout, mended, finding))
   total: Text = if count == 1 {
     "1 fault."
   } else {
@@ -99,14 +99,15 @@ fn reversal_entry(layout: Layout, reversal: Reversal) -> List<Text> {
   ]
 }
 
-fn entry(layout: Layout, finding: Finding) -> List<Text> {
+// `mended` is the board with every fix made.
+fn entry(layout: Layout, mended: Layout, finding: Finding) -> List<Text> {
   proved require has_path(layout, finding)
   claim if finding.fault is :short(_, _) { has_directions(result, layout, finding.fault) }
 
   steps: List<Text> = match finding.fix {
     :edits(edits) => edits.map(change => instruction(layout, change))
     :made_above => ["nothing more, since a fix above clears this too"]
-    :by_hand => [advice(layout, finding.fault)]
+    :by_hand => [advice(layout, mended, finding.fault)]
   }
 
   description(layout, finding) + List.filled_by(steps.size, i => if i == 0 {
@@ -231,13 +232,24 @@ fn instruction(layout: Layout, change: Edit) -> Text {
   }
 }
 
-fn advice(layout: Layout, fault: Fault) -> Text {
+fn advice(layout: Layout, mended: Layout, fault: Fault) -> Text {
   match fault {
     :short(from, to) => "no safe cut was found, so move {layout.pins[from].name} or {layout.pins[to].name} to a strip of its own"
-    :broken(_, _) => "once no short is left, solder a wire between those two joints on the back"
+    :broken(from, to) => wire_advice(layout, mended, from, to)
     :crowded(_) => "no leg can move along this strip, so move one of the parts, or solder to the joint on the back"
     :no_copper(_) => "cut beside this hole with a knife, and don't drill it"
   }
+}
+
+// A break gives the holes that its pins were drawn in, but the wire has to go where they end up.
+fn wire_advice(layout: Layout, mended: Layout, a: Size, b: Size) -> Text {
+  (from, to) = (mended.pins[a].hole, mended.pins[b].hole)
+  if from == layout.pins[a].hole and to == layout.pins[b].hole {
+    return "once no short is left, solder a wire between those two joints on the back"
+  }
+
+  joints = "{place(layout.board, from)} and {place(layout.board, to)}"
+  "once the legs are moved and no short is left, solder a wire between {joints} on the back"
 }
 
 // From the back, a strip has the same letters, and its holes are counted from the other end.

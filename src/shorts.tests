@@ -1,4 +1,5 @@
-import ./helpers { summary }
+import ./checker { diagnose }
+import ./helpers { layout_of, names, summary }
 
 test "a missing cut is drilled if there's a free hole, and otherwise made with a knife" {
   expect summary(".....", "part J A1 A5") == "short: drill A3"
@@ -31,4 +32,14 @@ test "two missing cuts that make a loop don't cost either net its link" {
 test "a cut spares a third net that uses the same copper" {
   statements = "part J A1 A7 B1 C1; net P J.3 J.4; link A2 B2; link A6 C6"
   expect summary("....... ....... .......", statements) == "short: knife A1; short: knife A6"
+}
+
+fn paths(strips: Str, statements: Str) -> List<Text> {
+  diagnose(layout_of(strips, statements)).plan.findings.map(finding => names(finding.path))
+}
+
+test "a second short between the same pins has the path that its own fix breaks" {
+  expect paths("... ...", "part J A1 B1; link A2 B2; link A3 B3")
+    == ["A1 A2 B2 B1", "A1 A2 A3 B3 B2 B1"]
+  expect paths(".....", "part J A2 A4; link A1 A5") == ["A2 A3 A4", "A2 A1 A5 A4"]
 }

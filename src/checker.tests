@@ -1,6 +1,8 @@
 // Compares the checker with the model, on random boards.
 import random
 import ./board { Link }
+import ./edits { Edit }
+import ./holes { Hole }
 import ./model {
   Errors, conducts, errors_of, make_edit, random_layout, right_layout, shared_holes,
   with_random_swaps,
@@ -77,6 +79,43 @@ test "every finding is real, and every short's path is continuous" (seed: u64) {
   }
 
   expect crowded.is_empty()
+}
+
+// Whether a path runs over the copper or the link that an edit takes away.
+fn crosses(path: [Hole], change: Edit) -> Bool {
+  match change {
+    :cut(:drill(hole)) => path.has(hole)
+    :cut(:knife(hole)) => path.has(hole) and path.has(hole.right())
+    :remove_link(link) => path.has(link.from) and path.has(link.to)
+    else => false
+  }
+}
+
+test "a short's path is still there when its turn comes, and its cut is on it" (seed: u64) {
+  plan = diagnose(any_layout(seed)).plan
+
+  // `remains` is what's left of the board that was drawn, with nothing added to it or moved.
+  var layout = copy plan.drawn, remains = copy plan.drawn
+  for finding in plan.findings {
+    path = finding.path
+    if finding.fault is :short(a, b) and errors_of(remains).shorts.has((a, b)) {
+      for i in 1..path.size { expect conducts(layout.board, path[i - 1], path[i]) }
+      if layout == remains
+          and finding.fix is :edits([change])
+          and change is :cut(_) | :remove_link(_) {
+        expect crosses(path, change)
+      }
+    }
+
+    :edits(edits) = finding.fix else continue
+    for change in edits {
+      make_edit(edit layout, change)
+      if change is :cut(cut) { remains.board.cuts.add(cut) }
+      if change is :remove_link(link) and remains.board.links.has(link) {
+        make_edit(edit remains, change)
+      }
+    }
+  }
 }
 
 test "no cut makes a break, no fix does harm, and together the fixes mend the board" (seed: u64) {

@@ -29,6 +29,8 @@
   is blamed. A part that can't be turned is never blamed, but its pins count in judging the others.
 - For turning, a strip is a whole lettered row, even if it's cut. Half a turn fits only if it leaves
   as many legs in each hole as before.
+- A short's path is on the board before any fix. If it can be, it's also one that the fixes above it
+  leave whole. It can't be when the short then runs through a link that they add or a leg they move.
 - A short or a break that an earlier fix clears isn't listed again. A crowded hole always is.
 - Findings name a symmetric part's legs the way round that fits the board best, which may not be the
   way that they were written. `--connections` and `--draw` show the board just as it was written.

@@ -24,6 +24,17 @@ pub fn Board.has_copper_after(self, hole: Hole) -> Bool {
     and not (@cuts.has(:knife(hole)) or @is_drilled(hole) or @is_drilled(hole.right()))
 }
 
+// The copper and wire of this board that the other has too.
+pub fn Board.shared_with(self, other: Board) -> Board {
+  claim @includes(result)
+
+  Board {
+    ..self,
+    cuts: @cuts.union(other.cuts),
+    links: @links.filter(link => other.links.has(link)),
+  }
+}
+
 // The definitions that the claims about connections rest on.
 
 pub spec fn Board.copper_runs(self, left: Hole, right: Hole) -> Bool {

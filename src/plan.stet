@@ -93,7 +93,7 @@ pub fn Plan.suggest(edit self, fault: Fault, edits: [Edit]) -> Bool {
   proof covered_holes_stay(@drawn, @current.layout)
   proof last_cuts_are_safe(@current.layout, edits, after.layout)
   proof rigid_parts_stay(@current.layout, edits, after.layout)
-  @findings.push(finding_of(@drawn, fault, :edits(edits)))
+  @findings.push(finding_of(@drawn, @current.layout, fault, :edits(edits)))
   @current = after
   @stages = proof_only(@stages + [@current.layout])
   true
@@ -122,7 +122,7 @@ pub fn Plan.suggest_first(edit self, fault: Fault, fixes: [List<Edit>]) -> Bool 
 pub fn Plan.note(edit self, fault: Fault, fix: Fix) {
   proved require fix is not :edits(_)
 
-  @findings.push(finding_of(@drawn, fault, fix))
+  @findings.push(finding_of(@drawn, @current.layout, fault, fix))
   @stages = proof_only(@stages + [@current.layout])
 }
 
@@ -133,10 +133,26 @@ spec fn adds_one(before: [Finding], after: [Finding], fault: Fault, fix: Fix) ->
     and last.fix == fix
 }
 
-fn finding_of(drawn: Layout, fault: Fault, fix: Fix) -> Finding {
+fn finding_of(drawn: Layout, current: Layout, fault: Fault, fix: Fix) -> Finding {
   claim has_path(drawn, result) and result.fault == fault and result.fix == fix
 
   :short(from, to) = fault else return Finding { fault, path: [], fix }
-  path = find_path(drawn.board, drawn.pins[from].hole, drawn.pins[to].hole, _ => true)
-  Finding { fault, path: path else panic("no fix makes a short, so this one was drawn"), fix }
+  Finding {
+    fault,
+    path: short_path(drawn, current, drawn.pins[from].hole, drawn.pins[to].hole),
+    fix,
+  }
+}
+
+// Returns a path on the board as drawn, and if it can, one that the fixes so far have left whole.
+// Cuts are looked for on a path that passes no other pin, so that one comes first.
+fn short_path(drawn: Layout, current: Layout, from: Hole, to: Hole) -> List<Hole> {
+  claim drawn.board.is_path(result, from, to)
+
+  remains = drawn.board.shared_with(current.board)
+  legs = Set.of(current.pins.map(pin => pin.hole))
+  find_path(remains, from, to, hole => not legs.has(hole))
+    else find_path(remains, from, to, _ => true)
+    else find_path(drawn.board, from, to, _ => true)
+    else panic("no fix makes a short, so this one was drawn")
 }

@@ -63,3 +63,8 @@ test "crossed legs are swapped only if they're within reach of each other" {
   expect summary(strips, "part J A1 B1 C1 rigid; part Q e=A4 c=B4 b=C9; {nets}")
     == "short: drill B2; short: drill C5; broken: by hand; broken: move B4 C4"
 }
+
+test "two fixes don't take a leg further between them than it could reach" {
+  statements = "part R A1; part C A1 rigid; part J A12 rigid; net P R.1 J.1"
+  expect summary(".xxxx.xxxx..", statements) == "short: move A1 A6; crowded: above; broken: by hand"
+}

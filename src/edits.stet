@@ -120,6 +120,19 @@ pub spec fn has_short_moves(layout: Layout, edits: [Edit]) -> Bool {
   }
 }
 
+// Whether each leg that's moved lands within five holes of where it was drawn, wherever earlier
+// fixes have put it.
+pub spec fn stays_within_reach(drawn: Layout, edits: [Edit]) -> Bool {
+  every change in edits {
+    if change is :move_leg(pin, _, to) {
+      pin < drawn.pins.size
+        and (drawn.pins[pin].hole.row - to.row).abs()
+            + (drawn.pins[pin].hole.column - to.column).abs()
+          <= 5
+    }
+  }
+}
+
 pub spec fn spares_rigid_legs(layout: Layout, edits: [Edit]) -> Bool {
   every change in edits {
     if change is :move_leg(pin, _, _) { not layout.is_rigid_leg(pin) }

@@ -4,6 +4,7 @@
 import ./edits {
   Edit, are_workable, covered_holes_stay, edited, has_same_rigid_parts, has_short_moves,
   is_workable, results_from, rigid_parts_stay, spares_covered_holes, spares_rigid_legs,
+  stays_within_reach,
 }
 import ./holes { Hole }
 import ./layout { Layout }
@@ -59,7 +60,9 @@ pub type Plan {
   claim @drawn.is_well_formed() and has_same_rigid_parts(@drawn, @current.layout)
   claim every finding in @findings {
     if finding.fix is :edits(edits) {
-      spares_rigid_legs(@drawn, edits) and spares_covered_holes(@drawn, edits)
+      spares_rigid_legs(@drawn, edits)
+        and spares_covered_holes(@drawn, edits)
+        and stays_within_reach(@drawn, edits)
     }
   }
 

@@ -18,7 +18,7 @@
 7. Every turn that I'm told to make can be made with the real part, in the holes that it has.
 8. No fix bends a leg of a rigid part.
 9. No fix moves a leg to a hole under a rigid part, or puts a new end of a link there.
-10. A fix moves a leg by at most five holes, counting down and across.
+10. The fixes move a leg by at most five holes, counting down and across, singly or together.
 
 ## Other rules
 - Reversed parts are reported first, and the other findings describe the board with them turned.

@@ -8,6 +8,7 @@ import ./edits {
 }
 import ./holes { Hole }
 import ./layout { Layout }
+import ./room { max_reach }
 import ./rules { Survey, cuts_separate_nothing, does_no_harm, last_cuts_are_safe }
 import ./tracing { find_path }
 
@@ -72,19 +73,29 @@ pub fn Plan.new(layout: Layout) -> Plan {
   Plan { drawn: layout, current: Survey(layout), stages: proof_only([layout]) }
 }
 
-// Returns the board that these edits would leave, or none if they'd do harm.
+// Returns the board that these edits would leave, or none if they'd do harm or overstretch a leg.
 pub fn Plan.preview(self, edits: [Edit]) -> Survey? {
-  claim (result is not none) == does_no_harm(@current.layout, edited(@current.layout, edits))
+  claim (result is not none)
+    == (does_no_harm(@current.layout, edited(@current.layout, edits))
+      and stays_within_reach(@drawn, edits))
   claim if result is some(after) { identical(after.layout, edited(@current.layout, edits)) }
+
+  if edits.any(
+    change => change is :move_leg(pin, _, to) and @drawn.pins[pin].hole.distance(to) > max_reach
+  ) {
+    return none
+  }
 
   after = Survey(edited(@current.layout, edits))
   if @current.may_become(after) { after } else { none }
 }
 
-// Reports a fault with these edits as its fix, unless they'd do harm.
+// Reports a fault with these edits as its fix, unless `preview` refuses them.
 pub fn Plan.suggest(edit self, fault: Fault, edits: [Edit]) -> Bool {
   proved require is_workable(@current.layout, edits)
-  claim result == does_no_harm(old @current.layout, edited(old @current.layout, edits))
+  claim result
+    == (does_no_harm(old @current.layout, edited(old @current.layout, edits))
+      and stays_within_reach(@drawn, edits))
   claim if result {
     identical(@current.layout, edited(old @current.layout, edits))
       and adds_one(old @findings, @findings, fault, :edits(edits))

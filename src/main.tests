@@ -127,7 +127,7 @@ test "a fault that has no small fix still gets advice" with scenarios {
       1. Short: J.1 (P) is joined to J.2 (in no net)
          Path: from A1 (back A4)
                along the copper to A2 (back A3)
-         Fix: no safe cut was found, so move J.1 or J.2 to a strip of its own
+         Fix: no safe cut was found, so move the whole of J until J.1 and J.2 are on separate strips
 
       2. No copper: A4 (back A1) is drilled out, but holds J.4
          Fix: leave out the cut at A4 (back A1)
@@ -137,6 +137,18 @@ test "a fault that has no small fix still gets advice" with scenarios {
       """
     input = file_of("...x", "part J A1 A2 A3 A4 rigid; net P J.1 J.3; net N J.4")
     expect run_command("-", input: input) == CommandResult { exit_code: 1, stdout: expected + "\n" }
+  })
+}
+
+test "advice moves a leg that bends, but all of a rigid part" with scenarios {
+  with_tool(() => {
+    (rigid, advice) = each(
+      ("", "move J.1 or U.1 to a strip of its own"),
+      ("rigid", "move J.1 or the whole of U until J.1 and U.1 are on separate strips"),
+    )
+    input = file_of("...", "part J A1 A3; part U A2 {rigid}; net P J.1 J.2")
+    expect run_command("-", input: input).stdout
+      .contains("Fix: no safe cut was found, so {advice}\n")
   })
 }
 

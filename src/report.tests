@@ -174,6 +174,17 @@ test "the report is true of the board, and doing what it says mends it" (seed: u
   }
 }
 
+test "no step and no advice says to move a rigid part's leg" (seed: u64) {
+  var rng = random.new(seed)
+  layout = random_layout(edit rng, is_tidy: seed % 2 == 0)
+  for step in entries_in(findings(diagnose(layout))).flat_map(found => copy found.steps) {
+    (_, some(order)) = step.cut_text("move ") else continue
+    for pin in pins_in(layout, order.cut_text(" until ").0) {
+      expect not layout.parts[layout.pins[pin].part].is_rigid
+    }
+  }
+}
+
 test "a leg is drawn at each of its two coordinates" (seed: u64) {
   var rng = random.new(seed)
   layout = random_layout(edit rng, is_tidy: true)

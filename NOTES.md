@@ -1,9 +1,6 @@
 # Notes
 
 ## Open questions
-- Should advice be worded differently for a rigid part? When no safe cut is found, it says to move
-  one of two pins to a strip of its own, even if they're rigid. We take that to mean placing the
-  whole part again, and not bending a leg (rule 8), so we've kept the usual words.
 - May a part's crossed legs be swapped when one is already under a rigid part, or when they're more
   than five holes apart? Rules 9 and 10 say no, so they aren't, though the fixes that are given
   instead can be longer. A reversed part is still turned in its own holes, wherever they are.
@@ -43,6 +40,7 @@
 - A rigid part covers the smallest rectangle that holds its legs. The copper there may still be cut.
   When a fix moves one end of a link, the other end stays put, even if it's under a rigid part.
 - If no small, safe fix is found, the finding gives advice. For a break that's a wire on the back,
-  between the holes that the two pins are in once every fix is made.
+  between the holes that the two pins are in once every fix is made. For a short it's to move
+  one of the two legs, or the whole of its part if that's rigid.
 - Only the first mistake in a layout file is reported. Holes may be in either case, but names match
   exactly. A pin can be listed only once. A comment begins at a word that starts with `#`.

@@ -234,11 +234,29 @@ fn instruction(layout: Layout, change: Edit) -> Text {
 
 fn advice(layout: Layout, mended: Layout, fault: Fault) -> Text {
   match fault {
-    :short(from, to) => "no safe cut was found, so move {layout.pins[from].name} or {layout.pins[to].name} to a strip of its own"
+    :short(from, to) => "no safe cut was found, so {moving_advice(layout, from, to)}"
     :broken(from, to) => wire_advice(layout, mended, from, to)
     :crowded(_) => "no leg can move along this strip, so move one of the parts, or solder to the joint on the back"
     :no_copper(_) => "cut beside this hole with a knife, and don't drill it"
   }
+}
+
+// A rigid part's leg can't be moved by itself.
+fn moving_advice(layout: Layout, a: Size, b: Size) -> Text {
+  (first, second) = (layout.pins[a].name, layout.pins[b].name)
+  if layout.can_bend(a) and layout.can_bend(b) {
+    return "move {first} or {second} to a strip of its own"
+  }
+
+  var movable = List<Text>()
+  for pin in [a, b] {
+    part = layout.parts[layout.pins[pin].part]
+    movable.push_unique(
+      if part.is_rigid { "the whole of {part.name}" } else { layout.pins[pin].name }
+    )
+  }
+
+  "move {movable.join(" or ")} until {first} and {second} are on separate strips"
 }
 
 // A break gives the holes that its pins were drawn in, but the wire has to go where they end up.

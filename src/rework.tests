@@ -68,3 +68,10 @@ test "two fixes don't take a leg further between them than it could reach" {
   statements = "part R A1; part C A1 rigid; part J A12 rigid; net P R.1 J.1"
   expect summary(".xxxx.xxxx..", statements) == "short: move A1 A6; crowded: above; broken: by hand"
 }
+
+test "a fix doesn't add a link in place of the very one that it removes" {
+  parts = "part J B4; part Q A2 A8 A4 symmetric 1 2; part R B5 B2 symmetric; part U B7 B6 rigid"
+  nets = "net A J.1 Q.2 Q.3; net B Q.1 R.1 U.2; net C R.2 U.1"
+  expect summary("........ ........", "{parts}; link A5 B1; link A3 B3; {nets}")
+    == "short: knife B2; short: link A7 B8, knife B4, knife A4; short: by hand"
+}

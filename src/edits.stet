@@ -109,6 +109,16 @@ pub spec fn has_cuts_last(edits: [Edit]) -> Bool {
   }
 }
 
+// Whether no link that's added is also removed, written either way round.
+pub spec fn keeps_its_links(edits: [Edit]) -> Bool {
+  every change in edits {
+    if change is :add_link(link) {
+      not edits.has(:remove_link(link))
+        and not edits.has(:remove_link(Link { from: link.to, to: link.from }))
+    }
+  }
+}
+
 // Whether each leg that's moved starts where the fix says, and goes by at most five holes.
 pub spec fn has_short_moves(layout: Layout, edits: [Edit]) -> Bool {
   every change in edits {

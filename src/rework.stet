@@ -1,6 +1,6 @@
 // Fixes for a short that a single cut can't clear, or that comes from a leg in the wrong hole.
 import ./cutting { Stretch, Wiring }
-import ./edits { Edit, are_workable, edited, is_workable, takes_away }
+import ./edits { Edit, are_workable, edited, is_workable, keeps_its_links, takes_away }
 import ./layout { Layout }
 import ./room { Room, covered_holes, max_moved_legs, max_reach, moves_to, taken_holes }
 import ./rules { Survey }
@@ -81,7 +81,7 @@ fn ways_to_step_aside(layout: Layout, pin: Size) -> List<List<Edit>> {
 // Cuts the pin's net free of all that it touches on its island, and bridges whatever those cuts
 // would separate. The links are listed first, so that no cut separates anything even for a moment.
 fn cut_and_bridge(survey: Survey, pin: Size, is_tight: Bool) -> List<Edit>? {
-  claim if result is some(edits) { is_workable(survey.layout, edits) }
+  claim if result is some(edits) { is_workable(survey.layout, edits) and keeps_its_links(edits) }
 
   cuts = try cuts_around(survey, survey.piece_of(pin), is_tight)
   var trial = Survey(edited(survey.layout, cuts)), links = List<Edit>()

@@ -83,22 +83,35 @@ fn ways_to_step_aside(layout: Layout, pin: Size) -> List<List<Edit>> {
 fn cut_and_bridge(survey: Survey, pin: Size, is_tight: Bool) -> List<Edit>? {
   claim if result is some(edits) { is_workable(survey.layout, edits) and keeps_its_links(edits) }
 
-  cuts = try cuts_around(survey, survey.piece_of(pin), is_tight)
+  var cuts = try cuts_around(survey, survey.piece_of(pin), is_tight)
   var trial = Survey(edited(survey.layout, cuts)), links = List<Edit>()
   var first_of_piece = Map<(Size, Size), Size>()
   for index, each in survey.layout.pins {
     invariant trial.layout.pins == survey.layout.pins and trial.layout.parts == survey.layout.parts
     invariant is_workable(survey.layout, links) and every link in links { link is :add_link(_) }
+    invariant (every cut in cuts { takes_away(cut) }) and keeps_its_links(links + cuts)
 
     first = first_of_piece.get_or_insert((each.net, survey.islands[index]), index)
     if not trial.connects(first, index) {
       link = try Room(trial.layout).link(first, index)
       trial = Survey(edited(trial.layout, [link]))
-      links.push(link)
+
+      // If the bridge is a link that was to be removed, that link just stays.
+      if cuts.find_where(cut => undoes(cut, link)) is some(at) {
+        cuts.remove(at)
+      } else {
+        links.push(link)
+      }
     }
   }
 
   links + cuts
+}
+
+fn undoes(removal: Edit, addition: Edit) -> Bool {
+  removal is :remove_link(removed)
+    and addition is :add_link(added)
+    and (added == removed or (added.from == removed.to and added.to == removed.from))
 }
 
 fn cuts_around(survey: Survey, piece: [Size], is_tight: Bool) -> List<Edit>? {

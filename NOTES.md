@@ -4,6 +4,13 @@
 - May a part's crossed legs be swapped when one is already under a rigid part, or when they're more
   than five holes apart? Rules 9 and 10 say no, so they aren't, though the fixes that are given
   instead can be longer. A reversed part is still turned in its own holes, wherever they are.
+- May a symmetric part's unused leg sit in a drilled hole? It's reported as "No copper", though the
+  same board passes if the part isn't declared symmetric. The alternative is to let it pass whenever
+  the other leg is the one that's used.
+- May a new link run over a rigid part? Only its ends are kept out from under one, so a link can be
+  suggested straight across a chip. The alternative is a longer link, or only advice.
+- Should a finding describe the board after the fixes above it? It describes the board before any
+  fix, so it can name a hole that a fix above has moved the leg out of. Its fix names the new hole.
 
 ## Rules that must always hold
 1. Swapping the legs of a part that I declared symmetric is never a fault.
@@ -42,5 +49,6 @@
 - If no small, safe fix is found, the finding gives advice. For a break that's a wire on the back,
   between the holes that the two pins are in once every fix is made. For a short it's to move
   one of the two legs, or the whole of its part if that's rigid.
-- Only the first mistake in a layout file is reported. Holes may be in either case, but names match
-  exactly. A pin can be listed only once. A comment begins at a word that starts with `#`.
+- Only the first mistake in a layout file is reported, and `net` lines are read last. Holes may be in
+  either case, but names match exactly. A pin can be listed only once. A comment begins at a word
+  that starts with `#`.

@@ -1,16 +1,9 @@
 # Notes
 
 ## Open questions
-- May a part's crossed legs be swapped when one is already under a rigid part, or when they're more
-  than five holes apart? Rules 9 and 10 say no, so they aren't, though the fixes that are given
-  instead can be longer. A reversed part is still turned in its own holes, wherever they are.
 - May a symmetric part's unused leg sit in a drilled hole? It's reported as "No copper", though the
   same board passes if the part isn't declared symmetric. The alternative is to let it pass whenever
   the other leg is the one that's used.
-- May a new link run over a rigid part? Only its ends are kept out from under one, so a link can be
-  suggested straight across a chip. The alternative is a longer link, or only advice.
-- Should a finding describe the board after the fixes above it? It describes the board before any
-  fix, so it can name a hole that a fix above has moved the leg out of. Its fix names the new hole.
 
 ## Rules that must always hold
 1. Swapping the legs of a part that I declared symmetric is never a fault.
@@ -22,7 +15,9 @@
 7. Every turn that I'm told to make can be made with the real part, in the holes that it has.
 8. No fix bends a leg of a rigid part.
 9. No fix moves a leg to a hole under a rigid part, or puts a new end of a link there.
-10. The fixes move a leg by at most five holes, counting down and across, singly or together.
+10. Apart from trading holes with another leg of its part, no leg is moved by more than five holes,
+    counting down and across, singly or together.
+11. I'm never told to add a link across a rigid part without being told that it's in the way.
 
 ## Other rules
 - Reversed parts are reported first, and the other findings describe the board with them turned.
@@ -42,10 +37,21 @@
   it can fall short only if more than 12 symmetric parts depend on each other, on a board with many
   faults. There may then be more findings than necessary.
 - Parts don't conduct, even between legs that are joined inside them.
-- A link is stray only if it makes a short. One that does nothing isn't a fault.
+- A link is stray only if it makes a short. One that does nothing isn't a fault, and nor is one that
+  runs across a part.
 - A leg or a link in a drilled hole is a fault, except for a pin that's in no net and isn't symmetric.
 - A rigid part covers the smallest rectangle that holds its legs. The copper there may still be cut.
   When a fix moves one end of a link, the other end stays put, even if it's under a rigid part.
+- Two legs of a part that isn't rigid may trade holes at any distance, unless either is under a rigid
+  part. A leg's other moves, before a trade or after it, add up to at most five holes. A move back
+  the way it came takes away from that total.
+- Each hole owns the square around it, out to halfway to its neighbours. A rigid part is in a link's
+  way if the straight line between the link's ends goes inside a square that the part covers.
+  Touching an edge or a corner is clear. A link with an end under a rigid part never is.
+- Where a fix picks both ends of a link, a clear link comes first, then one straight across the
+  strips, then the shortest. Where it moves one end, that goes to the nearest free hole on its
+  copper, clear or not. Whether a link is clear has no say in which kind of fix is given.
+- A step that adds a link that isn't clear names the first part in the file that's in its way.
 - If no small, safe fix is found, the finding gives advice. For a break that's a wire on the back,
   between the holes that the two pins are in once every fix is made. For a short it's to move
   one of the two legs, or the whole of its part if that's rigid.

@@ -30,7 +30,10 @@ test "a drilled hole that's in use gets a knife cut on the side that needs one" 
 
 test "an unused pin may sit in a drilled hole" { expect summary(".x.", "part J A1 A2 A3") == "" }
 
-test "a symmetric part needs copper at both legs, whichever is the unused one" {
-  statements = "part R A1 A2 symmetric; net P R.{each(1, 2)}"
-  expect summary(".x", statements) == "no copper: restore A2, knife A1"
+test "a symmetric part needs copper at only as many legs as are in a net" {
+  (part, used) = ("part R A1 B1 symmetric", "net P R.{each(1, 2)}")
+  expect summary(each("x .", ". x"), "{part}; {used}") == ""
+  expect summary("x x", "{part}; {used}").count("no copper") == 1
+  expect summary("x x", part) == ""
+  expect summary(". x", "{part}; net P R.1; net N R.2") == "no copper: restore B1"
 }

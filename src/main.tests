@@ -387,3 +387,45 @@ test "a wire is soldered to where a leg has been moved, and not to the hole that
       """,
   )
 }
+
+test "a symmetric trimmer's unused end may sit in a drilled hole" with scenarios {
+  with_tool(() => {
+    input = """
+      board
+      A  . . . .
+      B  . . . .
+      C  . . x .
+      end
+      part J A1 B1 rigid
+      part RV1 A3 B3 C3 symmetric 1 3 rigid
+      net IN J.1 RV1.1
+      net OUT J.2 RV1.2
+      """
+    expect run_command("-", input: input) == CommandResult {
+      stdout: "No faults: the board connects exactly the pins that are listed.\n",
+    }
+  })
+}
+
+test "a symmetric trimmer's unused end is read as the one in the drilled hole" with scenarios {
+  expect_faults(
+    """
+      board
+      A  . . x .
+      B  . . . .
+      C  . . . .
+      end
+      part J A1 B1 rigid
+      part RV1 A3 B3 C3 symmetric 1 3 rigid
+      net IN J.1 RV1.1
+      net OUT J.2 RV1.2
+      """,
+    """
+      1. Break (missing link): J.1 (IN) doesn't reach RV1.1
+         No path from A1 (back A4) to C3 (back C2)
+         Fix: add a link from A2 (back A3) to C2 (back C3)
+
+      1 fault.
+      """,
+  )
+}

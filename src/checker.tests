@@ -20,6 +20,36 @@ test "a right board passes, whichever way round its symmetric parts are" (seed: 
   expect diagnose(with_random_swaps(edit rng, layout)).fault_count() == 0
 }
 
+test "declaring parts symmetric never makes a right board fail" (seed: u64) {
+  var rng = random.new(seed)
+  for _ in 0..10 {
+    var layout = model.right_layout_with_unused_legs(edit rng)
+    expect diagnose(with_random_swaps(edit rng, layout)).fault_count() == 0
+    for edit pin in layout.pins { pin.twin = none }
+    expect diagnose(layout).fault_count() == 0
+  }
+}
+
+test "a drilled hole is a fault just when something in it needs copper" (seed: u64) {
+  var rng = random.new(seed)
+  for _ in 0..10 {
+    plan = diagnose(random_layout(edit rng, is_tidy: false)).plan
+    judged = plan.drawn
+    reported =
+      plan.findings.filter_map(each => if each.fault is :no_copper(hole) { hole } else { none })
+    expect Set.of(reported) == model.holes_lacking_copper(judged)
+
+    // Of a used and an unused symmetric leg, it's never only the used one that's in a drilled hole.
+    for pin in judged.pins {
+      twin = judged.pins[pin.twin else continue]
+      if judged.nets[pin.net] is not none and judged.nets[twin.net] is none {
+        expect judged.board.cuts.has(:drill(twin.hole))
+          or not judged.board.cuts.has(:drill(pin.hole))
+      }
+    }
+  }
+}
+
 test "swapping symmetric legs doesn't change a word of the findings" (seed: u64) {
   var rng = random.new(seed)
   layout = any_layout(seed)

@@ -73,6 +73,12 @@ pub fn shared_holes(layout: Layout) -> Set<Hole> {
   Set.of(used.filter(hole => used.count(other => other == hole) > 1))
 }
 
+// The drilled holes that hold an end of a link, or a leg that's in a net.
+pub fn holes_lacking_copper(layout: Layout) -> Set<Hole> {
+  wired = Layout { ..layout, pins: layout.pins.filter(pin => layout.nets[pin.net] is not none) }
+  Set.of(used_holes(wired).filter(hole => layout.board.cuts.has(:drill(hole))))
+}
+
 pub fn is_under_rigid_part(layout: Layout, hole: Hole) -> Bool {
   layout.parts.filter(part => part.is_rigid).any(part => {
     legs = part.pins.map(pin => layout.pins[pin].hole)
@@ -182,7 +188,26 @@ fn add_part(edit rng: Rng, edit layout: Layout, holes: [Hole]) {
 
 // A random board whose nets are just what it connects.
 pub fn right_layout(edit rng: Rng) -> Layout {
+  layout = random_layout(edit rng, is_tidy: true)
+  with_nets_as_wired(edit rng, layout)
+}
+
+// A right board on which some legs are in no net, and some of those are in drilled holes.
+pub fn right_layout_with_unused_legs(edit rng: Rng) -> Layout {
   var layout = random_layout(edit rng, is_tidy: true)
+  drilled = layout.pins.map(pin => pin.hole).filter(_ => rng.chance(0.25))
+  for hole in drilled { layout.board.cuts.add(:drill(hole)) }
+
+  layout = with_nets_as_wired(edit rng, layout)
+  for pin in layout.pins {
+    is_alone = layout.pins.count(other => other.net == pin.net) == 1
+    if drilled.has(pin.hole) or (is_alone and rng.chance(0.5)) { layout.nets[pin.net] = none }
+  }
+
+  layout
+}
+
+fn with_nets_as_wired(edit rng: Rng, take layout: Layout) -> Layout {
   colors = pin_colors(layout)
   var palette = Set.of(colors).keys()
   rng.shuffle(edit palette)

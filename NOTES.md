@@ -1,9 +1,10 @@
 # Notes
 
 ## Open questions
-- May a symmetric part's unused leg sit in a drilled hole? It's reported as "No copper", though the
-  same board passes if the part isn't declared symmetric. The alternative is to let it pass whenever
-  the other leg is the one that's used.
+- If both holes of a symmetric pair are drilled and just one leg is in a net, which hole is the used
+  leg's? How they were written can't count (rule 1), and both ways round usually have as many
+  breaks, so it's read as before: in the later hole. The alternative is the hole whose strip has its
+  net, which can save a link.
 
 ## Rules that must always hold
 1. Swapping the legs of a part that I declared symmetric is never a fault.
@@ -11,6 +12,7 @@
 3. A suggested cut never separates two pins that should stay connected.
 4. No fix that cuts, links or moves a leg makes a new short or a new break.
 5. My board passes only if it connects exactly the pins that I listed, and a right board passes.
+   Declaring a part symmetric never makes a right board fail.
 6. The two coordinates of a hole name the same hole, from the front and from the back.
 7. Every turn that I'm told to make can be made with the real part, in the holes that it has.
 8. No fix bends a leg of a rigid part.
@@ -33,13 +35,15 @@
 - A short or a break that an earlier fix clears isn't listed again. A crowded hole always is.
 - Findings name a symmetric part's legs the way round that fits the board best, which may not be the
   way that they were written. `--connections` and `--draw` show the board just as it was written.
-- That way round has the fewest breaks. The search for it keeps the best 2,048 readings at a time, so
-  it can fall short only if more than 12 symmetric parts depend on each other, on a board with many
-  faults. There may then be more findings than necessary.
+- If just one of two symmetric legs is in a net, and just one of their holes is drilled, the unused
+  leg is read as being in the drilled one, whatever breaks that leaves.
+- Otherwise the way round has the fewest breaks. The search for it keeps the best 2,048 readings at a
+  time, so it can fall short only if more than 12 symmetric parts depend on each other, on a board
+  with many faults. There may then be more findings than necessary.
 - Parts don't conduct, even between legs that are joined inside them.
 - A link is stray only if it makes a short. One that does nothing isn't a fault, and nor is one that
   runs across a part.
-- A leg or a link in a drilled hole is a fault, except for a pin that's in no net and isn't symmetric.
+- A leg or a link in a drilled hole is a fault, except for a pin that's in no net, symmetric or not.
 - A rigid part covers the smallest rectangle that holds its legs. The copper there may still be cut.
   When a fix moves one end of a link, the other end stays put, even if it's under a rigid part.
 - Two legs of a part that isn't rigid may trade holes at any distance, unless either is under a rigid

@@ -30,12 +30,9 @@ pub fn report_drilled_holes(edit plan: Plan) {
   }
 }
 
-// A pin that's in no net needs no copper, so drilling its hole is a fair way to isolate it. But
-// either leg of a symmetric part may be the one that's used.
+// A pin that's in no net needs no copper, so drilling its hole is a fair way to isolate it.
 fn drilled_in_use(layout: Layout) -> List<Hole> {
-  legs = layout.pins
-    .filter(pin => layout.nets[pin.net] is not none or pin.twin is not none)
-    .map(pin => pin.hole)
+  legs = layout.pins.filter(pin => layout.nets[pin.net] is not none).map(pin => pin.hole)
   ends = layout.board.links.flat_map(link => [link.from, link.to])
   Set.of((legs + ends).filter(hole => layout.board.is_drilled(hole))).keys().sorted()
 }

@@ -96,6 +96,20 @@ pub fn Layout.can_bend(self, pin: Size) -> Bool {
   not @parts[@pins[pin].part].is_rigid
 }
 
+pub fn Layout.is_in_a_net(self, pin: Size) -> Bool { @nets[@pins[pin].net] is not none }
+
+// The pins whose holes this one may be read as being in. A symmetric leg could be in its twin's,
+// but if just one of the two is in no net, and just one hole is drilled, those two go together.
+pub fn Layout.possible_places(self, pin: Size) -> List<Size> {
+  twin = @pins[pin].twin else return [pin]
+  is_drilled = @board.is_drilled(@pins[pin].hole)
+  if @is_in_a_net(pin) == @is_in_a_net(twin) or is_drilled == @board.is_drilled(@pins[twin].hole) {
+    return [pin, twin]
+  }
+
+  if @is_in_a_net(pin) == is_drilled { [twin] } else { [pin] }
+}
+
 pub fn Layout.swap_legs(edit self, a: Size, b: Size) {
   (hole_a, hole_b) = (@pins[a].hole, @pins[b].hole)
   @pins[a].hole = hole_b
@@ -115,14 +129,13 @@ pub fn Layout.contact_count(self, islands: [Size]) -> Size {
   })).size
 }
 
-// Counts the pins that could make each contact. A symmetric leg could be in either of its holes.
+// Counts the pins that could make each contact, from any hole that they may be read as being in.
 pub fn Layout.possible_contacts(self, islands: [Size]) -> Map<Contact, Int> {
   var counts = Map<Contact, Int>()
   for index, pin in @pins {
-    counts.increment(Contact { net: pin.net, island: islands[index] })
-    if pin.twin is some(twin) and islands[twin] != islands[index] {
-      counts.increment(Contact { net: pin.net, island: islands[twin] })
-    }
+    var reached = @possible_places(index).map(place => islands[place])
+    reached.dedup()
+    for island in reached { counts.increment(Contact { net: pin.net, island }) }
   }
 
   counts

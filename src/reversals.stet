@@ -323,9 +323,13 @@ fn Evidence.has_clear_way(self, index: Size, start: Hole) -> Bool {
   pins = @layout.pins
   reached =
     Set.of(explore(@layout.board, start, hole => not @islands.has(hole)).map(visit => visit.hole))
-  pins.any(mate => {
-    mate.net == pins[index].net
-      and mate.part != pins[index].part
-      and (reached.has(mate.hole) or (mate.twin is some(twin) and reached.has(pins[twin].hole)))
-  })
+  for at, mate in pins {
+    if mate.net == pins[index].net
+        and mate.part != pins[index].part
+        and @layout.possible_places(at).any(place => reached.has(pins[place].hole)) {
+      return true
+    }
+  }
+
+  false
 }

@@ -47,6 +47,12 @@ test "if either a turn or a moved leg would do, the turn is suggested" {
   expect summary("... ...", "part J A1 B1 rigid; part R B3; net P J.1 R.1") == "reversed J"
 }
 
+test "a part isn't turned to meet a symmetric leg in a hole that it's never read as being in" {
+  statements = "part R A1 B1 symmetric; link A1 C1; part D a=D2 k=C2; net P R.1 D.a"
+  expect not summary("x. .. .. ..", statements).contains("reversed")
+  expect summary(".. .. .. ..", statements).contains("reversed D")
+}
+
 test "a five-pin relay doesn't fit its holes the other way round" {
   relay = "part K coil1=C4 coil2=C2 com=B1 no=A4 nc=A2 rigid"
   parts = "part J1 A1; part J2 A5; part J3 B5; part J4 C1; part J5 C5; {relay}"

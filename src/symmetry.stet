@@ -61,16 +61,19 @@ pub proof fn sorting_forgets_swaps(first: Layout, second: Layout) {
 }
 
 // Swaps symmetric legs so that there are as few contacts as it can find. A swap doesn't change
-// which islands have pins, so that gives both the fewest breaks and the fewest shorts.
+// which islands have pins, so that gives both the fewest breaks and the fewest shorts. A part whose
+// unused leg belongs in a drilled hole has only one way round, and is left out of the search.
 pub fn orient(edit layout: Layout) {
   proved require has_paired_twins(layout.pins)
   claim differs_by_swaps(old layout, layout)
 
   islands = layout.islands()
-  var apart = List<Twins>(), together = List<Twins>()
+  var apart = List<Twins>(), together = List<Twins>(), backward = List<Twins>()
   for a, pin in layout.pins {
     if pin.twin is some(b) and a < b and pin.net != layout.pins[b].net {
-      if islands[a] == islands[b] {
+      if layout.possible_places(a) is [place] {
+        if place == b { backward.push(Twins { a, b }) }
+      } else if islands[a] == islands[b] {
         together.push(Twins { a, b })
       } else {
         apart.push(Twins { a, b })
@@ -78,6 +81,7 @@ pub fn orient(edit layout: Layout) {
     }
   }
 
+  for twins in backward { layout.swap_legs(twins.a, twins.b) }
   orient_by_votes(edit layout, apart)
   orient_by_search(edit layout, apart)
   orient_by_distance(edit layout, together)

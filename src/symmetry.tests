@@ -116,3 +116,8 @@ test "a large network with a few mistakes is read as kindly as it was meant" (se
   orient(edit layout)
   expect contact_count(layout) <= contact_count(meant)
 }
+
+test "an unused leg is read as in the one drilled hole, even if the other way has fewer breaks" {
+  statements = "part J C1; part R {each("A1 B1", "B1 A1")} symmetric; link A1 C2; net P J.1 R.1"
+  expect oriented("x. .. ..", statements) == "B1 A1"
+}

@@ -178,12 +178,16 @@ test "no fix puts anything under a rigid part, or moves a leg out of reach" (see
   // Few boards have a fix that comes near a rigid part, so each seed tries several.
   for round in 0..20 {
     plan = diagnose(random_layout(edit rng, is_tidy: round % 2 == 0)).plan
+    var totals = List.filled(plan.drawn.pins.size, (0, 0))
     for finding in plan.findings {
       :edits(edits) = finding.fix else continue
       expect not model.filled_holes(edits).any(hole => model.is_under_rigid_part(plan.drawn, hole))
+      if model.swaps_own_legs(plan.drawn, edits) { continue }
       for change in edits {
-        :move_leg(_, from, to) = change else continue
-        expect (from.row - to.row).abs() + (from.column - to.column).abs() <= 5
+        :move_leg(pin, from, to) = change else continue
+        (down, across) = (to.row - from.row, to.column - from.column)
+        totals[pin] = (totals[pin].0 + down, totals[pin].1 + across)
+        expect down.abs() + across.abs() <= 5 and totals[pin].0.abs() + totals[pin].1.abs() <= 5
       }
     }
   }

@@ -82,6 +82,15 @@ pub fn edited(layout: Layout, edits: [Edit]) -> Layout {
   changed
 }
 
+pub fn trades_holes(layout: Layout, edits: [Edit]) -> Bool {
+  claim result == is_trade(layout, edits)
+
+  [:move_leg(a, _, _), :move_leg(b, _, _)] = edits else return false
+  (first, second) = (layout.pins[a], layout.pins[b])
+  trade = [Edit.move_leg(a, first.hole, second.hole), Edit.move_leg(b, second.hole, first.hole)]
+  first.part == second.part and edits == trade
+}
+
 pub spec fn has_same_nets(before: Layout, after: Layout) -> Bool {
   before.pins.size == after.pins.size
     and every i in 0..before.pins.size { before.pins[i].net == after.pins[i].net }
@@ -95,7 +104,7 @@ pub spec fn is_workable(layout: Layout, edits: [Edit]) -> Bool {
   spares_rigid_legs(layout, edits)
     and spares_covered_holes(layout, edits)
     and has_cuts_last(edits)
-    and has_short_moves(layout, edits)
+    and (has_short_moves(layout, edits) or is_trade(layout, edits))
 }
 
 pub spec fn are_workable(layout: Layout, ways: [List<Edit>]) -> Bool {
@@ -123,24 +132,31 @@ pub spec fn keeps_its_links(edits: [Edit]) -> Bool {
 pub spec fn has_short_moves(layout: Layout, edits: [Edit]) -> Bool {
   every change in edits {
     if change is :move_leg(pin, from, to) {
-      pin < layout.pins.size
-        and layout.pins[pin].hole == from
-        and (from.row - to.row).abs() + (from.column - to.column).abs() <= 5
+      pin < layout.pins.size and layout.pins[pin].hole == from and is_in_reach(from, to)
     }
   }
 }
 
-// Whether each leg that's moved lands within five holes of where it was drawn, wherever earlier
-// fixes have put it.
-pub spec fn stays_within_reach(drawn: Layout, edits: [Edit]) -> Bool {
+// Whether all that a fix does is to put two legs of one part in each other's holes.
+pub spec fn is_trade(layout: Layout, edits: [Edit]) -> Bool {
+  edits is [:move_leg(a, a_from, a_to), :move_leg(b, b_from, b_to)]
+    and a < layout.pins.size
+    and b < layout.pins.size
+    and layout.pins[a].part == layout.pins[b].part
+    and (a_from == layout.pins[a].hole and a_to == layout.pins[b].hole)
+    and (b_from == layout.pins[b].hole and b_to == layout.pins[a].hole)
+}
+
+// Whether each leg that's moved lands within five holes of its anchor, wherever earlier fixes have
+// put it.
+pub spec fn stays_within_reach(anchors: [Hole], edits: [Edit]) -> Bool {
   every change in edits {
-    if change is :move_leg(pin, _, to) {
-      pin < drawn.pins.size
-        and (drawn.pins[pin].hole.row - to.row).abs()
-            + (drawn.pins[pin].hole.column - to.column).abs()
-          <= 5
-    }
+    if change is :move_leg(pin, _, to) { pin < anchors.size and is_in_reach(anchors[pin], to) }
   }
+}
+
+pub spec fn is_in_reach(from: Hole, to: Hole) -> Bool {
+  (from.row - to.row).abs() + (from.column - to.column).abs() <= 5
 }
 
 pub spec fn spares_rigid_legs(layout: Layout, edits: [Edit]) -> Bool {

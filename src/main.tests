@@ -429,3 +429,34 @@ test "a symmetric trimmer's unused end is read as the one in the drilled hole" w
       """,
   )
 }
+
+test "a pot's crossed wires trade holes, though they're six apart" with scenarios {
+  expect_faults(
+    """
+      board
+      A  . . . . . .
+      B  . . . . . .
+      C  . . . . . .
+      D  . . . . . .
+      E  . . . . . .
+      F  . . . . . .
+      G  . . . . . .
+      H  . . . . . .
+      end
+      part J A5 B5 H5 rigid
+      part POT 1=A1 2=H1 3=B1
+      net IN J.1 POT.1
+      net OUT J.2 POT.2
+      net GND J.3 POT.3
+      """,
+    """
+      1. Short: J.2 (OUT) is joined to POT.3 (GND)
+         Path: from B5 (back B2)
+               along the copper to B1 (back B6)
+         Fix: move POT.3 from B1 (back B6) to H1 (back H6)
+              and move POT.2 from H1 (back H6) to B1 (back B6)
+
+      1 fault.
+      """,
+  )
+}

@@ -105,6 +105,12 @@ pub fn filled_holes(edits: [Edit]) -> List<Hole> {
   filled
 }
 
+pub fn swaps_own_legs(layout: Layout, edits: [Edit]) -> Bool {
+  edits is [:move_leg(a, from, to), :move_leg(b, back_from, back_to)]
+    and layout.parts.any(part => part.pins.has(a) and part.pins.has(b))
+    and (back_from, back_to) == (to, from)
+}
+
 pub fn make_edit(edit layout: Layout, change: Edit) {
   match change {
     :cut(cut) => expect layout.board.cuts.add(cut)

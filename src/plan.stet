@@ -4,7 +4,7 @@
 import ./edits {
   Edit, are_workable, covered_holes_stay, edited, has_same_rigid_parts, has_short_moves,
   is_workable, results_from, rigid_parts_stay, spares_covered_holes, spares_rigid_legs,
-  stays_within_reach,
+  stays_within_reach, is_in_reach, is_trade, trades_holes,
 }
 import ./holes { Hole }
 import ./layout { Layout }
@@ -37,54 +37,91 @@ pub spec fn has_path(layout: Layout, finding: Finding) -> Bool {
     and layout.board.is_path(finding.path, layout.pins[from].hole, layout.pins[to].hole)
 }
 
+// The board between two fixes, and where each leg's reach is measured from by then.
+spec data Stage { layout: Layout, anchors: List<Hole> }
+
 // Whether a fix takes the board from one stage to the next, and does no harm on the way.
-spec fn is_safe_step(before: Layout, fix: Fix, after: Layout) -> Bool {
+spec fn is_safe_step(before: Stage, fix: Fix, after: Stage) -> Bool {
   :edits(edits) = fix else return identical(before, after)
-  results_from(before, edits, after)
-    and does_no_harm(before, after)
-    and cuts_separate_nothing(before, edits)
-    and has_short_moves(before, edits)
+  results_from(before.layout, edits, after.layout)
+    and does_no_harm(before.layout, after.layout)
+    and cuts_separate_nothing(before.layout, edits)
+    and if is_trade(before.layout, edits) {
+      carries_anchors(before, after)
+    } else {
+      has_short_moves(before.layout, edits) and after.anchors == before.anchors
+    }
 }
 
+// Whether each anchor has gone just the same way as its leg.
+spec fn carries_anchors(before: Stage, after: Stage) -> Bool {
+  has_legs_in_reach(before)
+    and has_legs_in_reach(after)
+    and before.anchors.size == after.anchors.size
+    and every i in 0..before.anchors.size {
+      after.layout.pins[i].hole.row - after.anchors[i].row
+          == before.layout.pins[i].hole.row - before.anchors[i].row
+        and after.layout.pins[i].hole.column - after.anchors[i].column
+          == before.layout.pins[i].hole.column - before.anchors[i].column
+    }
+}
+
+spec fn has_legs_in_reach(stage: Stage) -> Bool {
+  stage.anchors.size == stage.layout.pins.size
+    and every i, pin in stage.layout.pins { is_in_reach(stage.anchors[i], pin.hole) }
+}
+
+// A leg's reach is measured from its anchor, which starts as the hole that it was drawn in. A trade
+// carries the anchor along with the leg, so it uses up no reach, and gives none back.
 pub type Plan {
   pub readonly drawn: Layout,
   pub readonly current: Survey,  // with every fix so far made
   pub readonly findings: List<Finding> = [],
-  stages: ProofOnly<List<Layout>>,  // the board before each finding's fix, and after the last
+  pub readonly anchors: List<Hole>,
+  stages: ProofOnly<List<Stage>>,  // before each finding's fix, and after the last
 }
   claim @stages.size == @findings.size + 1
-    and identical(@stages[0], @drawn)
-    and identical(@stages[@findings.size], @current.layout)
+    and identical(@stages[0].layout, @drawn)
+    and @stages[0].anchors == @drawn.pins.map(pin => pin.hole)
+    and identical(@stages[@findings.size].layout, @current.layout)
+    and @stages[@findings.size].anchors == @anchors
     and every i, finding in @findings { is_safe_step(@stages[i], finding.fix, @stages[i + 1]) }
+  claim every stage in @stages { has_legs_in_reach(stage) }
   claim does_no_harm(@drawn, @current.layout)
   claim shorts_have_paths(@drawn, @findings)
   claim @drawn.is_well_formed() and has_same_rigid_parts(@drawn, @current.layout)
   claim every finding in @findings {
     if finding.fix is :edits(edits) {
-      spares_rigid_legs(@drawn, edits)
-        and spares_covered_holes(@drawn, edits)
-        and stays_within_reach(@drawn, edits)
+      spares_rigid_legs(@drawn, edits) and spares_covered_holes(@drawn, edits)
     }
   }
 
 pub fn Plan.new(layout: Layout) -> Plan {
   proved require layout.is_well_formed()
 
-  Plan { drawn: layout, current: Survey(layout), stages: proof_only([layout]) }
+  anchors = layout.pins.map(pin => pin.hole)
+  Plan {
+    drawn: layout,
+    current: Survey(layout),
+    anchors,
+    stages: proof_only([Stage { layout, anchors }]),
+  }
+}
+
+// Whether these edits would do no harm, and overstretch no leg.
+pub spec fn Plan.allows(self, edits: [Edit], after: Layout) -> Bool {
+  does_no_harm(@current.layout, after)
+    and (is_trade(@current.layout, edits) or stays_within_reach(@anchors, edits))
 }
 
 // Returns the board that these edits would leave, or none if they'd do harm or overstretch a leg.
 pub fn Plan.preview(self, edits: [Edit]) -> Survey? {
-  claim (result is not none)
-    == (does_no_harm(@current.layout, edited(@current.layout, edits))
-      and stays_within_reach(@drawn, edits))
+  claim (result is not none) == @allows(edits, edited(@current.layout, edits))
   claim if result is some(after) { identical(after.layout, edited(@current.layout, edits)) }
 
-  if edits.any(
-    change => change is :move_leg(pin, _, to) and @drawn.pins[pin].hole.distance(to) > max_reach
-  ) {
-    return none
-  }
+  overstretches =
+    edits.any(change => change is :move_leg(pin, _, to) and @anchors[pin].distance(to) > max_reach)
+  if overstretches and not trades_holes(@current.layout, edits) { return none }
 
   after = Survey(edited(@current.layout, edits))
   if @current.may_become(after) { after } else { none }
@@ -93,9 +130,7 @@ pub fn Plan.preview(self, edits: [Edit]) -> Survey? {
 // Reports a fault with these edits as its fix, unless `preview` refuses them.
 pub fn Plan.suggest(edit self, fault: Fault, edits: [Edit]) -> Bool {
   proved require is_workable(@current.layout, edits)
-  claim result
-    == (does_no_harm(old @current.layout, edited(old @current.layout, edits))
-      and stays_within_reach(@drawn, edits))
+  claim result == (old self).allows(edits, edited(old @current.layout, edits))
   claim if result {
     identical(@current.layout, edited(old @current.layout, edits))
       and adds_one(old @findings, @findings, fault, :edits(edits))
@@ -108,9 +143,23 @@ pub fn Plan.suggest(edit self, fault: Fault, edits: [Edit]) -> Bool {
   proof last_cuts_are_safe(@current.layout, edits, after.layout)
   proof rigid_parts_stay(@current.layout, edits, after.layout)
   @findings.push(finding_of(@drawn, @current.layout, fault, :edits(edits)))
+  if trades_holes(@current.layout, edits) {
+    @anchors = carried(@anchors, @current.layout, after.layout)
+  }
+
   @current = after
-  @stages = proof_only(@stages + [@current.layout])
+  @stages = proof_only(@stages + [Stage { layout: @current.layout, anchors: @anchors }])
   true
+}
+
+fn carried(anchors: [Hole], before: Layout, after: Layout) -> List<Hole> {
+  List.filled_by(anchors.size, pin => {
+    (from, to) = (before.pins[pin].hole, after.pins[pin].hole)
+    Hole {
+      row: anchors[pin].row + to.row - from.row,
+      column: anchors[pin].column + to.column - from.column,
+    }
+  })
 }
 
 // Suggests the first of these fixes that does no harm and leaves the fault's pins as they should
@@ -137,7 +186,7 @@ pub fn Plan.note(edit self, fault: Fault, fix: Fix) {
   proved require fix is not :edits(_)
 
   @findings.push(finding_of(@drawn, @current.layout, fault, fix))
-  @stages = proof_only(@stages + [@current.layout])
+  @stages = proof_only(@stages + [Stage { layout: @current.layout, anchors: @anchors }])
 }
 
 spec fn adds_one(before: [Finding], after: [Finding], fault: Fault, fix: Fix) -> Bool {

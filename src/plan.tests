@@ -15,3 +15,22 @@ test "only the legs of a part that isn't rigid may be moved" {
   expect moves_to(layout, [0], [at("A3")]) == [Edit.move_leg(0, at("A1"), at("A3"))]
   expect moves_to(layout, [1], [at("A3")]) is none
 }
+
+// Suggests a fix that moves these legs to these holes.
+fn moves(edit plan: Plan, targets: [(Size, Str)]) -> Bool {
+  edits = targets.map(((pin, to)) => Edit.move_leg(pin, plan.current.layout.pins[pin].hole, at(to)))
+  plan.suggest(:crowded(at("A1")), edits)
+}
+
+test "a trade uses up none of a leg's reach, and gives none back" {
+  var plan = Plan(layout_of(".................... ".repeat(2), "part R A1 B12"))
+  expect moves(edit plan, [(0, "A4")])
+  expect moves(edit plan, [(0, "B12"), (1, "A4")])
+  expect not moves(edit plan, [(0, "B15")]) and moves(edit plan, [(0, "B14")])
+  expect moves(edit plan, [(1, "A9")]) and not moves(edit plan, [(1, "A10")])
+}
+
+test "legs of two parts don't trade holes that are out of reach" {
+  var plan = Plan(layout_of("...... ......", "part R A1; part C B6"))
+  expect not moves(edit plan, [(0, "B6"), (1, "A1")])
+}

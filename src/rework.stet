@@ -2,7 +2,7 @@
 import ./cutting { Stretch, Wiring }
 import ./edits { Edit, are_workable, edited, is_workable, keeps_its_links, takes_away }
 import ./layout { Layout }
-import ./room { Room, covered_holes, max_moved_legs, max_reach, moves_to, taken_holes }
+import ./room { Room, covered_holes, max_moved_legs, moves_to, taken_holes }
 import ./rules { Survey }
 
 // A fix with more cuts than this isn't small.
@@ -22,7 +22,7 @@ pub fn ways_to_return(survey: Survey, pin: Size) -> List<List<Edit>> {
   var ways = List<List<Edit>>()
   for other in layout.parts[layout.pins[pin].part].pins {
     (here, there) = (layout.pins[pin].hole, layout.pins[other].hole)
-    if covered.has(here) or covered.has(there) or here.distance(there) > max_reach { continue }
+    if covered.has(here) or covered.has(there) { continue }
     if mates.any(mate => survey.connects(mate, other)) {
       ways.push([:move_leg(pin, here, there), :move_leg(other, there, here)])
     }

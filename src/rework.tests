@@ -55,13 +55,19 @@ test "a leg isn't sent further than it could reach" {
   expect summary(".xxxxx.", "part R A1; part C A1") == "short: by hand; crowded: by hand"
 }
 
-test "crossed legs are swapped only if they're within reach of each other" {
+test "crossed legs are swapped however far apart they are" {
   nets = "net E J.1 Q.e; net B J.2 Q.b; net C J.3 Q.c"
   strips = "......... ".repeat(3)
   expect summary(strips, "part J A1 B1 C1 rigid; part Q e=A4 c=B4 b=C8; {nets}")
     == "short: move B4 C8, move C8 B4"
   expect summary(strips, "part J A1 B1 C1 rigid; part Q e=A4 c=B4 b=C9; {nets}")
-    == "short: drill B2; short: drill C5; broken: by hand; broken: move B4 C4"
+    == "short: move B4 C9, move C9 B4"
+}
+
+test "a leg that has traded holes can still be moved out of a crowded one" {
+  parts = "part J A1 B1 C1 rigid; part K C9; part Q e=A4 c=B2 b=C9; net C K.1"
+  expect summary("......... ".repeat(3), "{parts}; net E J.1 Q.e; net B J.2 Q.b; net C J.3 Q.c")
+    == "short: move C9 B2, move B2 C9; crowded: move C9 C8"
 }
 
 test "two fixes don't take a leg further between them than it could reach" {

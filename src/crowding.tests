@@ -37,3 +37,7 @@ test "a symmetric part needs copper at only as many legs as are in a net" {
   expect summary("x x", part) == ""
   expect summary(". x", "{part}; net P R.1; net N R.2") == "no copper: restore B1"
 }
+
+test "a link that was drawn across a chip isn't a fault" {
+  expect summary("..x.. ..x..", "dip U 1=A2 4=A4; link A1 B5; net P U.1 U.3") == ""
+}

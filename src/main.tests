@@ -460,3 +460,51 @@ test "a pot's crossed wires trade holes, though they're six apart" with scenario
       """,
   )
 }
+
+test "a link that has to cross a chip says that the chip is in the way" with scenarios {
+  expect_faults(
+    """
+      board
+      A  . . . . . . . . . .
+      B  . . . . x . . . . .
+      C  . . . . x . . . . .
+      D  . . . . x . . . . .
+      E  . . . . x . . . . .
+      F  . . . . . . . . . .
+      end
+      dip U1 1=B4 8=B7
+      net TIMING U1.2 U1.6
+      """,
+    """
+      1. Break (missing link): U1.2 (TIMING) doesn't reach U1.6
+         No path from C4 (back C7) to D7 (back D4)
+         Fix: add a link from C3 (back C8) to D8 (back D3), in insulated wire on the back, since U1 is in the way
+
+      1 fault.
+      """,
+  )
+}
+
+test "a link's end moves to the nearest hole, even if a part is then in its way" with scenarios {
+  expect_faults(
+    """
+      board
+      A  . . . .
+      B  . . . .
+      C  . . . .
+      end
+      part J1 A1
+      part J2 C4
+      part TP1 B2 rigid
+      link A1 C1
+      net IN J1.1 J2.1
+      """,
+    """
+      1. Crowded hole: A1 (back A4) holds J1.1 and the link to C1 (back C4)
+         Fix: add a link from C1 (back C4) to A2 (back A3), in insulated wire on the back, since TP1 is in the way
+              and remove the link from A1 (back A4) to C1 (back C4)
+
+      1 fault.
+      """,
+  )
+}

@@ -16,7 +16,7 @@ pub fn conducts(board: Board, a: Hole, b: Hole) -> Bool {
     and not board.cuts.any(cut => cut == :drill(a) or cut == :drill(b) or cut == :knife(left))
 }
 
-fn all_holes(board: Board) -> List<Hole> {
+pub fn all_holes(board: Board) -> List<Hole> {
   var holes = List<Hole>()
   for row in 0..board.rows {
     for column in 0..board.columns { holes.push(Hole { row, column }) }
@@ -80,12 +80,35 @@ pub fn holes_lacking_copper(layout: Layout) -> Set<Hole> {
 }
 
 pub fn is_under_rigid_part(layout: Layout, hole: Hole) -> Bool {
-  layout.parts.filter(part => part.is_rigid).any(part => {
-    legs = part.pins.map(pin => layout.pins[pin].hole)
-    (rows, columns) = (legs.map(leg => leg.row).sorted(), legs.map(leg => leg.column).sorted())
-    rows[0] <= hole.row <= rows[legs.size - 1]
-      and columns[0] <= hole.column <= columns[legs.size - 1]
-  })
+  layout.parts.any(part => covers(layout, part, hole))
+}
+
+fn covers(layout: Layout, part: Part, hole: Hole) -> Bool {
+  if not part.is_rigid { return false }
+  legs = part.pins.map(pin => layout.pins[pin].hole)
+  (rows, columns) = (legs.map(leg => leg.row).sorted(), legs.map(leg => leg.column).sorted())
+  rows[0] <= hole.row <= rows[legs.size - 1] and columns[0] <= hole.column <= columns[legs.size - 1]
+}
+
+pub fn first_part_in_way(layout: Layout, link: Link) -> Size? {
+  squares = squares_along(link)
+  layout.parts.find_where(part => squares.any(hole => covers(layout, part, hole)))
+}
+
+// Walks along a link, and returns the holes whose squares it goes inside. The steps are so short
+// that it can only meet an edge after an even number of them, so it looks after each odd one.
+fn squares_along(link: Link) -> List<Hole> {
+  (down, across) = (link.to.row - link.from.row, link.to.column - link.from.column)
+  steps = 4 * max(down.abs(), 1) * max(across.abs(), 1)
+  var squares = List<Hole>()
+  for step in 1..steps by 2 {
+    squares.push_unique(Hole {
+      row: (link.from.row * steps + down * step + steps / 2) / steps,
+      column: (link.from.column * steps + across * step + steps / 2) / steps,
+    })
+  }
+
+  squares
 }
 
 // The holes that a fix puts something in. If it moves one end of a link, the other end stays put.

@@ -1,8 +1,9 @@
 // Puts what was found into words. Each section is a list of lines.
 part proofs/report
 
-import ./board { Board, Cut, Trail }
+import ./board { Board, Cut, Link, Trail }
 import ./checker { Diagnosis }
+import ./clearance { first_in_way }
 import ./drawing { draw }
 import ./edits { Edit }
 import ./holes { Hole, coordinate }
@@ -224,12 +225,18 @@ fn instruction(layout: Layout, change: Edit) -> Text {
     :cut(:drill(hole)) => "drill out {place(board, hole)}"
     :cut(cut) => "cut the strip {position(board, cut)}"
     :restore(cut) => "leave out the cut {position(board, cut)}"
-    :add_link(link) => "add a link from {place(board, link.from)} to {place(board, link.to)}"
+    :add_link(link) => link_instruction(layout, link)
     :remove_link(link) =>
       "remove the link from {place(board, link.from)} to {place(board, link.to)}"
     :move_leg(pin, from, to) =>
       "move {layout.pins[pin].name} from {place(board, from)} to {place(board, to)}"
   }
+}
+
+fn link_instruction(layout: Layout, link: Link) -> Text {
+  step = "add a link from {place(layout.board, link.from)} to {place(layout.board, link.to)}"
+  part = first_in_way(layout, link) else return step
+  "{step}, in insulated wire on the back, since {layout.parts[part].name} is in the way"
 }
 
 fn advice(layout: Layout, mended: Layout, fault: Fault) -> Text {

@@ -11,7 +11,7 @@ fn holes_in(board: Board, line: Str) -> List<Hole> {
   var holes = List<Hole>()
   for i, word in words {
     if word != "(back" { continue }
-    (front, back) = (at(words[i - 1]), at(words[i + 1].trim_suffix(")")))
+    (front, back) = (at(words[i - 1]), at(words[i + 1].cut(')').0))
     expect board.has(front) and back == Hole { ..front, column: board.columns - 1 - front.column }
     holes.push(front)
   }
@@ -181,6 +181,24 @@ test "no step and no advice says to move a rigid part's leg" (seed: u64) {
     (_, some(order)) = step.cut_text("move ") else continue
     for pin in pins_in(layout, order.cut_text(" until ").0) {
       expect not layout.parts[layout.pins[pin].part].is_rigid
+    }
+  }
+}
+
+test "a step that adds a link names the first part in its way, if there is one" (seed: u64) {
+  var rng = random.new(seed)
+  for round in 0..10 {
+    layout = random_layout(edit rng, is_tidy: round % 2 == 0)
+    for step in entries_in(findings(diagnose(layout))).flat_map(found => copy found.steps) {
+      if not step.starts_with("add a link") { continue }
+      ends = holes_in(layout.board, step)
+      link = Link { from: ends[0], to: ends[1] }
+      expect match model.first_part_in_way(layout, link) {
+        some(part) => step.ends_with(
+          "), in insulated wire on the back, since {layout.parts[part].name} is in the way"
+        )
+        none => step.ends_with(")")
+      }
     }
   }
 }

@@ -1,9 +1,10 @@
 // Finds free holes for a new link or a moved leg.
 import ./board { Link }
+import ./clearance { Body, body_of }
 import ./edits { Edit, is_workable }
 import ./holes { Hole }
 import ./islands { islands_of }
-import ./layout { Layout, Part }
+import ./layout { Layout }
 
 // The holes that a fix can't use: those with something in them, and those under a rigid part.
 pub fn taken_holes(layout: Layout) -> Set<Hole> {
@@ -31,40 +32,18 @@ pub fn covered_holes(layout: Layout) -> Set<Hole> {
       }
     }
 
-    if part.is_rigid { covered.extend(holes_under(layout, part)) }
+    if part.is_rigid { covered.extend(holes_under(body_of(layout, part))) }
   }
 
   covered
 }
 
-fn holes_under(layout: Layout, part: Part) -> List<Hole> {
+fn holes_under(body: Body) -> List<Hole> {
   claim every hole: Hole {
-    if layout.lies_over(part, hole) { result.has(hole) }
+    if body.has(hole) { result.has(hole) }
   }
 
-  rows = part.pins.map(pin => layout.pins[pin].hole.row).sorted()
-  columns = part.pins.map(pin => layout.pins[pin].hole.column).sorted()
-
-  // The ends of the sorted lists bound every leg.
-  prove every leg in part.pins { rows[0] <= layout.pins[leg].hole.row <= rows[rows.size - 1] }
-  prove every leg in part.pins {
-    columns[0] <= layout.pins[leg].hole.column <= columns[columns.size - 1]
-  }
-
-  holes_between(
-    Hole { row: rows[0], column: columns[0] },
-    Hole { row: rows[rows.size - 1], column: columns[columns.size - 1] },
-  )
-}
-
-// The rectangle that has these two corners.
-fn holes_between(first: Hole, last: Hole) -> List<Hole> {
-  claim every hole: Hole {
-    if first.row <= hole.row <= last.row and first.column <= hole.column <= last.column {
-      result.has(hole)
-    }
-  }
-
+  (first, last) = (body.first, body.last)
   var holes = List<Hole>()
   for row in first.row..last.row + 1 {
     for column in first.column..last.column + 1 { holes.push(Hole { row, column }) }

@@ -1,0 +1,76 @@
+// Which rigid parts are in a link's way. Each hole owns the square around it, out to halfway to its
+// neighbours.
+import ./board { Link }
+import ./holes { Hole }
+import ./layout { Layout, Part }
+
+// Whether the straight line between a link's ends goes inside a square that a rigid part covers.
+pub spec fn is_in_way(layout: Layout, part: Part, link: Link) -> Bool {
+  opaque
+  part.is_rigid and any hole: Hole {
+    layout.lies_over(part, hole) and any point: Fraction { is_inside(link, point, hole) }
+  }
+}
+
+// How far a point is along a link.
+spec data Fraction { along: Int, whole: Int }
+
+// Whether a point of the link is less than half a hole from this one, both down and across.
+spec fn is_inside(link: Link, point: Fraction, hole: Hole) -> Bool {
+  (from, to) = (link.from, link.to)
+  down = (from.row - hole.row) * point.whole + (to.row - from.row) * point.along
+  across = (from.column - hole.column) * point.whole + (to.column - from.column) * point.along
+  0 <= point.along <= point.whole
+    and 2 * down.abs() < point.whole
+    and 2 * across.abs() < point.whole
+}
+
+// The smallest rectangle that holds a part's legs, by its top left and bottom right holes.
+pub data Body { first: Hole, last: Hole }
+
+pub spec fn Body.has(self, hole: Hole) -> Bool {
+  @first.row <= hole.row <= @last.row and @first.column <= hole.column <= @last.column
+}
+
+pub fn body_of(layout: Layout, part: Part) -> Body {
+  claim every hole: Hole {
+    if layout.lies_over(part, hole) { result.has(hole) }
+  }
+
+  rows = part.pins.map(pin => layout.pins[pin].hole.row).sorted()
+  columns = part.pins.map(pin => layout.pins[pin].hole.column).sorted()
+
+  // The ends of the sorted lists bound every leg.
+  prove every leg in part.pins { rows[0] <= layout.pins[leg].hole.row <= rows[rows.size - 1] }
+  prove every leg in part.pins {
+    columns[0] <= layout.pins[leg].hole.column <= columns[columns.size - 1]
+  }
+
+  Body {
+    first: Hole { row: rows[0], column: columns[0] },
+    last: Hole { row: rows[rows.size - 1], column: columns[columns.size - 1] },
+  }
+}
+
+// A link is clear of a body if it stays to one side of it, or if its line, drawn on for ever, does.
+pub fn Body.blocks(self, link: Link) -> Bool {
+  (from, to) = (link.from, link.to)
+  if max(from.row, to.row) < @first.row or min(from.row, to.row) > @last.row { return false }
+  if max(from.column, to.column) < @first.column or min(from.column, to.column) > @last.column {
+    return false
+  }
+
+  // Square to the link, this is how far the body's middle is from the line, and how far the body
+  // spreads from its middle. Both are scaled by twice the link's length, to keep them whole.
+  (down, across) = (to.row - from.row, to.column - from.column)
+  offset = down * (@first.column + @last.column - 2 * from.column)
+    - across * (@first.row + @last.row - 2 * from.row)
+  spread =
+    down.abs() * (@last.column - @first.column + 1) + across.abs() * (@last.row - @first.row + 1)
+  offset.abs() < spread
+}
+
+// Returns the first part in the file that's in a link's way.
+pub fn first_in_way(layout: Layout, link: Link) -> Size? {
+  layout.parts.find_where(part => part.is_rigid and body_of(layout, part).blocks(link))
+}

@@ -74,3 +74,19 @@ pub fn Body.blocks(self, link: Link) -> Bool {
 pub fn first_in_way(layout: Layout, link: Link) -> Size? {
   layout.parts.find_where(part => part.is_rigid and body_of(layout, part).blocks(link))
 }
+
+// The bodies that many links are to be tried against.
+pub data Obstacles { bodies: List<Body> = [] }
+
+pub fn Obstacles.new(layout: Layout) -> Obstacles {
+  Obstacles {
+    bodies: layout.parts.filter(part => part.is_rigid).map(part => body_of(layout, part)),
+  }
+}
+
+// A body that blocks one link is likely to block the next, so it's moved to the front.
+pub fn Obstacles.block(edit self, link: Link) -> Bool {
+  at = @bodies.find_where(body => body.blocks(link)) else return false
+  @bodies.swap(0, at)
+  true
+}

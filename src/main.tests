@@ -508,3 +508,30 @@ test "a link's end moves to the nearest hole, even if a part is then in its way"
       """,
   )
 }
+
+test "a slanting link that's clear beats a straight one across a chip" with scenarios {
+  expect_faults(
+    """
+      board
+      A  . . . . x . . . . .
+      B  . . . . x . . . . .
+      C  . . . . x . . . . .
+      D  . . . . x . . . . .
+      E  . . . . x . . . . .
+      F  . . . . . . . . . .
+      G  . . x . . . . . . .
+      end
+      dip U1 1=B4 8=B7
+      part J1 A1 rigid
+      part J2 G10 rigid
+      net IN J1.1 J2.1
+      """,
+    """
+      1. Break (missing link): J1.1 (IN) doesn't reach J2.1
+         No path from A1 (back A10) to G10 (back G1)
+         Fix: add a link from A2 (back A9) to G4 (back G7)
+
+      1 fault.
+      """,
+  )
+}

@@ -81,3 +81,8 @@ test "a fix doesn't add a link in place of the very one that it removes" {
   expect summary("........ ........", "{parts}; link A5 B1; link A3 B3; {nets}")
     == "short: knife B2; short: link A7 B8, knife B4, knife A4; short: by hand"
 }
+
+test "a bridge goes round a rigid part if it can" {
+  statements = "part J A1 rigid; part U A4 rigid; part K A6 rigid; net P J.1 K.1; link A2 B2"
+  expect summary("...... ....|..", statements) == "short: link B4 A5, knife A4, knife A3"
+}

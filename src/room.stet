@@ -1,6 +1,6 @@
 // Finds free holes for a new link or a moved leg.
 import ./board { Link }
-import ./clearance { Body, body_of }
+import ./clearance { Body, Obstacles, body_of }
 import ./edits { Edit, is_workable }
 import ./holes { Hole }
 import ./islands { islands_of }
@@ -110,8 +110,7 @@ pub fn Room.spare_copper(self, near: Hole, count: Size) -> List<Hole>? {
   spare.min_by(holes => holes.map(hole => hole.distance(near)).sorted())
 }
 
-// The shortest link that would join two pins. A link straight across the strips is the easiest to
-// fit, so it's preferred to any other.
+// The best link that would join two pins. It's clear of the rigid parts if any is.
 pub fn Room.link(self, a: Size, b: Size) -> Edit? {
   claim if result is some(change) {
     change is :add_link(link)
@@ -119,14 +118,31 @@ pub fn Room.link(self, a: Size, b: Size) -> Edit? {
       and not @layout.is_covered(link.to)
   }
 
-  near = @layout.pins[b].hole
-  options = @free_with(a).filter_map(from => {
-    Link { from, to: try @free_with(b).min_by(to => link_cost(from, to)) }
-  })
-
-  :add_link(try options.min_by(link => (link_cost(link.from, link.to), link.to.distance(near))))
+  (starts, ends, near) = (@free_with(a), @free_with(b), @layout.pins[b].hole)
+  :add_link(
+    try (cheapest_link(starts, ends, near, Obstacles(@layout))
+      else cheapest_link(starts, ends, near, Obstacles {}))
+  )
 }
 
+// Of the links that no obstacle blocks, returns the cheapest, and in a tie the one that ends
+// nearest to a hole.
+fn cheapest_link(starts: [Hole], ends: [Hole], near: Hole, take obstacles: Obstacles) -> Link? {
+  claim if result is some(link) { starts.has(link.from) and ends.has(link.to) }
+
+  var options = List<Link>()
+  for from in starts {
+    // Looking for obstacles is slow, so it's only done for a link that could win.
+    limit = options.last().map(link => link_cost(link.from, link.to))
+    rivals = ends.filter(to => not (limit is some(cost) and link_cost(from, to) > cost))
+    clear = rivals.filter(to => not obstacles.block(Link { from, to }))
+    if clear.min_by(to => link_cost(from, to)) is some(to) { options.push(Link { from, to }) }
+  }
+
+  options.min_by(link => (link_cost(link.from, link.to), link.to.distance(near)))
+}
+
+// A link straight across the strips is the easiest to fit, so it's preferred to a shorter one.
 fn link_cost(from: Hole, to: Hole) -> (Bool, Int) { (from.column != to.column, from.distance(to)) }
 
 // A leg isn't long enough to be moved by more holes than this.

@@ -535,3 +535,28 @@ test "a slanting link that's clear beats a straight one across a chip" with scen
       """,
   )
 }
+
+test "a link straight across beats a shorter slanting one" with scenarios {
+  expect_faults(
+    """
+      board
+      A  . . . x . .
+      B  . . x . . .
+      C  . . . . . .
+      D  . . . . . .
+      E  . . . . . .
+      end
+      part J1 A1 rigid
+      part J2 B5 rigid
+      link B6 E6
+      net IN J1.1 J2.1
+      """,
+    """
+      1. Break (missing link): J1.1 (IN) doesn't reach J2.1
+         No path from A1 (back A6) to B5 (back B2)
+         Fix: add a link from A3 (back A4) to E3 (back E4)
+
+      1 fault.
+      """,
+  )
+}

@@ -77,7 +77,7 @@ fn spread_out(layout: Layout, hole: Hole) -> List<Edit>? {
   var edits = List<Edit>()
   for link in if found.pins.is_empty() { found.links[1..] } else { found.links } {
     invariant layout.are_uncovered(free) and is_workable(layout, edits)
-    invariant every change in edits { change is not :cut(_) }
+    invariant every change in edits { change is :add_link(_) | :remove_link(_) }
 
     moved = Link { from: link.other_end(hole), to: try free.pop() }
     edits += [:add_link(moved), :remove_link(link)]

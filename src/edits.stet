@@ -155,7 +155,12 @@ pub spec fn stays_within_reach(anchors: [Hole], edits: [Edit]) -> Bool {
   }
 }
 
-pub spec fn is_in_reach(from: Hole, to: Hole) -> Bool {
+pub spec fn has_legs_in_reach(anchors: [Hole], layout: Layout) -> Bool {
+  anchors.size == layout.pins.size
+    and every i, pin in layout.pins { is_in_reach(anchors[i], pin.hole) }
+}
+
+spec fn is_in_reach(from: Hole, to: Hole) -> Bool {
   (from.row - to.row).abs() + (from.column - to.column).abs() <= 5
 }
 

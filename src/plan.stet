@@ -4,7 +4,7 @@
 import ./edits {
   Edit, are_workable, covered_holes_stay, edited, has_same_rigid_parts, has_short_moves,
   is_workable, results_from, rigid_parts_stay, spares_covered_holes, spares_rigid_legs,
-  stays_within_reach, is_in_reach, is_trade, trades_holes,
+  stays_within_reach, has_legs_in_reach, legs_stay_in_reach, is_trade, trades_holes,
 }
 import ./holes { Hole }
 import ./layout { Layout }
@@ -55,20 +55,15 @@ spec fn is_safe_step(before: Stage, fix: Fix, after: Stage) -> Bool {
 
 // Whether each anchor has gone just the same way as its leg.
 spec fn carries_anchors(before: Stage, after: Stage) -> Bool {
-  has_legs_in_reach(before)
-    and has_legs_in_reach(after)
-    and before.anchors.size == after.anchors.size
+  before.anchors.size == after.anchors.size
+    and after.anchors.size == after.layout.pins.size
+    and after.layout.pins.size == before.layout.pins.size
     and every i in 0..before.anchors.size {
       after.layout.pins[i].hole.row - after.anchors[i].row
           == before.layout.pins[i].hole.row - before.anchors[i].row
         and after.layout.pins[i].hole.column - after.anchors[i].column
           == before.layout.pins[i].hole.column - before.anchors[i].column
     }
-}
-
-spec fn has_legs_in_reach(stage: Stage) -> Bool {
-  stage.anchors.size == stage.layout.pins.size
-    and every i, pin in stage.layout.pins { is_in_reach(stage.anchors[i], pin.hole) }
 }
 
 // A leg's reach is measured from its anchor, which starts as the hole that it was drawn in. A trade
@@ -86,7 +81,7 @@ pub type Plan {
     and identical(@stages[@findings.size].layout, @current.layout)
     and @stages[@findings.size].anchors == @anchors
     and every i, finding in @findings { is_safe_step(@stages[i], finding.fix, @stages[i + 1]) }
-  claim every stage in @stages { has_legs_in_reach(stage) }
+  claim every stage in @stages { has_legs_in_reach(stage.anchors, stage.layout) }
   claim does_no_harm(@drawn, @current.layout)
   claim shorts_have_paths(@drawn, @findings)
   claim @drawn.is_well_formed() and has_same_rigid_parts(@drawn, @current.layout)
@@ -142,6 +137,7 @@ pub fn Plan.suggest(edit self, fault: Fault, edits: [Edit]) -> Bool {
   proof covered_holes_stay(@drawn, @current.layout)
   proof last_cuts_are_safe(@current.layout, edits, after.layout)
   proof rigid_parts_stay(@current.layout, edits, after.layout)
+  proof legs_stay_in_reach(@anchors, @current.layout, edits, after.layout)
   @findings.push(finding_of(@drawn, @current.layout, fault, :edits(edits)))
   if trades_holes(@current.layout, edits) {
     @anchors = carried(@anchors, @current.layout, after.layout)

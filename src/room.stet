@@ -1,7 +1,7 @@
 // Finds free holes for a new link or a moved leg.
 import ./board { Link }
 import ./clearance { Body, Obstacles, body_of }
-import ./edits { Edit, is_workable }
+import ./edits { Edit, has_short_moves, is_workable }
 import ./holes { Hole }
 import ./islands { islands_of }
 import ./layout { Layout }
@@ -152,12 +152,16 @@ pub const max_reach = 5
 pub fn moves_to(layout: Layout, pins: [Size], holes: [Hole]) -> List<Edit>? {
   proved require layout.are_uncovered(holes)
   claim if result is some(moves) {
-    is_workable(layout, moves) and every move in moves { move is :move_leg(_, _, _) }
+    is_workable(layout, moves)
+      and has_short_moves(layout, moves)
+      and every move in moves { move is :move_leg(_, _, _) }
   }
 
   var left = copy holes, moves = List<Edit>()
   for pin in pins {
-    invariant layout.are_uncovered(left) and is_workable(layout, moves)
+    invariant layout.are_uncovered(left)
+      and is_workable(layout, moves)
+      and has_short_moves(layout, moves)
 
     if not layout.can_bend(pin) { return none }
     from = layout.pins[pin].hole

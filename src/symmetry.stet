@@ -81,11 +81,23 @@ pub fn orient(edit layout: Layout) {
     }
   }
 
-  for twins in backward { layout.swap_legs(twins.a, twins.b) }
+  orient_by_drills(edit layout, backward)
   orient_by_votes(edit layout, apart)
   orient_by_search(edit layout, apart)
   orient_by_distance(edit layout, together)
   orient_across_cuts(edit layout, together)
+}
+
+// These parts have their used leg in the drilled hole, where the unused one belongs.
+fn orient_by_drills(edit layout: Layout, parts: [Twins]) {
+  proved require has_paired_twins(layout.pins) and are_twins(layout.pins, parts)
+  claim differs_by_swaps(old layout, layout)
+
+  for twins in parts {
+    invariant differs_by_swaps(old layout, layout)
+
+    layout.swap_legs(twins.a, twins.b)
+  }
 }
 
 // The contacts that a part makes as it is, or would make if its legs were swapped.

@@ -20,6 +20,25 @@ pub proof fn rigid_parts_stay(before: Layout, edits: [Edit], after: Layout) {
   }
 }
 
+// A leg ends up where it began, or where one of the edits put it.
+proof fn leg_stays_in_reach(anchors: [Hole], pin: Int, start: Hole, edits: [Edit]) {
+  require 0 <= pin < anchors.size,
+    is_in_reach(anchors[pin], start),
+    stays_within_reach(anchors, edits)
+  claim is_in_reach(anchors[pin], leg_after(pin, start, edits))
+}
+
+pub proof fn legs_stay_in_reach(anchors: [Hole], before: Layout, edits: [Edit], after: Layout) {
+  require results_from(before, edits, after), has_legs_in_reach(anchors, before)
+  claim if stays_within_reach(anchors, edits) { has_legs_in_reach(anchors, after) }
+
+  if stays_within_reach(anchors, edits) {
+    prove every i, pin in before.pins { is_in_reach(anchors[i], after.pins[i].hole) } by {
+      leg_stays_in_reach(anchors, i, pin.hole, edits)
+    }
+  }
+}
+
 pub proof fn covered_holes_stay(before: Layout, after: Layout) {
   require before.is_well_formed(), has_same_rigid_parts(before, after)
   claim every hole: Hole { after.is_covered(hole) == before.is_covered(hole) }

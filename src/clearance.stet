@@ -1,5 +1,7 @@
 // Which rigid parts are in a link's way. Each hole owns the square around it, out to halfway to its
 // neighbours.
+part proofs/clearance
+
 import ./board { Link }
 import ./holes { Hole }
 import ./layout { Layout, Part }
@@ -54,6 +56,9 @@ pub fn body_of(layout: Layout, part: Part) -> Body {
 
 // A link is clear of a body if it stays to one side of it, or if its line, drawn on for ever, does.
 pub fn Body.blocks(self, link: Link) -> Bool {
+  claim if not result { is_clear_of(self, link) }
+
+  proof inside_points_are_near(self, link)
   (from, to) = (link.from, link.to)
   if max(from.row, to.row) < @first.row or min(from.row, to.row) > @last.row { return false }
   if max(from.column, to.column) < @first.column or min(from.column, to.column) > @last.column {
@@ -67,11 +72,16 @@ pub fn Body.blocks(self, link: Link) -> Bool {
     - across * (@first.row + @last.row - 2 * from.row)
   spread =
     down.abs() * (@last.column - @first.column + 1) + across.abs() * (@last.row - @first.row + 1)
-  offset.abs() < spread
+  from == to or offset.abs() < spread
 }
 
 // Returns the first part in the file that's in a link's way.
 pub fn first_in_way(layout: Layout, link: Link) -> Size? {
+  claim if result is some(found) { found < layout.parts.size and layout.parts[found].is_rigid }
+  claim every i, part in layout.parts {
+    if is_in_way(layout, part, link) { result is some(found) and found <= i }
+  }
+
   layout.parts.find_where(part => part.is_rigid and body_of(layout, part).blocks(link))
 }
 

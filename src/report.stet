@@ -3,12 +3,12 @@ part proofs/report
 
 import ./board { Board, Cut, Link, Trail }
 import ./checker { Diagnosis }
-import ./clearance { first_in_way }
+import ./clearance { first_in_way, is_in_way }
 import ./drawing { draw }
 import ./edits { Edit }
 import ./holes { Hole, coordinate }
 import ./layout { Layout }
-import ./plan { Fault, Finding, has_path }
+import ./plan { Fault, Finding, Fix, has_path }
 import ./reversals { Reversal }
 
 spec data Paragraph { lines: List<Text> }
@@ -46,7 +46,46 @@ spec fn has_paragraph_at(report: [Text], paragraph: [Text], start: Int) -> Bool 
     and every i, line in paragraph { report[start + i].ends_with(line) }
 }
 
+// Whether these lines have a warning for each link that a fix adds across a rigid part.
+spec fn warns_of_links(lines: [Text], layout: Layout, fix: Fix) -> Bool {
+  :edits(edits) = fix else return true
+  every change in edits {
+    if change is :add_link(link) and crosses_a_part(layout, link) {
+      any line in lines { has_warning(line, layout, link) }
+    }
+  }
+}
+
+spec fn crosses_a_part(layout: Layout, link: Link) -> Bool {
+  any part in layout.parts { is_in_way(layout, part, link) }
+}
+
+// Whether a line says to add this link on the back, and names a rigid part with none before it in
+// the link's way.
+spec fn has_warning(line: [u8], layout: Layout, link: Link) -> Bool {
+  any at, part in layout.parts {
+    part.is_rigid
+      and (every i in 0..at { not is_in_way(layout, layout.parts[i], link) })
+      and line.ends_with(warning(layout.board, link, part.name))
+  }
+}
+
+spec fn warning(board: Board, link: Link, part: [u8]) -> [u8] {
+  opaque
+  "add a link from "
+    + both_coordinates(board, link.from)
+    + " to "
+    + both_coordinates(board, link.to)
+    + ", in insulated wire on the back, since "
+    + part
+    + " is in the way"
+}
+
 pub fn findings(diagnosis: Diagnosis) -> List<Text> {
+  claim every finding in diagnosis.plan.findings {
+    warns_of_links(result, diagnosis.plan.drawn, finding.fix)
+  }
+
   claim every finding in diagnosis.plan.findings {
     if finding.fault is :short(_, _) { shows_path(result, diagnosis.plan.drawn, finding.fault) }
   }
@@ -104,6 +143,7 @@ fn reversal_entry(layout: Layout, reversal: Reversal) -> List<Text> {
 fn entry(layout: Layout, mended: Layout, finding: Finding) -> List<Text> {
   proved require has_path(layout, finding)
   claim if finding.fault is :short(_, _) { has_directions(result, layout, finding.fault) }
+  claim warns_of_links(result, layout, finding.fix)
 
   steps: List<Text> = match finding.fix {
     :edits(edits) => edits.map(change => instruction(layout, change))
@@ -220,6 +260,10 @@ fn is_copper(board: Board, a: Hole, b: Hole) -> Bool {
 }
 
 fn instruction(layout: Layout, change: Edit) -> Text {
+  claim if change is :add_link(link) and crosses_a_part(layout, link) {
+    has_warning(result, layout, link)
+  }
+
   board = layout.board
   match change {
     :cut(:drill(hole)) => "drill out {place(board, hole)}"
@@ -234,6 +278,8 @@ fn instruction(layout: Layout, change: Edit) -> Text {
 }
 
 fn link_instruction(layout: Layout, link: Link) -> Text {
+  claim if crosses_a_part(layout, link) { has_warning(result, layout, link) }
+
   step = "add a link from {place(layout.board, link.from)} to {place(layout.board, link.to)}"
   part = first_in_way(layout, link) else return step
   "{step}, in insulated wire on the back, since {layout.parts[part].name} is in the way"

@@ -1,10 +1,10 @@
 # Notes
 
 ## Open questions
-- If both holes of a symmetric pair are drilled and just one leg is in a net, which hole is the used
-  leg's? How they were written can't count (rule 1), and both ways round usually have as many
-  breaks, so it's read as before: in the later hole. The alternative is the hole whose strip has its
-  net, which can save a link.
+- Are `link A1 B1` and `link B1 A1` one link written twice? They're taken to be, so `--fix-to` marks
+  the first as removed, even if the report gives the ends in the order of the second.
+- Do new links follow a `# removed: link` line from an earlier run? It's taken as a comment like any
+  other, so they don't.
 
 ## Rules that must always hold
 1. Swapping the legs of a part that I declared symmetric is never a fault.
@@ -20,6 +20,10 @@
 10. Apart from trading holes with another leg of its part, no leg is moved by more than five holes,
     counting down and across, singly or together.
 11. I'm never told to add a link across a rigid part without being told that it's in the way.
+12. What `--fix-to` writes reads back as exactly my layout with the report's fixes made, with the
+    same parts and nets. So if no finding had only advice, it passes.
+13. None of my comments is lost, and a right board is written back byte for byte.
+14. A run that exits with 2 changes no file.
 
 ## Other rules
 - Reversed parts are reported first, and the other findings describe the board with them turned.
@@ -36,7 +40,8 @@
 - Findings name a symmetric part's legs the way round that fits the board best, which may not be the
   way that they were written. `--connections` and `--draw` show the board just as it was written.
 - If just one of two symmetric legs is in a net, and just one of their holes is drilled, the unused
-  leg is read as being in the drilled one, whatever breaks that leaves.
+  leg is read as being in the drilled one, whatever breaks that leaves. If both are drilled, and
+  both ways round have as many breaks, the used leg is read as in the later hole.
 - Otherwise the way round has the fewest breaks. The search for it keeps the best 2,048 readings at a
   time, so it can fall short only if more than 12 symmetric parts depend on each other, on a board
   with many faults. There may then be more findings than necessary.
@@ -62,3 +67,22 @@
 - Only the first mistake in a layout file is reported, and `net` lines are read last. Holes may be in
   either case, but names match exactly. A pin can be listed only once. A comment begins at a word
   that starts with `#`.
+
+## Rules of `--fix-to`
+- It makes the report's turns, cuts, links and moved legs, in order. It acts on no advice, and looks
+  for no further fixes. A finding counts as one fix made, unless it has advice or "nothing more".
+  The faults left are those that checking what's written would report.
+- Whatever no fix changes stays byte for byte, and only the net change shows. A link that's removed
+  and then added again, either way round, leaves no trace. New holes are in capitals, from the front.
+- A drilled hole becomes `x`, and `.` if that cut is left out. A knife cut's `|` replaces the first
+  character between its holes, or is inserted if they touch. One that's left out becomes a space.
+- A moved leg or a turned part changes only the holes in its line, which for a `dip` are those of
+  pin 1 and its last pin. Symmetric legs stay the way round that they were written: whichever the
+  report names, the hole that it leaves is replaced. If both were in that hole, it's the named one's.
+- A removed link's line gets `# removed: ` in front of it, before any indent. If the link is written
+  twice, that's the first.
+- New links follow the last `link` line, removed or not, or else end the file. They're in the
+  report's order, with its ends and its warnings. New lines end as the file's first line does, and so
+  does the line before them if it had no ending.
+- If NEW is `-`, the last line begins `Wrote -:`. The layout is printed as it is, with any control
+  characters that it has.

@@ -6,6 +6,18 @@ import ./layout { Layout, Part, Pin }
 
 pub data ParseError { line_number: Int, message: Text }
 
+// The word of a line, counted from 0, that gives a pin's hole.
+pub data LegWord { pin: Size, line_number: Int, position: Size }
+
+// A layout file, and where each thing is written in it. Only two of a dip's pins have a word.
+pub data Source {
+  text: Text,
+  layout: Layout,
+  strip_lines: List<Int>,
+  link_lines: List<Int>,
+  leg_words: List<LegWord>,
+}
+
 data Mistake { message: Text }
 data Line { number: Int, words: List<Text> }
 data Leg { name: Text, hole: Hole }
@@ -19,6 +31,12 @@ type Parser {
 pub fn parse(text: Str) -> Layout {
   claim if succeeds { result.is_well_formed() }
 
+  parse_source(text).layout
+}
+
+pub fn parse_source(text: Str) -> Source {
+  claim if succeeds { result.layout.is_well_formed() and result.text == text }
+
   lines = lines_of(text)
   first = lines.first() else fail ParseError { line_number: 1, message: "the layout is empty" }
   if first.words != ["board"] {
@@ -28,11 +46,13 @@ pub fn parse(text: Str) -> Layout {
   end = lines.find_where(line => line.words == ["end"])
     else fail ParseError { line_number: first.number, message: "the board's drawing has no 'end'" }
 
-  var board = Board { rows: 0, columns: 0 }
+  var board = Board { rows: 0, columns: 0 }, strip_lines = List<Int>()
   for line in lines[1..end] {
     drawing.add_strip(edit board, line.words.join(" ")) catch e {
       fail ParseError { line_number: line.number, message: e.message }
     }
+
+    if board.rows > strip_lines.size { strip_lines.push(line.number) }
   }
 
   if board.rows == 0 {
@@ -41,13 +61,34 @@ pub fn parse(text: Str) -> Layout {
 
   // Nets are read last, so that they may come before the parts that they name.
   var parser = Parser { layout: Layout { board, parts: [], pins: [], nets: [] } }
+  var link_lines = List<Int>(), leg_words = List<LegWord>()
   for line in lines[end + 1..].sorted_by(line => line.words[0] == "net") {
     parser.read_statement(line.words) catch e {
       fail ParseError { line_number: line.number, message: e.message }
     }
+
+    parts = parser.layout.parts
+    match line.words[0] {
+      "link" => link_lines.push(line.number)
+      "part" | "dip" => leg_words += line.leg_words(parts[parts.size - 1].pins)
+      else => {}
+    }
   }
 
-  parser.layout
+  Source { text, layout: parser.layout, strip_lines, link_lines, leg_words }
+}
+
+// Where the line that has just been read as a part with these pins gives their holes.
+fn Line.leg_words(self, pins: [Size]) -> List<LegWord> {
+  placed: List<Size> = if @words[0] == "dip" { [pins[0], pins[pins.size - 1]] } else { copy pins }
+  var found = List<LegWord>()
+  for position in 2..@words.size {
+    if found.size < placed.size and @words[position] != "rigid" {
+      found.push(LegWord { pin: placed[found.size], line_number: @number, position })
+    }
+  }
+
+  found
 }
 
 // A comment begins at a word that starts with #, so a name such as RESET# is allowed.

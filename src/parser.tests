@@ -82,6 +82,25 @@ test "comments, a byte-order mark and CR LF are allowed" {
   expect layout.nets[layout.pins[0].net] == "RESET#"
 }
 
+test "a source knows where its strips, links and legs are written" {
+  source = parse_source("""
+    board
+     1 2 3
+    A . . .
+    # a gap
+    B . . .
+    end
+    net N rigid.1
+    link A1 B1
+    part rigid A2 rigid k=B2 symmetric 1 k
+    dip U1 1=A1 4=A3
+    link A3 B3
+    """)
+  expect source.strip_lines == [3, 5] and source.link_lines == [8, 11]
+  expect source.leg_words.map(word => (word.pin, word.line_number, word.position))
+    == [(0, 9, 2), (1, 9, 4), (2, 10, 2), (5, 10, 3)]
+}
+
 test "a mistake is reported with its line" {
   expect complaint("") == "1: the layout is empty"
   expect complaint("\npart R1 A1") == "2: a layout begins with the line 'board'"

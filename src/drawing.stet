@@ -1,5 +1,5 @@
 // The text drawing of a board, which has a line for each strip, such as "B  . . x .|. .".
-import ./board { Board }
+import ./board { Board, Cut }
 import ./holes { Hole, row_name }
 
 pub data BadStrip { message: Text }
@@ -54,6 +54,34 @@ fn without_label(line: Str, row: Int) -> Str {
   }
 
   line[label.size..]
+}
+
+const hole_marks = ascii_set(".ox")
+
+// Changes a line that draws a strip of one board so that it has the cuts of another. A comment can
+// only come after the last hole, so it's never looked at.
+pub fn redraw_strip(line: Str, row: Int, before: Board, after: Board) -> Text {
+  var redrawn = "", rest = line
+  for column in 0..before.columns {
+    at = rest.find_in(hole_marks) else panic("the line draws each of the strip's holes")
+    hole = Hole { row, column }
+    knife = Cut.knife(hole.left())
+    redrawn += redraw_gap(rest[..at], before.cuts.has(knife), after.cuts.has(knife))
+    redrawn += redraw_hole(rest[at..at + 1], after.is_drilled(hole))
+    rest = rest[at + 1..]
+  }
+
+  redrawn + rest
+}
+
+fn redraw_gap(gap: Str, was_cut: Bool, is_cut: Bool) -> Text {
+  if was_cut == is_cut { return gap }
+  if was_cut { return gap.replace("|", " ") }
+  if gap.is_empty() { "|" } else { "|" + gap[1..] }
+}
+
+fn redraw_hole(mark: Str, is_drilled: Bool) -> Str {
+  if is_drilled { "x" } else if mark == "x" { "." } else { mark }
 }
 
 pub type Side = front | back

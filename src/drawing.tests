@@ -1,4 +1,3 @@
-import ./board { Cut }
 import ./helpers { at }
 
 fn board_of(lines: [Text]) -> Board {
@@ -40,4 +39,26 @@ test "a drawing of the front reads back" (rows: u8, columns: u8, cuts: List<(u8,
   }
 
   expect board_of(draw(board, :front, _ => '.')) == board
+}
+
+// Gives a line the cuts of another drawing of its strip.
+fn redrawn(line: Str, wanted: Str) -> Text {
+  redraw_strip(line, 0, board_of([line.cut('#').0]), board_of([wanted]))
+}
+
+test "a drilled hole becomes x, and one that's left out becomes a dot" {
+  expect redrawn("A  o . x x o", "xx.x.") == "A  x x . x o"
+}
+
+test "a knife cut takes the first character between its holes, or is inserted" {
+  expect redrawn("A .  o-.. .", ".|.|.|..") == "A .| o|.|. ."
+  expect redrawn(".\t-x", "x|.") == "x|-."
+}
+
+test "a knife cut that's left out becomes a space, and one that stays isn't moved" {
+  expect redrawn(".|.-|-. |.", "...|.") == ". .- -. |."
+}
+
+test "redrawing a strip leaves its comment and its line ending" {
+  expect redrawn(" . .  # o|x. µ\r\n", "x|x") == " x|x  # o|x. µ\r\n"
 }

@@ -1,0 +1,68 @@
+// Writes a layout file out again with the report's fixes made. It compares the board before the
+// first fix with the board after the last, so what one fix does and another undoes leaves no trace.
+import ./checker { Diagnosis }
+import ./drawing { redraw_strip }
+import ./holes { Hole }
+import ./layout { Layout, Pin }
+import ./parser { Source }
+import ./plan { Plan }
+
+pub fn with_fixes_made(source: Source, diagnosis: Diagnosis) -> Text {
+  rewritten(source, fixed_layout(source.layout, diagnosis.plan))
+}
+
+// The board with every fix made, and with its symmetric legs the way round that they were written.
+fn fixed_layout(written: Layout, plan: Plan) -> Layout {
+  mended = plan.current.layout
+  Layout {
+    ..mended,
+    pins: List.filled_by(written.pins.size, pin => Pin {
+      ..mended.pins[pin],
+      hole: mended.pins[reported_as(written, plan.drawn, pin)].hole,
+    }),
+  }
+}
+
+// The pin that the report names for the leg that was written as this one.
+fn reported_as(written: Layout, judged: Layout, pin: Size) -> Size {
+  twin = written.pins[pin].twin else return pin
+  if judged.pins[pin].hole == written.pins[pin].hole { pin } else { twin }
+}
+
+fn rewritten(source: Source, fixed: Layout) -> Text {
+  written = source.layout
+  var lines = lines_with_endings(source.text)
+  for row, number in source.strip_lines {
+    lines[number - 1] = redraw_strip(lines[number - 1], row, written.board, fixed.board)
+  }
+
+  for word in source.leg_words {
+    hole = fixed.pins[word.pin].hole
+    if hole != written.pins[word.pin].hole {
+      lines[word.line_number - 1] = with_hole(lines[word.line_number - 1], word.position, hole)
+    }
+  }
+
+  lines.join("")
+}
+
+fn lines_with_endings(text: Str) -> List<Text> {
+  var lines = List<Text>(), rest = text
+  while rest.find('\n') is some(end) {
+    lines.push(rest[..end + 1])
+    rest = rest[end + 1..]
+  }
+
+  if not rest.is_empty() { lines.push(rest) }
+  lines
+}
+
+// Replaces the hole in one word of a line, which is either "C5" or "k=C5".
+fn with_hole(line: Str, position: Size, hole: Hole) -> Text {
+  words = line.words().list()
+  var rest = line
+  for word in words[..=position] { rest = rest.trim_start()[word.size..] }
+
+  old_hole = words[position].cut('=').1 else words[position]
+  line[..line.size - rest.size - old_hole.size] + hole.name() + rest
+}

@@ -11,6 +11,11 @@ pub fn Link.other_end(self, end: Hole) -> Hole {
   if end == @from { @to } else { @from }
 }
 
+// The same for a link whichever way round it's written.
+pub fn Link.ends(self) -> (Hole, Hole) {
+  if @from < @to { (@from, @to) } else { (@to, @from) }
+}
+
 pub data Board { rows: Size, columns: Size, cuts: Set<Cut> = Set(), links: List<Link> = [] }
 
 pub fn Board.has(self, hole: Hole) -> Bool { 0 <= hole.row < @rows and 0 <= hole.column < @columns }

@@ -281,8 +281,13 @@ fn link_instruction(layout: Layout, link: Link) -> Text {
   claim if crosses_a_part(layout, link) { has_warning(result, layout, link) }
 
   step = "add a link from {place(layout.board, link.from)} to {place(layout.board, link.to)}"
-  part = first_in_way(layout, link) else return step
-  "{step}, in insulated wire on the back, since {layout.parts[part].name} is in the way"
+  step + link_warning(layout, link)
+}
+
+// The words that follow a new link, which are none if it's clear.
+pub fn link_warning(layout: Layout, link: Link) -> Text {
+  part = first_in_way(layout, link) else return ""
+  ", in insulated wire on the back, since {layout.parts[part].name} is in the way"
 }
 
 fn advice(layout: Layout, mended: Layout, fault: Fault) -> Text {

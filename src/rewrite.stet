@@ -1,11 +1,13 @@
 // Writes a layout file out again with the report's fixes made. It compares the board before the
 // first fix with the board after the last, so what one fix does and another undoes leaves no trace.
+import ./board { Link }
 import ./checker { Diagnosis }
 import ./drawing { redraw_strip }
 import ./holes { Hole }
 import ./layout { Layout, Pin }
 import ./parser { Source }
 import ./plan { Plan }
+import ./report { link_warning }
 
 pub fn with_fixes_made(source: Source, diagnosis: Diagnosis) -> Text {
   rewritten(source, fixed_layout(source.layout, diagnosis.plan))
@@ -43,7 +45,32 @@ fn rewritten(source: Source, fixed: Layout) -> Text {
     }
   }
 
+  (removed, added) = link_changes(written.board.links, fixed.board.links)
+  for link in removed { lines[source.link_lines[link] - 1].insert(0, "# removed: ") }
+
+  ending = if lines[0].ends_with("\r\n") { "\r\n" } else { "\n" }
+  last = (source.link_lines.last() else lines.size) - 1
+  for link in added {
+    if not lines[last].ends_with("\n") { lines[last] += ending }
+    lines[last] += "link {link.from.name()} {link.to.name()}  # added{link_warning(fixed, link)}"
+    lines[last] += ending
+  }
+
   lines.join("")
+}
+
+// Returns the positions of the written links that are gone, and the links that are new. Matching
+// starts from the end, so of a link that's written twice, it's the first that goes.
+fn link_changes(written: [Link], fixed: [Link]) -> (List<Size>, List<Link>) {
+  var removed = List<Size>(), unmatched = copy fixed
+  for position, link in reverse written {
+    match unmatched.find_where(other => other.ends() == link.ends()) {
+      some(at) => _ = unmatched.remove(at)
+      none => removed.push(position)
+    }
+  }
+
+  (removed, unmatched)
 }
 
 fn lines_with_endings(text: Str) -> List<Text> {

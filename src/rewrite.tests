@@ -1,5 +1,11 @@
+import random { Rng }
+import ./board { Board }
 import ./checker { diagnose }
+import ./edits { Edit }
 import ./helpers { file_of }
+import ./holes { row_name }
+import ./layout { Part }
+import ./model { make_edit, random_layout, right_layout, with_random_swaps }
 import ./parser { parse_source }
 
 fn fixed(text: Str) -> Text {
@@ -69,4 +75,198 @@ test "a link that's removed and then added again, either way round, leaves no tr
   rest = "{each("link B2 A2", "link a2 b2")}; part P B3 A4 A3 B4; net X P.1 P.3; net Z P.2 P.4"
   expect fixed(file_of(".... ....", "link B4 A1;link A3 B2;{rest}"))
     == file_of(".... ...|.", "link B4 A1;# removed: link A3 B2;{rest}")
+}
+
+// A slow model, which makes the fixes a step at a time. It then writes the whole file afresh, and
+// has the same seed pick the same spacing, case, comments and line endings as before.
+
+data LinkLine { link: Link, is_removed: Bool = false }
+
+data Draft { layout: Layout, links: List<LinkLine>, added: List<Link> = [] }
+
+fn Draft.new(layout: Layout) -> Draft {
+  Draft { layout, links: layout.board.links.map(link => LinkLine { link }) }
+}
+
+fn is_same_wire(a: Link, b: Link) -> Bool { a == b or a == Link { from: b.to, to: b.from } }
+
+fn Draft.make(edit self, change: Edit) {
+  match change {
+    :add_link(link) => {
+      removed = @links.find_last_where(line => line.is_removed and is_same_wire(line.link, link))
+      if removed is some(at) { @links[at].is_removed = false } else { @added.push(link) }
+    }
+    :remove_link(link) => {
+      kept = @links.find_where(line => not line.is_removed and is_same_wire(line.link, link))
+      if kept is some(at) { @links[at].is_removed = true } else { expect @added.has(link) }
+      @added.retain(other => other != link)
+    }
+    else => make_edit(edit @layout, change)
+  }
+}
+
+fn model_fixes(written: Layout, diagnosis: Diagnosis) -> Draft {
+  var draft = Draft(written)
+  for turn in diagnosis.reversals.flat_map(reversal => copy reversal.turns) {
+    draft.layout.pins[turn.pin].hole = turn.to
+  }
+
+  // Symmetric legs take the report's names while its steps are made, and then get their own back.
+  var renamed = List<(Size, Size)>()
+  for a, pin in written.pins {
+    if pin.twin is some(b) and a < b and pin != diagnosis.plan.drawn.pins[a] {
+      renamed.push((a, b))
+    }
+  }
+
+  for (a, b) in renamed { draft.layout.swap_legs(a, b) }
+  for finding in diagnosis.plan.findings {
+    :edits(edits) = finding.fix else continue
+    for change in edits { draft.make(change) }
+  }
+
+  for (a, b) in renamed { draft.layout.swap_legs(a, b) }
+  draft
+}
+
+fn pick(edit rng: Rng, choices: [Text]) -> Text { choices[rng.below(choices.size)] }
+
+fn blank(edit rng: Rng) -> Text { pick(edit rng, [" ", " ", "  ", "\t", " \r", "\u{c}"]) }
+
+fn hole_word(edit rng: Rng, was: Hole, now: Hole) -> Text {
+  if rng.chance(0.5) and was == now { was.name().lower_ascii() } else { now.name() }
+}
+
+fn strip_text(edit rng: Rng, row: Int, was: Board, now: Board) -> Text {
+  var text = pick(edit rng, ["", "-", row_name(row), "{row_name(row)}  "])
+  for column in 0..was.columns {
+    hole = Hole { row, column }
+    (front, back) = (pick(edit rng, ["", " ", "-", "\t"]), pick(edit rng, ["", " ", "--"]))
+    gap = front + back
+    text += match (was.cuts.has(:knife(hole.left())), now.cuts.has(:knife(hole.left()))) {
+      (true, true) => "{front}|{back}"
+      (true, false) => "{front} {back}"
+      (false, true) => "|{gap.last_bytes(max(gap.size - 1, 0))}"
+      (false, false) => gap
+    }
+
+    plain = pick(edit rng, [".", "o"])
+    text += if now.is_drilled(hole) { "x" } else if was.is_drilled(hole) { "." } else { plain }
+  }
+
+  text
+}
+
+fn part_text(edit rng: Rng, part: Part, was: Layout, now: Layout) -> Text {
+  var words: List<Text> = ["part", part.name]
+  for leg, pin in part.pins {
+    label = pick(edit rng, ["", "{leg + 1}="])
+    words.push(label + hole_word(edit rng, was.pins[pin].hole, now.pins[pin].hole))
+  }
+
+  if was.pins[part.pins[0]].twin is not none { words += ["symmetric", "1", "2"] }
+  if part.is_rigid { words.insert(rng.between(2, words.size), "rigid") }
+  words.join(blank(edit rng))
+}
+
+data Statement { text: Text, is_link: Bool = false, is_removed: Bool = false }
+
+fn statements(edit rng: Rng, was: Layout, draft: Draft) -> List<Statement> {
+  var found = List<Statement>()
+  for part in was.parts {
+    found.push(Statement { text: part_text(edit rng, part, was, draft.layout) })
+  }
+
+  // The links keep their order, with other lines between them.
+  var next: Size = 0
+  for line in draft.links {
+    ends = [line.link.from, line.link.to].map(end => hole_word(edit rng, end, end))
+    text = "link {ends.join(blank(edit rng))}"
+    next = rng.between(next, found.size) + 1
+    found.insert(next - 1, Statement { text, is_link: true, is_removed: line.is_removed })
+  }
+
+  for pin in was.pins {
+    net = was.nets[pin.net] else continue
+    found.insert(rng.between(0, found.size), Statement { text: "net {net} {pin.name}" })
+  }
+
+  found
+}
+
+fn added_line(layout: Layout, link: Link) -> Text {
+  line = "link {link.from.name()} {link.to.name()}  # added"
+  part = model.first_part_in_way(layout, link) else return line
+  "{line}, in insulated wire on the back, since {layout.parts[part].name} is in the way"
+}
+
+fn file_text(seed: u64, was: Layout, draft: Draft) -> Text {
+  var rng = random.new(seed)
+  var all: List<Statement> = [Statement { text: "board" }, Statement { text: "1 2 3" }]
+  for row in 0..was.board.rows {
+    all.push(Statement { text: strip_text(edit rng, row, was.board, draft.layout.board) })
+  }
+
+  all += [Statement { text: "end" }] + statements(edit rng, was, draft)
+  ending = pick(edit rng, ["\n", "\r\n"])
+  var text = pick(edit rng, ["", "\u{feff}"]) + "# title" + ending
+  last_link = all.find_last_where(line => line.is_link) else all.size - 1
+  for at, line in all {
+    text += pick(edit rng, ["", "", "\n", "# link A1 B1\r\n"])
+    if line.is_removed { text += "# removed: " }
+    text += pick(edit rng, ["", " ", "\t"]) + line.text
+    text += pick(edit rng, ["", " ", " # o.x|-", "\t#A1 k=b2 µ"])
+
+    added: List<Link> = if at == last_link { copy draft.added } else { [] }
+    if at + 1 < all.size or rng.chance(0.5) {
+      text += pick(edit rng, ["\n", "\r\n"])
+    } else if not added.is_empty() {
+      text += ending
+    }
+
+    for link in added { text += added_line(was, link) + ending }
+  }
+
+  text
+}
+
+test "a file changes just as the model's does, and passes if there was no advice" (seed: u64) {
+  var rng = random.new(seed)
+  for round in 0..10 {
+    layout = random_layout(edit rng, is_tidy: round % 2 == 0)
+    style = u64(rng.below(1_000_000))
+    source = parse_source(file_text(style, layout, Draft(layout)))
+    diagnosis = diagnose(source.layout)
+    text = with_fixes_made(source, diagnosis)
+    expect text == file_text(style, layout, model_fixes(source.layout, diagnosis))
+    if diagnosis.plan.findings.all(finding => finding.fix is not :by_hand) {
+      expect diagnose(parse_source(text).layout).fault_count() == 0
+    }
+  }
+}
+
+test "a right board is written back byte for byte" (seed: u64) {
+  var rng = random.new(seed)
+  right = right_layout(edit rng)
+  layout = with_random_swaps(edit rng, right)
+  text = file_text(seed, layout, Draft(layout))
+  expect fixed(text) == text
+}
+
+fn comments_in(text: Str) -> List<Text> {
+  text.lines().filter_map(line => copy try line.cut('#').1)
+}
+
+test "no comment is lost" (seed: u64) {
+  var rng = random.new(seed)
+  layout = random_layout(edit rng, is_tidy: seed % 2 == 0)
+  text = file_text(seed, layout, Draft(layout))
+  var left = comments_in(text).reversed()
+  for comment in comments_in(fixed(text)) {
+    if left.last() is some(next) and (comment == next or comment.ends_with("#{next}")) {
+      _ = left.pop()
+    }
+  }
+
+  expect left.is_empty()
 }

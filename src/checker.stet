@@ -20,6 +20,11 @@ pub data Diagnosis { reversals: List<Reversal>, plan: Plan }
 
 pub fn Diagnosis.fault_count(self) -> Int { @reversals.size + @plan.findings.size }
 
+// The faults that have a fix of their own, and not just advice or "nothing more".
+pub fn Diagnosis.fix_count(self) -> Int {
+  @reversals.size + @plan.findings.count(finding => finding.fix is :edits(_))
+}
+
 // Whether the board that's judged is the one that was written, but for these reversals and the way
 // round of symmetric legs.
 pub spec fn is_judged_as(written: Layout, reversals: [Reversal], judged: Layout) -> Bool {

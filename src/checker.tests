@@ -2,6 +2,7 @@
 import random
 import ./board { Link }
 import ./edits { Edit }
+import ./helpers { layout_of }
 import ./holes { Hole }
 import ./model {
   Errors, conducts, errors_of, make_edit, random_layout, right_layout, shared_holes,
@@ -227,4 +228,13 @@ test "one stray link gets one small fix" (seed: u64) {
   [from, to] = rng.sample(model.empty_holes(layout), 2)[..] else return
   make_edit(edit layout, :add_link(Link { from, to }))
   expect_one_small_fix(layout)
+}
+
+test "a finding counts as a fix unless it has advice or nothing more" {
+  // The stray link's removal also clears a crowded hole, and nothing can be done about A1.
+  diagnosis =
+    diagnose(layout_of("... ...", "part J A1 B1 rigid; part K A1 rigid; link A3 B1; net N J.1 K.1"))
+  expect diagnosis.plan.findings.map(finding => copy finding.fix)
+    is [:edits(_), :by_hand, :made_above]
+  expect diagnosis.fix_count() == 1
 }

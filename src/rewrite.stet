@@ -1,16 +1,31 @@
 // Writes a layout file out again with the report's fixes made. It compares the board before the
 // first fix with the board after the last, so what one fix does and another undoes leaves no trace.
-import ./board { Link }
-import ./checker { Diagnosis }
+import ./board { Board, Link }
+import ./checker { Diagnosis, diagnose }
 import ./drawing { redraw_strip }
 import ./holes { Hole }
 import ./layout { Layout, Pin }
-import ./parser { Source }
+import ./parser { Source, parse }
 import ./plan { Plan }
 import ./report { link_warning }
 
-pub fn with_fixes_made(source: Source, diagnosis: Diagnosis) -> Text {
-  rewritten(source, fixed_layout(source.layout, diagnosis.plan))
+pub data FixedFile { text: Text, faults_left: Int }
+
+pub fn with_fixes_made(source: Source, diagnosis: Diagnosis) -> FixedFile {
+  fixed = fixed_layout(source.layout, diagnosis.plan)
+  text = rewritten(source, fixed)
+
+  // Editing the text isn't proved, and it may replace the user's only copy, so it's read back.
+  found = parse(text) catch _ { panic("what's written can be read") }
+  if not is_same_layout(found, fixed) { panic("what's written has just the fixes made") }
+  FixedFile { text, faults_left: diagnose(found).fault_count() }
+}
+
+// Links may be in any order, and either way round.
+fn is_same_layout(a: Layout, b: Layout) -> Bool {
+  a == Layout { ..b, board: Board { ..b.board, links: a.board.links } }
+    and a.board.links.map(link => link.ends()).sorted()
+      == b.board.links.map(link => link.ends()).sorted()
 }
 
 // The board with every fix made, and with its symmetric legs the way round that they were written.

@@ -1,8 +1,6 @@
 import random { Rng }
-import ./board { Board }
-import ./checker { diagnose }
 import ./edits { Edit }
-import ./helpers { file_of }
+import ./helpers { file_of, layout_of }
 import ./holes { row_name }
 import ./layout { Part }
 import ./model { make_edit, random_layout, right_layout, with_random_swaps }
@@ -10,7 +8,7 @@ import ./parser { parse_source }
 
 fn fixed(text: Str) -> Text {
   source = parse_source(text)
-  with_fixes_made(source, diagnose(source.layout))
+  with_fixes_made(source, diagnose(source.layout)).text
 }
 
 test "cuts are made and left out in the drawing" {
@@ -75,6 +73,20 @@ test "a link that's removed and then added again, either way round, leaves no tr
   rest = "{each("link B2 A2", "link a2 b2")}; part P B3 A4 A3 B4; net X P.1 P.3; net Z P.2 P.4"
   expect fixed(file_of(".... ....", "link B4 A1;link A3 B2;{rest}"))
     == file_of(".... ...|.", "link B4 A1;# removed: link A3 B2;{rest}")
+}
+
+test "reading back lets links change their order and their way round, and nothing else" {
+  layout = layout_of("... ...", "part R A1 B1; link A2 B2; link A3 B3")
+  expect is_same_layout(layout, layout_of("... ...", "part R A1 B1; link B3 A3; link A2 B2"))
+
+  (strips, statements) = each(
+    (".|.. ...", "part R A1 B1; link A2 B2; link A3 B3"),
+    ("... ...", "part R B1 A1; link A2 B2; link A3 B3"),
+    ("... ...", "part R A1 B1; link A2 B2; link A3 B3; link A3 B3"),
+    ("... ...", "part R A1 B1; link A2 B3; link A3 B2"),
+    ("... ...", "part R A1 B1; link A2 B2; link A3 B3; net N R.1"),
+  )
+  expect not is_same_layout(layout, layout_of(strips, statements))
 }
 
 // A slow model, which makes the fixes a step at a time. It then writes the whole file afresh, and
@@ -237,10 +249,11 @@ test "a file changes just as the model's does, and passes if there was no advice
     style = u64(rng.below(1_000_000))
     source = parse_source(file_text(style, layout, Draft(layout)))
     diagnosis = diagnose(source.layout)
-    text = with_fixes_made(source, diagnosis)
-    expect text == file_text(style, layout, model_fixes(source.layout, diagnosis))
+    file = with_fixes_made(source, diagnosis)
+    expect file.text == file_text(style, layout, model_fixes(source.layout, diagnosis))
+    expect file.faults_left == diagnose(parse(file.text)).fault_count()
     if diagnosis.plan.findings.all(finding => finding.fix is not :by_hand) {
-      expect diagnose(parse_source(text).layout).fault_count() == 0
+      expect file.faults_left == 0
     }
   }
 }

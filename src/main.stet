@@ -1,6 +1,7 @@
-// stripcheck [--connections] [--draw] FILE
+// stripcheck [--connections] [--draw] [--fix-to NEW] FILE
 //
-// Exits with 0 if the board is right, 1 if it has faults, and 2 if the layout can't be read.
+// Exits with 0 if the board is right, 1 if it has faults, and 2 if the layout can't be read or NEW
+// can't be written. With --fix-to, 0 and 1 are about the board that's written.
 import cli
 import io
 import printf
@@ -8,16 +9,18 @@ import system
 import ./checker { diagnose }
 import ./parser
 import ./report
+import ./rewrite { with_fixes_made }
 
 // Checks a stripboard layout against the circuit that it's meant to make.
 data Options {
-  file: cli.FileOrDash,  // the layout, or - for standard input
-  connections: Bool,     // also list the pins that the board really connects
-  draw: Bool,            // also draw the front and the back of the board
+  file: cli.FileOrDash,     // the layout, or - for standard input
+  connections: Bool,        // also list the pins that the board really connects
+  draw: Bool,               // also draw the front and the back of the board
+  fix_to: cli.FileOrDash?,  // write the layout to NEW with its fixes made, or - for standard output
 }
 
 Options is cli.Cli {
-  file as "FILE", connections as "-c --connections", draw as "-d --draw"
+  file as "FILE", connections as "-c --connections", draw as "-d --draw", fix_to as "--fix-to NEW"
 }
 
 fn stop(exit_code: u8, message: Str) -> u8 {
@@ -28,15 +31,30 @@ fn main() -> u8 {
   options = cli.read<Options>("stripcheck") catch e { return cli.report(e) }
   input = io.reader_or_stdin(options.file.path()).read_all() catch e { return stop(2, "{e}") }
   text = input.utf8() else return stop(2, "the layout isn't UTF-8 text")
-  layout = parser.parse(text) catch e { return stop(2, "line {e.line_number}: {e.message}") }
+  source = parser.parse_source(text) catch e { return stop(2, "line {e.line_number}: {e.message}") }
 
+  layout = source.layout
   diagnosis = diagnose(layout)
   var lines = List<Text>()
   if options.draw { lines += report.drawings(layout) }
   if options.connections { lines += report.connections(layout) }
   lines += report.findings(diagnosis)
 
-  // Names come from the file, and mustn't be able to control the terminal.
-  for line in lines { Console.print(printf.replace_control_chars(line)) }
-  if diagnosis.fault_count() == 0 { 0 } else { 1 }
+  var faults_left = diagnosis.fault_count(), is_stdout_taken = false
+  if options.fix_to is some(new) {
+    // This comes before the report, so that a run that can't write prints only its message.
+    fixed = with_fixes_made(source, diagnosis)
+    io.save_or_print(new.path(), add => add(fixed.text)) catch e { return stop(2, "{e}") }
+    lines.push(report.written(new.text(), diagnosis.fix_count(), fixed.faults_left))
+    faults_left = fixed.faults_left
+    is_stdout_taken = new.path() is none
+  }
+
+  for line in lines {
+    // Names come from the file, and mustn't be able to control the terminal.
+    shown = printf.replace_control_chars(line)
+    if is_stdout_taken { io.print_error(shown) } else { Console.print(shown) }
+  }
+
+  if faults_left == 0 { 0 } else { 1 }
 }

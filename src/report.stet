@@ -361,6 +361,12 @@ fn contents(layout: Layout, hole: Hole) -> Text {
   (found.pins.map(pin => copy layout.pins[pin].name) + links).join(" and ")
 }
 
+pub fn written(file: Str, fixes_made: Int, faults_left: Int) -> Text {
+  fixes = if fixes_made == 1 { "fix" } else { "fixes" }
+  faults = if faults_left == 1 { "fault" } else { "faults" }
+  "Wrote {file}: {fixes_made} {fixes} made, {faults_left} {faults} left."
+}
+
 pub fn drawings(layout: Layout) -> List<Text> {
   var marks = Map<Hole, Char>()
   for link in layout.board.links {

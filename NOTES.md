@@ -1,6 +1,8 @@
 # Notes
 
 ## Open questions
+- What's the exit code if the disk fails just after NEW has been put in place? 2 would break rule 14,
+  and 0 or 1 would say that it's safely written. So there's only a message, and the code is 3.
 - Are `link A1 B1` and `link B1 A1` one link written twice? They're taken to be, so `--fix-to` marks
   the first as removed, even if the report gives the ends in the order of the second.
 - Do new links follow a `# removed: link` line from an earlier run? It's taken as a comment like any

@@ -1,7 +1,8 @@
 // stripcheck [--connections] [--draw] [--fix-to NEW] FILE
 //
 // Exits with 0 if the board is right, 1 if it has faults, and 2 if the layout can't be read or NEW
-// can't be written. With --fix-to, 0 and 1 are about the board that's written.
+// can't be written. With --fix-to, 0 and 1 are about the board that's written, and 3 means
+// that the disk failed once NEW was in place.
 import cli
 import io
 import printf
@@ -27,6 +28,27 @@ fn stop(exit_code: u8, message: Str) -> u8 {
   io.report(exit_code, "stripcheck: {system.unquoted_line(message)}")
 }
 
+// A save can fail at its last sync, when the new file is already in place.
+data Unsynced { cause: io.Error }
+
+fn write_layout(out: Path?, text: Str) {
+  path = out else return io.write_stdout(text)
+  before = io.stat(path)
+  io.save_or_print(path, add => add(text)) catch e {
+    if may_be_replaced(path, before) { fail Unsynced { cause: e } }
+    fail e
+  }
+}
+
+fn may_be_replaced(path: Path, before: system.Stat?) -> Bool {
+  after = io.stat(path) catch _ { return true }
+  match (before, after) {
+    (some(was), some(now)) => not was.is_same_file(now)
+    (none, none) => false
+    else => true
+  }
+}
+
 fn main() -> u8 {
   options = cli.read<Options>("stripcheck") catch e { return cli.report(e) }
   input = io.reader_or_stdin(options.file.path()).read_all() catch e { return stop(2, "{e}") }
@@ -44,7 +66,13 @@ fn main() -> u8 {
   if options.fix_to is some(new) {
     // This comes before the report, so that a run that can't write prints only its message.
     fixed = with_fixes_made(source, diagnosis)
-    io.save_or_print(new.path(), add => add(fixed.text)) catch e { return stop(2, "{e}") }
+    write_layout(new.path(), fixed.text) catch e {
+      return match e {
+        io.Error(cause) => stop(2, "{cause}")
+        Unsynced(failure) => stop(3, "{failure.cause}, but the file may have been replaced")
+      }
+    }
+
     lines.push(report.written(new.text(), diagnosis.fix_count(), fixed.faults_left))
     faults_left = fixed.faults_left
     is_stdout_taken = new.path() is none

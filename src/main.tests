@@ -859,3 +859,44 @@ test "--draw and --connections go with the report, and show the board as written
       == usual + "Wrote faulty: 4 fixes made, 0 faults left.\n"
   })
 }
+
+test "NEW is replaced whole or not at all, whenever the run is cut off" with scenarios {
+  with_tool(() => {
+    write_file("faulty", faulty_blinker)
+    scenarios.check_all_or_nothing("--fix-to faulty faulty")
+  })
+}
+
+test "a run that meets a failing disk exits with 2 only if it has changed no file" with scenarios {
+  with_tool(() => {
+    write_file("faulty", faulty_blinker)
+    fixed = run_command("--fix-to - faulty").stdout
+    new = each("faulty", "new.txt")
+    before = read_file(new)
+    good_calls = each(0..30)
+    scenarios.main_host().edit_disk(disk => disk.failing_calls = [good_calls])
+
+    result = run_command("--fix-to {new} faulty")
+    scenarios.main_host().edit_disk(disk => disk.failing_calls = [])
+    expect read_file(new) == if result.exit_code == 2 { before } else { fixed }
+    expect (result.stdout == "") == (result.exit_code != 0)
+  })
+}
+
+test "a sync that fails exits with 2 before NEW is in place, and with 3 after" with scenarios {
+  with_tool(() => {
+    write_file("faulty", faulty_blinker)
+    fixed = run_command("--fix-to - faulty").stdout
+    message = "stripcheck: \"faulty\": the system reported an error"
+
+    scenarios.main_host().edit_disk(disk => disk.syncs_before_failure = 0)
+    expect run_command("--fix-to faulty faulty")
+      == CommandResult { exit_code: 2, stderr: "{message}\n" }
+    expect read_file("faulty") == faulty_blinker.utf8_lossy()
+
+    scenarios.main_host().edit_disk(disk => disk.syncs_before_failure = 1)
+    expect run_command("--fix-to faulty faulty")
+      == CommandResult { exit_code: 3, stderr: "{message}, but the file may have been replaced\n" }
+    expect read_file("faulty") == fixed
+  })
+}

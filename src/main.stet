@@ -50,6 +50,11 @@ fn may_be_replaced(path: Path, before: system.Stat?) -> Bool {
 }
 
 fn main() -> u8 {
+  // Nothing but `write_layout` changes a file, and a run that it has worked for never exits with 2.
+  claim never uses files except [files.read, write_layout]
+  claim if result == 2 { (write_layout never returned _) }
+  claim before write_layout(_, text) { last with_fixes_made returned file and file.text == text }
+
   options = cli.read<Options>("stripcheck") catch e { return cli.report(e) }
   input = io.reader_or_stdin(options.file.path()).read_all() catch e { return stop(2, "{e}") }
   text = input.utf8() else return stop(2, "the layout isn't UTF-8 text")

@@ -1,18 +1,43 @@
 // Writes a layout file out again with the report's fixes made. It compares the board before the
 // first fix with the board after the last, so what one fix does and another undoes leaves no trace.
 import ./board { Board, Link }
-import ./checker { Diagnosis, diagnose }
+import ./checker { Diagnosis, diagnose, is_judged_as }
 import ./drawing { redraw_strip }
 import ./holes { Hole }
 import ./layout { Layout, Pin }
 import ./parser { Source, parse }
 import ./plan { Plan }
 import ./report { link_warning }
+import ./symmetry { has_same_holes }
 
 pub data FixedFile { text: Text, faults_left: Int }
 
+// Whether a layout is the mended one, but for the way round of symmetric legs and of links, and the
+// order of the links.
+spec fn matches(found: Layout, mended: Layout) -> Bool {
+  found.parts == mended.parts
+    and found.nets == mended.nets
+    and found.board == Board { ..mended.board, links: found.board.links }
+    and is_permutation(
+      found.board.links.map(link => link.ends()),
+      mended.board.links.map(link => link.ends()),
+    )
+    and has_same_legs(found, mended)
+}
+
+spec fn has_same_legs(found: Layout, mended: Layout) -> Bool {
+  found.pins.size == mended.pins.size and every i, pin in mended.pins {
+    found.pins[i] == Pin { ..pin, hole: found.pins[i].hole }
+      and has_same_holes(mended.pins, found.pins, i, pin.twin else i)
+  }
+}
+
 pub fn with_fixes_made(source: Source, diagnosis: Diagnosis) -> FixedFile {
-  fixed = fixed_layout(source.layout, diagnosis.plan)
+  proved require source.layout.is_well_formed()
+  proved require is_judged_as(source.layout, diagnosis.reversals, diagnosis.plan.drawn)
+  claim parse(result.text) returns found and matches(found, diagnosis.plan.current.layout)
+
+  fixed = fixed_layout(source.layout, diagnosis)
   text = rewritten(source, fixed)
 
   // Editing the text isn't proved, and it may replace the user's only copy, so it's read back.
@@ -29,15 +54,33 @@ fn is_same_layout(a: Layout, b: Layout) -> Bool {
 }
 
 // The board with every fix made, and with its symmetric legs the way round that they were written.
-fn fixed_layout(written: Layout, plan: Plan) -> Layout {
-  mended = plan.current.layout
+fn fixed_layout(written: Layout, diagnosis: Diagnosis) -> Layout {
+  proved require written.is_well_formed()
+  proved require is_judged_as(written, diagnosis.reversals, diagnosis.plan.drawn)
+  claim identical(result, Layout { ..diagnosis.plan.current.layout, pins: result.pins })
+  claim has_same_legs(result, diagnosis.plan.current.layout)
+
+  // A symmetric part that no fix moves keeps each leg in the hole that it was written with.
+  claim every i, pin in written.pins {
+    if pin.twin is some(twin)
+        and is_unmoved(diagnosis.plan, i)
+        and is_unmoved(diagnosis.plan, twin) {
+      result.pins[i].hole == pin.hole
+    }
+  }
+
+  (judged, mended) = (diagnosis.plan.drawn, diagnosis.plan.current.layout)
   Layout {
     ..mended,
     pins: List.filled_by(written.pins.size, pin => Pin {
       ..mended.pins[pin],
-      hole: mended.pins[reported_as(written, plan.drawn, pin)].hole,
+      hole: mended.pins[reported_as(written, judged, pin)].hole,
     }),
   }
+}
+
+spec fn is_unmoved(plan: Plan, pin: Int) -> Bool {
+  plan.current.layout.pins.get(pin) == plan.drawn.pins.get(pin)
 }
 
 // The pin that the report names for the leg that was written as this one.

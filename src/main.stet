@@ -17,7 +17,7 @@ data Options {
   file: cli.FileOrDash,     // the layout, or - for standard input
   connections: Bool,        // also list the pins that the board really connects
   draw: Bool,               // also draw the front and the back of the board
-  fix_to: cli.FileOrDash?,  // write the layout to NEW with its fixes made, or - for standard output
+  fix_to: cli.FileOrDash?,  // write the layout to NEW with the fixes made, as in --fix-to new.txt
 }
 
 Options is cli.Cli {

@@ -25,3 +25,7 @@ code=0
 test "$code" = 1
 grep -q 'Fix: add a link .*, since WALL is in the way$' out
 grep -q '^1 fault' out
+
+"$PROGRAM" --fix-to fixed layout > out
+test "$(grep -c '^link .*  # added, .*, since WALL is in the way$' fixed)" = 1
+grep -v '# added' fixed | cmp - layout

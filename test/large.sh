@@ -20,3 +20,9 @@ test "$code" = 1
 # Each of the 40 strips has 40 pins on it, and so needs 39 cuts.
 test "$(grep -c 'Fix: drill out' out)" = 1560
 grep -q '^1560 faults' out
+
+# The same cuts are made in the file itself, and then it passes.
+"$PROGRAM" --fix-to layout layout > out
+test "$(tail -n 1 out)" = 'Wrote layout: 1560 fixes made, 0 faults left.'
+test "$(tr -cd x < layout | wc -c)" -eq 1560
+"$PROGRAM" layout > out

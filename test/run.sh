@@ -26,8 +26,23 @@ printf 'board\n....\nend\npart R1 A1 A3\n' > shorted
 expect_exit 1 "$PROGRAM" - < shorted
 expect_text out 'Fix: drill out A2 (back A3)'
 
+expect_exit 0 "$PROGRAM" --fix-to - shorted
+expect_text out '.x..'
+expect_text err 'Wrote -: 1 fix made, 0 faults left.'
+
+# A link to the layout stays a link, and the file that it leads to is replaced.
+mv out fixed
+ln -s shorted alias
+expect_exit 0 "$PROGRAM" --fix-to alias alias
+test -L alias
+cmp shorted fixed
+
+expect_exit 2 "$PROGRAM" --fix-to missing/new good
+test ! -s out
+
 expect_exit 2 "$PROGRAM" missing
 expect_text err 'no such file or folder'
 
 expect_exit 0 "$PROGRAM" --help
 expect_text out usage
+expect_text out 'as in --fix-to new.txt'

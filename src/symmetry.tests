@@ -121,3 +121,8 @@ test "an unused leg is read as in the one drilled hole, even if the other way ha
   statements = "part J C1; part R {each("A1 B1", "B1 A1")} symmetric; link A1 C2; net P J.1 R.1"
   expect oriented("x. .. ..", statements) == "B1 A1"
 }
+
+test "if both holes are drilled, the used leg is read as in the later one" {
+  statements = "part J {each("A3", "B3")}; part R {each("A1 B1", "B1 A1")} symmetric; net P J.1 R.1"
+  expect oriented("x.. x..", statements) == "B1 A1"
+}

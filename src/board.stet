@@ -13,6 +13,8 @@ pub fn Link.other_end(self, end: Hole) -> Hole {
 
 // The same for a link whichever way round it's written.
 pub fn Link.ends(self) -> (Hole, Hole) {
+  claim result == (@from, @to) or result == (@to, @from)
+
   if @from < @to { (@from, @to) } else { (@to, @from) }
 }
 

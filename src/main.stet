@@ -52,7 +52,13 @@ fn may_be_replaced(path: Path, before: system.Stat?) -> Bool {
 fn main() -> u8 {
   // Nothing but `write_layout` changes a file, and a run that it has worked for never exits with 2.
   claim never uses files except [files.read, write_layout]
-  claim if result == 2 { (write_layout never returned _) }
+  claim if result == 2 { write_layout never returned _ }
+
+  // It's only called if the user asked, and with text that has been read back.
+  claim before write_layout(_, _) {
+    last cli.read<Options> returned given and given.fix_to is not none
+  }
+
   claim before write_layout(_, text) { last with_fixes_made returned file and file.text == text }
 
   options = cli.read<Options>("stripcheck") catch e { return cli.report(e) }

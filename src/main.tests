@@ -900,3 +900,10 @@ test "a sync that fails exits with 2 before NEW is in place, and with 3 after" w
     expect read_file("faulty") == fixed
   })
 }
+
+test "two runs that write the same NEW leave all of one's layout" with scenarios {
+  with_tool(() => {
+    write_file("faulty", faulty_blinker)
+    scenarios.check_concurrent("--fix-to new.txt faulty", "--fix-to new.txt blinker")
+  })
+}

@@ -1,12 +1,11 @@
 # Notes
 
 ## Open questions
-- What's the exit code if the disk fails just after NEW has been put in place? 2 would break rule 14,
-  and 0 or 1 would say that it's safely written. So there's only a message, and the code is 3.
-- Are `link A1 B1` and `link B1 A1` one link written twice? They're taken to be, so `--fix-to` marks
-  the first as removed, even if the report gives the ends in the order of the second.
-- Do new links follow a `# removed: link` line from an earlier run? It's taken as a comment like any
-  other, so they don't.
+- What if a fix that I didn't skip needs one that I did? Each fix assumes the ones above it, so a link
+  may make a new short once a cut is skipped. Rules 3, 4, 10 and 15 outrank the ticket there, so that
+  fix is left out too, and `Not made` lists it. Would you rather have the run refused?
+- What if such a fix would only crowd a hole, or leave something with no copper? No rule below forbids
+  that, but it couldn't be soldered, and `--fix-to` has never added a fault. So it's left out too.
 
 ## Rules that must always hold
 1. Swapping the legs of a part that I declared symmetric is never a fault.
@@ -22,10 +21,11 @@
 10. Apart from trading holes with another leg of its part, no leg is moved by more than five holes,
     counting down and across, singly or together.
 11. I'm never told to add a link across a rigid part without being told that it's in the way.
-12. What `--fix-to` writes reads back as exactly my layout with the report's fixes made, with the
-    same parts and nets. So if no finding had only advice, it passes.
+12. What `--fix-to` writes reads back as exactly my layout with the fixes that are counted as made,
+    with the same parts and nets. So if none was left out and no finding had only advice, it passes.
 13. None of my comments is lost, and a right board is written back byte for byte.
 14. A run that exits with 2 changes no file.
+15. A fix that I skip is never made, not even in part.
 
 ## Other rules
 - Reversed parts are reported first, and the other findings describe the board with them turned.
@@ -72,8 +72,8 @@
 
 ## Rules of `--fix-to`
 - It makes the report's turns, cuts, links and moved legs, in order. It acts on no advice, and looks
-  for no further fixes. A finding counts as one fix made, unless it has advice or "nothing more".
-  The faults left are those that checking what's written would report.
+  for no further fixes. A finding counts as one fix made, unless it's left out, or has advice or
+  "nothing more". The faults left are those that checking what's written would report.
 - Whatever no fix changes stays byte for byte, and only the net change shows. A link that's removed
   and then added again, either way round, leaves no trace. New holes are in capitals, from the front.
 - A drilled hole becomes `x`, and `.` if that cut is left out. A knife cut's `|` replaces the first
@@ -82,9 +82,23 @@
   pin 1 and its last pin. Symmetric legs stay the way round that they were written: whichever the
   report names, the hole that it leaves is replaced. If both were in that hole, it's the named one's.
 - A removed link's line gets `# removed: ` in front of it, before any indent. If the link is written
-  twice, that's the first.
+  twice, either way round, that's the first. On a later run, that line is a plain comment.
 - New links follow the last `link` line, removed or not, or else end the file. They're in the
   report's order, with its ends and its warnings. New lines end as the file's first line does, and so
   does the line before them if it had no ending.
 - If NEW is `-`, the last line begins `Wrote -:`. The layout is printed as it is, with any control
   characters that it has.
+
+## Rules of `--skip`
+- A list is numbers in digits, with one comma between each two and no spaces. Order and repeats don't
+  matter, and every list that's given counts. It's looked at once the layout has been read.
+- A fix is made whole or left out whole. A turn is left out only if it's skipped.
+- The other fixes are tried in order, each on the board that the ones made so far leave, with symmetric
+  legs the way round that the report has them. One that isn't skipped is still left out if it would:
+  - move a leg that a fix or a turn that's left out would have moved
+  - add or remove a link that a fix that's left out would have added
+  - make a new short or a new break, even if a later fix would clear it
+  - make a crowded hole, or a drilled hole that needs copper, where there wasn't one.
+- A fix that does none of those is made, even if it no longer clears its fault.
+- If two findings each remove a link that's written twice, skipping one keeps one of the two lines.
+- `Not made` never lists a finding with advice or "nothing more", even if the fix above it is left out.

@@ -31,7 +31,7 @@ pub fn report_drilled_holes(edit plan: Plan) {
 }
 
 // A pin that's in no net needs no copper, so drilling its hole is a fair way to isolate it.
-fn drilled_in_use(layout: Layout) -> List<Hole> {
+pub fn drilled_in_use(layout: Layout) -> List<Hole> {
   legs = layout.pins.filter(pin => layout.nets[pin.net] is not none).map(pin => pin.hole)
   ends = layout.board.links.flat_map(link => [link.from, link.to])
   Set.of((legs + ends).filter(hole => layout.board.is_drilled(hole))).keys().sorted()
@@ -62,7 +62,7 @@ pub fn report_crowded_holes(edit plan: Plan) {
   }
 }
 
-fn crowded_holes(layout: Layout) -> List<Hole> {
+pub fn crowded_holes(layout: Layout) -> List<Hole> {
   layout.occupants()
     .filter_map((hole, found) => if found.pins.size + found.links.size > 1 { hole } else { none })
     .sorted()

@@ -11,6 +11,7 @@ import ./checker { diagnose }
 import ./parser
 import ./report
 import ./rewrite { with_fixes_made }
+import ./selection { select_fixes }
 
 // Checks a stripboard layout against the circuit that it's meant to make.
 data Options {
@@ -76,7 +77,7 @@ fn main() -> u8 {
   var faults_left = diagnosis.fault_count(), is_stdout_taken = false
   if options.fix_to is some(new) {
     // This comes before the report, so that a run that can't write prints only its message.
-    fixed = with_fixes_made(source, diagnosis)
+    fixed = with_fixes_made(source, select_fixes(layout, diagnosis, Set()))
     write_layout(new.path(), fixed.text) catch e {
       return match e {
         io.Error(cause) => stop(2, "{cause}")

@@ -259,3 +259,8 @@ pub fn with_random_swaps(edit rng: Rng, layout: Layout) -> Layout {
 
   swapped
 }
+
+// About a quarter of the numbers from 1 to `last`.
+pub fn random_numbers(edit rng: Rng, last: Int) -> Set<Int> {
+  Set.of(List.filled_by(last, i => i + 1).filter(_ => rng.chance(0.25)))
+}

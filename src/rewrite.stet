@@ -1,13 +1,13 @@
-// Writes a layout file out again with the report's fixes made. It compares the board before the
+// Writes a layout file out again with the chosen fixes made. It compares the board before the
 // first fix with the board after the last, so what one fix does and another undoes leaves no trace.
 import ./board { Board, Link }
-import ./checker { Diagnosis, diagnose, is_judged_as }
+import ./checker { diagnose }
 import ./drawing { redraw_strip }
 import ./holes { Hole }
 import ./layout { Layout, Pin }
 import ./parser { Source, parse }
-import ./plan { Plan }
 import ./report { link_warning }
+import ./selection { Selection, starts_from }
 import ./symmetry { has_same_holes }
 
 pub data FixedFile { text: Text, faults_left: Int }
@@ -32,12 +32,12 @@ spec fn has_same_legs(found: Layout, mended: Layout) -> Bool {
   }
 }
 
-pub fn with_fixes_made(source: Source, diagnosis: Diagnosis) -> FixedFile {
+pub fn with_fixes_made(source: Source, selection: Selection) -> FixedFile {
   proved require source.layout.is_well_formed()
-  proved require is_judged_as(source.layout, diagnosis.reversals, diagnosis.plan.drawn)
-  claim parse(result.text) returns found and matches(found, diagnosis.plan.current.layout)
+  proved require starts_from(source.layout, selection)
+  claim parse(result.text) returns found and matches(found, selection.mended)
 
-  fixed = fixed_layout(source.layout, diagnosis)
+  fixed = fixed_layout(source.layout, selection)
   text = rewritten(source, fixed)
 
   // Editing the text isn't proved, and it may replace the user's only copy, so it's read back.
@@ -53,23 +53,21 @@ fn is_same_layout(a: Layout, b: Layout) -> Bool {
       == b.board.links.map(link => link.ends()).sorted()
 }
 
-// The board with every fix made, and with its symmetric legs the way round that they were written.
-fn fixed_layout(written: Layout, diagnosis: Diagnosis) -> Layout {
+// The mended board, with its symmetric legs the way round that they were written.
+fn fixed_layout(written: Layout, selection: Selection) -> Layout {
   proved require written.is_well_formed()
-  proved require is_judged_as(written, diagnosis.reversals, diagnosis.plan.drawn)
-  claim identical(result, Layout { ..diagnosis.plan.current.layout, pins: result.pins })
-  claim has_same_legs(result, diagnosis.plan.current.layout)
+  proved require starts_from(written, selection)
+  claim identical(result, Layout { ..selection.mended, pins: result.pins })
+  claim has_same_legs(result, selection.mended)
 
   // A symmetric part that no fix moves keeps each leg in the hole that it was written with.
   claim every i, pin in written.pins {
-    if pin.twin is some(twin)
-        and is_unmoved(diagnosis.plan, i)
-        and is_unmoved(diagnosis.plan, twin) {
+    if pin.twin is some(twin) and is_unmoved(selection, i) and is_unmoved(selection, twin) {
       result.pins[i].hole == pin.hole
     }
   }
 
-  (judged, mended) = (diagnosis.plan.drawn, diagnosis.plan.current.layout)
+  (judged, mended) = (selection.turned, selection.mended)
   Layout {
     ..mended,
     pins: List.filled_by(written.pins.size, pin => Pin {
@@ -79,8 +77,8 @@ fn fixed_layout(written: Layout, diagnosis: Diagnosis) -> Layout {
   }
 }
 
-spec fn is_unmoved(plan: Plan, pin: Int) -> Bool {
-  plan.current.layout.pins.get(pin) == plan.drawn.pins.get(pin)
+spec fn is_unmoved(selection: Selection, pin: Int) -> Bool {
+  selection.mended.pins.get(pin) == selection.turned.pins.get(pin)
 }
 
 // The pin that the report names for the leg that was written as this one.

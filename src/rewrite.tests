@@ -1,14 +1,17 @@
 import random { Rng }
+import ./checker { Diagnosis }
 import ./edits { Edit }
 import ./helpers { file_of, layout_of }
 import ./holes { row_name }
 import ./layout { Part }
 import ./model { make_edit, random_layout, right_layout, with_random_swaps }
 import ./parser { parse_source }
+import ./selection { select_fixes }
 
-fn fixed(text: Str) -> Text {
+fn fixed(text: Str, skipped: [Int] = []) -> Text {
   source = parse_source(text)
-  with_fixes_made(source, diagnose(source.layout)).text
+  selection = select_fixes(source.layout, diagnose(source.layout), Set.of(skipped))
+  with_fixes_made(source, selection).text
 }
 
 test "cuts are made and left out in the drawing" {
@@ -26,6 +29,11 @@ test "a turned dip gets the new holes of pin 1 and its last pin" {
   rest = "part J A1 B1 rigid; net X J.1 U.1; net Y J.2 U.2"
   expect fixed(file_of("..x. ..x.", "{rest}; dip U 1=b4 04=b2"))
     == file_of("..x. ..x.", "{rest}; dip U 1=A2 04=A4")
+}
+
+test "a dip whose turn is skipped keeps its line" {
+  text = file_of("..x. ..x.", "part J A1 B1 rigid; net X J.1 U.1; net Y J.2 U.2; dip U 1=b4 04=b2")
+  expect fixed(text, skipped: [1]) == text
 }
 
 test "the hole that a symmetric leg leaves is replaced, whichever way round it's written" {
@@ -117,10 +125,11 @@ fn Draft.make(edit self, change: Edit) {
   }
 }
 
-fn model_fixes(written: Layout, diagnosis: Diagnosis) -> Draft {
+fn model_fixes(written: Layout, diagnosis: Diagnosis, left_out: [Int] = []) -> Draft {
   var draft = Draft(written)
-  for turn in diagnosis.reversals.flat_map(reversal => copy reversal.turns) {
-    draft.layout.pins[turn.pin].hole = turn.to
+  for index, reversal in diagnosis.reversals {
+    if left_out.has(index + 1) { continue }
+    for turn in reversal.turns { draft.layout.pins[turn.pin].hole = turn.to }
   }
 
   // Symmetric legs take the report's names while its steps are made, and then get their own back.
@@ -132,8 +141,9 @@ fn model_fixes(written: Layout, diagnosis: Diagnosis) -> Draft {
   }
 
   for (a, b) in renamed { draft.layout.swap_legs(a, b) }
-  for finding in diagnosis.plan.findings {
+  for index, finding in diagnosis.plan.findings {
     :edits(edits) = finding.fix else continue
+    if left_out.has(diagnosis.reversals.size + index + 1) { continue }
     for change in edits { draft.make(change) }
   }
 
@@ -249,12 +259,28 @@ test "a file changes just as the model's does, and passes if there was no advice
     style = u64(rng.below(1_000_000))
     source = parse_source(file_text(style, layout, Draft(layout)))
     diagnosis = diagnose(source.layout)
-    file = with_fixes_made(source, diagnosis)
+    file = with_fixes_made(source, select_fixes(source.layout, diagnosis, Set()))
     expect file.text == file_text(style, layout, model_fixes(source.layout, diagnosis))
     expect file.faults_left == diagnose(parse(file.text)).fault_count()
     if diagnosis.plan.findings.all(finding => finding.fix is not :by_hand) {
       expect file.faults_left == 0
     }
+  }
+}
+
+test "with fixes skipped, a file has just those that aren't listed as left out" (seed: u64) {
+  var rng = random.new(seed)
+  for round in 0..10 {
+    layout = random_layout(edit rng, is_tidy: round % 2 == 0)
+    style = u64(rng.below(1_000_000))
+    source = parse_source(file_text(style, layout, Draft(layout)))
+    diagnosis = diagnose(source.layout)
+    skipped = model.random_numbers(edit rng, diagnosis.fault_count())
+    selection = select_fixes(source.layout, diagnosis, skipped)
+    file = with_fixes_made(source, selection)
+    expect file.text
+      == file_text(style, layout, model_fixes(source.layout, diagnosis, selection.left_out))
+    expect file.faults_left == diagnose(parse(file.text)).fault_count()
   }
 }
 

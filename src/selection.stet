@@ -2,19 +2,36 @@
 // skipped, the rest have to be tried again on a board that the report never saw.
 import ./checker { Diagnosis }
 import ./crowding { crowded_holes, drilled_in_use }
-import ./edits { Edit, edited }
-import ./layout { Layout, Pin }
+import ./edits { Edit, edited, has_same_rigid_parts }
+import ./layout { differs_only_in_holes, Layout, Pin }
 import ./rules { Survey }
+import ./symmetry { has_same_holes }
 
+// Both boards have their symmetric legs the way round that the report has them.
 pub data Selection {
-  mended: Layout,       // with symmetric legs the way round that the report has them
+  turned: Layout,       // with the turns that are made, and no other fix
+  mended: Layout,       // with every fix that's made
   left_out: List<Int>,  // the numbers of the findings whose fixes aren't made
+}
+
+// Whether the boards have the parts that were written, and begin with symmetric legs in their
+// holes.
+pub spec fn starts_from(written: Layout, selection: Selection) -> Bool {
+  differs_only_in_holes(written, selection.turned)
+    and has_same_rigid_parts(selection.turned, selection.mended)
+    and every i, pin in written.pins {
+      if pin.twin is some(twin) { has_same_holes(written.pins, selection.turned.pins, i, twin) }
+    }
 }
 
 // `skipped` has findings' numbers, which start at 1 with the turns.
 pub fn select_fixes(written: Layout, diagnosis: Diagnosis, skipped: Set<Int>) -> Selection {
   if skipped.is_empty() {
-    return Selection { mended: diagnosis.plan.current.layout, left_out: [] }
+    return Selection {
+      turned: diagnosis.plan.drawn,
+      mended: diagnosis.plan.current.layout,
+      left_out: [],
+    }
   }
 
   var left_out = List<Int>(), unmade = List<Edit>()
@@ -24,7 +41,8 @@ pub fn select_fixes(written: Layout, diagnosis: Diagnosis, skipped: Set<Int>) ->
     unmade += reversal.turns.map(turn => Edit.move_leg(turn.pin, turn.from, turn.to))
   }
 
-  var current = Survey(without_skipped_turns(written, diagnosis, skipped))
+  turned = without_skipped_turns(written, diagnosis, skipped)
+  var current = Survey(turned)
   for index, finding in diagnosis.plan.findings {
     :edits(edits) = finding.fix else continue
     number = diagnosis.reversals.size + index + 1
@@ -38,7 +56,7 @@ pub fn select_fixes(written: Layout, diagnosis: Diagnosis, skipped: Set<Int>) ->
     }
   }
 
-  Selection { mended: current.layout, left_out }
+  Selection { turned, mended: current.layout, left_out }
 }
 
 fn without_skipped_turns(written: Layout, diagnosis: Diagnosis, skipped: Set<Int>) -> Layout {

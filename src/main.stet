@@ -1,8 +1,8 @@
-// stripcheck [--connections] [--draw] [--fix-to NEW] FILE
+// stripcheck [--connections] [--draw] [--fix-to NEW [--skip LIST]] FILE
 //
-// Exits with 0 if the board is right, 1 if it has faults, and 2 if the layout can't be read or NEW
-// can't be written. With --fix-to, 0 and 1 are about the board that's written, and 3 means
-// that the disk failed once NEW was in place.
+// Exits with 0 if the board is right, 1 if it has faults, and 2 if the layout can't be read, LIST
+// can't be used or NEW can't be written. With --fix-to, 0 and 1 are about the board that's written,
+// and 3 means that the disk failed once NEW was in place.
 import cli
 import io
 import printf
@@ -12,6 +12,7 @@ import ./parser
 import ./report
 import ./rewrite { with_fixes_made }
 import ./selection { select_fixes }
+import ./skip_lists { parse_skip_lists }
 
 // Checks a stripboard layout against the circuit that it's meant to make.
 data Options {
@@ -19,10 +20,15 @@ data Options {
   connections: Bool,        // also list the pins that the board really connects
   draw: Bool,               // also draw the front and the back of the board
   fix_to: cli.FileOrDash?,  // write the layout to NEW with the fixes made, as in --fix-to new.txt
-}
+  skip: List<Text>,         // leave out these findings' fixes, as in --fix-to new.txt --skip 2,6
+} where skip.is_empty() or fix_to is not none, "--skip only goes with --fix-to"
 
 Options is cli.Cli {
-  file as "FILE", connections as "-c --connections", draw as "-d --draw", fix_to as "--fix-to NEW"
+  file as "FILE",
+  connections as "-c --connections",
+  draw as "-d --draw",
+  fix_to as "--fix-to NEW",
+  skip as "--skip LIST"
 }
 
 fn stop(exit_code: u8, message: Str) -> u8 {
@@ -77,7 +83,12 @@ fn main() -> u8 {
   var faults_left = diagnosis.fault_count(), is_stdout_taken = false
   if options.fix_to is some(new) {
     // This comes before the report, so that a run that can't write prints only its message.
-    fixed = with_fixes_made(source, select_fixes(layout, diagnosis, Set()))
+    skipped = parse_skip_lists(options.skip, diagnosis.fault_count()) catch e {
+      return stop(2, "--skip: {e.message}")
+    }
+
+    selection = select_fixes(layout, diagnosis, skipped)
+    fixed = with_fixes_made(source, selection)
     write_layout(new.path(), fixed.text) catch e {
       return match e {
         io.Error(cause) => stop(2, "{cause}")
@@ -85,7 +96,9 @@ fn main() -> u8 {
       }
     }
 
-    lines.push(report.written(new.text(), diagnosis.fix_count(), fixed.faults_left))
+    if not selection.left_out.is_empty() { lines.push(report.not_made(selection.left_out)) }
+    fixes_made = diagnosis.fix_count() - selection.left_out.size
+    lines.push(report.written(new.text(), fixes_made, fixed.faults_left))
     faults_left = fixed.faults_left
     is_stdout_taken = new.path() is none
   }

@@ -361,6 +361,10 @@ fn contents(layout: Layout, hole: Hole) -> Text {
   (found.pins.map(pin => copy layout.pins[pin].name) + links).join(" and ")
 }
 
+pub fn not_made(numbers: [Int]) -> Text {
+  "Not made: {numbers.map(number => "{number}").join(", ")}."
+}
+
 pub fn written(file: Str, fixes_made: Int, faults_left: Int) -> Text {
   fixes = if fixes_made == 1 { "fix" } else { "fixes" }
   faults = if faults_left == 1 { "fault" } else { "faults" }

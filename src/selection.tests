@@ -1,5 +1,8 @@
+import random
+import ./board { Link }
 import ./checker { diagnose }
-import ./helpers { layout_of, summary }
+import ./helpers { layout_of, names, summary }
+import ./model { errors_of, holes_lacking_copper, make_edit, random_layout, shared_holes }
 
 fn left_out(strips: Str, statements: Str, skipped: [Int]) -> List<Int> {
   layout = layout_of(strips, statements)
@@ -59,4 +62,146 @@ test "advice and nothing more are never listed" {
   expect summary(strips, statements) == "short: unlink A3 B1; crowded: by hand; crowded: above"
   expect left_out(strips, statements, [2, 3]) == []
   expect left_out(strips, statements, [1, 2, 3]) == [1]
+}
+
+// Random boards, with random findings skipped.
+
+data Trial { written: Layout, diagnosis: Diagnosis, skipped: Set<Int>, selection: Selection }
+
+fn trials(seed: u64) -> List<Trial> {
+  var rng = random.new(seed)
+  List.filled_by(10, round => {
+    written = random_layout(edit rng, is_tidy: round % 2 == 0)
+    diagnosis = diagnose(written)
+    skipped = model.random_numbers(edit rng, diagnosis.fault_count())
+    Trial { written, diagnosis, skipped, selection: select_fixes(written, diagnosis, skipped) }
+  })
+}
+
+// The steps of each finding that has a fix other than a turn, by its number.
+fn steps_of(diagnosis: Diagnosis) -> Map<Int, List<Edit>> {
+  var steps = Map<Int, List<Edit>>()
+  for index, finding in diagnosis.plan.findings {
+    if finding.fix is :edits(edits) { steps[diagnosis.reversals.size + index + 1] = edits }
+  }
+
+  steps
+}
+
+fn adds_a_fault(before: Layout, after: Layout) -> Bool {
+  (was, now) = (errors_of(before), errors_of(after))
+  not (was.shorts.has_all(now.shorts)
+    and was.breaks.has_all(now.breaks)
+    and shared_holes(before).has_all(shared_holes(after))
+    and holes_lacking_copper(before).has_all(holes_lacking_copper(after)))
+}
+
+// Follows the rules in NOTES.md on the slow model of the board.
+fn model_selection(diagnosis: Diagnosis, skipped: Set<Int>) -> Selection {
+  var turned = copy diagnosis.plan.drawn, left_out = List<Int>()
+  var still_legs = List<Size>(), missing_links = List<Text>()
+  for number in 1..=diagnosis.reversals.size {
+    if not skipped.has(number) { continue }
+    left_out.push(number)
+    for turn in diagnosis.reversals[number - 1].turns {
+      turned.pins[turn.pin].hole = turn.from
+      still_legs.push(turn.pin)
+    }
+  }
+
+  var mended = copy turned
+  for number, steps in steps_of(diagnosis) {
+    is_blocked = skipped.has(number) or steps.any(step => match step {
+      :move_leg(pin, _, _) => still_legs.has(pin)
+      :add_link(link) | :remove_link(link) => missing_links.has(names([link.from, link.to]))
+      :cut(_) | :restore(_) => false
+    })
+
+    if not is_blocked {
+      var after = copy mended
+      for step in steps { make_edit(edit after, step) }
+      if not adds_a_fault(mended, after) {
+        mended = after
+        continue
+      }
+    }
+
+    left_out.push(number)
+    for step in steps {
+      if step is :move_leg(pin, _, _) { still_legs.push(pin) }
+      if step is :add_link(link) {
+        missing_links += [names([link.from, link.to]), names([link.to, link.from])]
+      }
+    }
+  }
+
+  Selection { turned, mended, left_out }
+}
+
+test "the fixes that are made are those that the model makes" (seed: u64) {
+  for trial in trials(seed) {
+    expect trial.selection == model_selection(trial.diagnosis, trial.skipped)
+  }
+}
+
+test "nothing above the first skipped fix is left out" (seed: u64) {
+  for trial in trials(seed) {
+    steps = steps_of(trial.diagnosis)
+    with_fixes = trial.skipped.filter(n => n <= trial.diagnosis.reversals.size or steps.has(n))
+    expect trial.selection.left_out.first() == with_fixes.keys().min()
+  }
+}
+
+test "whatever is skipped, no fault is added and no leg is overstretched" (seed: u64) {
+  for trial in trials(seed) {
+    (turned, mended) = (trial.selection.turned, trial.selection.mended)
+    expect not adds_a_fault(turned, mended)
+
+    var totals = List.filled(turned.pins.size, (0, 0))
+    for number, steps in steps_of(trial.diagnosis) {
+      if trial.selection.left_out.has(number) or model.swaps_own_legs(turned, steps) { continue }
+      expect not model.filled_holes(steps).any(hole => model.is_under_rigid_part(turned, hole))
+      for step in steps {
+        :move_leg(pin, from, to) = step else continue
+        totals[pin] = (totals[pin].0 + to.row - from.row, totals[pin].1 + to.column - from.column)
+        expect totals[pin].0.abs() + totals[pin].1.abs() <= 5
+      }
+    }
+  }
+}
+
+// A fix above it may have the same step, so the board is compared with the one at its turn.
+test "no step of a skipped fix is taken by a fix below it" (seed: u64) {
+  for trial in trials(seed) {
+    (diagnosis, mended) = (trial.diagnosis, trial.selection.mended)
+    for index, reversal in diagnosis.reversals {
+      if not trial.skipped.has(index + 1) { continue }
+      for turn in reversal.turns { expect mended.pins[turn.pin].hole == turn.from }
+    }
+
+    var board = copy trial.selection.turned
+    for number, steps in steps_of(diagnosis) {
+      for step in steps {
+        if trial.skipped.has(number) {
+          expect is_left_undone(step, board, mended)
+        } else if not trial.selection.left_out.has(number) {
+          make_edit(edit board, step)
+        }
+      }
+    }
+  }
+}
+
+fn is_left_undone(step: Edit, before: Layout, after: Layout) -> Bool {
+  match step {
+    :cut(cut) => not after.board.cuts.has(cut)
+    :restore(cut) => after.board.cuts.has(cut)
+    :add_link(link) => copies(after, link) <= copies(before, link)
+    :remove_link(link) => copies(after, link) > 0 or copies(before, link) == 0
+    :move_leg(pin, _, _) => after.pins[pin] == before.pins[pin]
+  }
+}
+
+fn copies(layout: Layout, link: Link) -> Int {
+  layout.board.links.count(other => other == link or other == Link { from: link.to, to: link.from })
 }

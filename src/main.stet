@@ -68,6 +68,19 @@ fn main() -> u8 {
 
   claim before write_layout(_, text) { last with_fixes_made returned file and file.text == text }
 
+  // The fixes in that text are the ones that were chosen for the lists that the user gave.
+  claim before with_fixes_made(_, selection) {
+    last select_fixes returned chosen and identical(chosen, selection)
+  }
+
+  claim before select_fixes(_, _, skipped) {
+    last parse_skip_lists returned numbers and numbers == skipped
+  }
+
+  claim before parse_skip_lists(lists, _) {
+    last cli.read<Options> returned given and given.skip == lists
+  }
+
   options = cli.read<Options>("stripcheck") catch e { return cli.report(e) }
   input = io.reader_or_stdin(options.file.path()).read_all() catch e { return stop(2, "{e}") }
   text = input.utf8() else return stop(2, "the layout isn't UTF-8 text")

@@ -2,9 +2,10 @@
 // fixes may be suggested. Each is tried on the board that the earlier ones leave, so they can all
 // be made together.
 import ./edits {
-  Edit, are_workable, covered_holes_stay, edited, has_same_rigid_parts, has_short_moves,
-  is_workable, results_from, rigid_parts_stay, spares_covered_holes, spares_rigid_legs,
-  stays_within_reach, has_legs_in_reach, legs_stay_in_reach, is_trade, trades_holes,
+  Edit, are_workable, covered_holes_stay, edited, has_cuts_last, has_same_rigid_parts,
+  has_short_moves, is_workable, results_from, rigid_parts_stay, spares_covered_holes,
+  spares_rigid_legs, stays_within_reach, has_legs_in_reach, legs_stay_in_reach, is_trade,
+  trades_holes,
 }
 import ./holes { Hole }
 import ./layout { Layout }
@@ -87,7 +88,9 @@ pub type Plan {
   claim @drawn.is_well_formed() and has_same_rigid_parts(@drawn, @current.layout)
   claim every finding in @findings {
     if finding.fix is :edits(edits) {
-      spares_rigid_legs(@drawn, edits) and spares_covered_holes(@drawn, edits)
+      spares_rigid_legs(@drawn, edits)
+        and spares_covered_holes(@drawn, edits)
+        and has_cuts_last(edits)
     }
   }
 

@@ -3,6 +3,12 @@ pub data BadList { message: Text }
 
 // Returns the numbers in all of the lists. Each has to be one that the report has.
 pub fn parse_skip_lists(lists: [Text], fault_count: Int) -> Set<Int> {
+  claim if succeeds {
+    every number in result { 1 <= number <= fault_count }
+  }
+
+  claim if lists.is_empty() { succeeds and result.is_empty() }
+
   var numbers = Set<Int>()
   for list in lists {
     if list.is_empty() { fail BadList { message: "the list is empty" } }

@@ -6,8 +6,7 @@ import ./edits {
   Edit, edited, has_cuts_last, has_same_rigid_parts, results_from, rigid_parts_stay,
   spares_rigid_legs,
 }
-import ./layout { differs_only_in_holes, Layout, Pin }
-import ./plan { Fix }
+import ./layout { Layout, differs_only_in_holes }
 import ./rules { Survey, cuts_separate_nothing, does_no_harm, last_cuts_are_safe }
 import ./symmetry { has_same_holes }
 
@@ -128,6 +127,7 @@ pub fn select_fixes(written: Layout, diagnosis: Diagnosis, skipped: Set<Int>) ->
   // Whatever is skipped, the fixes add no short and no break.
   claim does_no_harm(result.turned, result.mended)
 
+  // The plan has already tried each fix on the board that all those above it leave.
   if skipped.is_empty() {
     return Selection {
       turned: diagnosis.plan.drawn,
@@ -169,6 +169,7 @@ pub fn select_fixes(written: Layout, diagnosis: Diagnosis, skipped: Set<Int>) ->
     spec boards = boards + [current.layout]
   }
 
+  // These boards are the history that the claim asks for.
   prove makes_the_rest(diagnosis, left_out, History { boards }.boards, turned, current.layout)
   Selection { turned, mended: current.layout, left_out }
 }

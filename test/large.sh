@@ -21,6 +21,14 @@ test "$code" = 1
 test "$(grep -c 'Fix: drill out' out)" = 1560
 grep -q '^1560 faults' out
 
+# With every other cut skipped, the rest are tried again and made.
+code=0
+"$PROGRAM" --fix-to half --skip "$(seq -s , 1 2 1560)" layout > out || code=$?
+test "$code" = 1
+grep -qxF "Not made: $(seq -s ', ' 1 2 1560)." out
+test "$(tail -n 1 out)" = 'Wrote half: 780 fixes made, 780 faults left.'
+test "$(tr -cd x < half | wc -c)" -eq 780
+
 # The same cuts are made in the file itself, and then it passes.
 "$PROGRAM" --fix-to layout layout > out
 test "$(tail -n 1 out)" = 'Wrote layout: 1560 fixes made, 0 faults left.'

@@ -26,6 +26,10 @@ printf 'board\n....\nend\npart R1 A1 A3\n' > shorted
 expect_exit 1 "$PROGRAM" - < shorted
 expect_text out 'Fix: drill out A2 (back A3)'
 
+expect_exit 1 "$PROGRAM" --fix-to kept --skip 1 shorted
+expect_text out 'Not made: 1.'
+cmp shorted kept
+
 expect_exit 0 "$PROGRAM" --fix-to - shorted
 expect_text out '.x..'
 expect_text err 'Wrote -: 1 fix made, 0 faults left.'
@@ -46,3 +50,4 @@ expect_text err 'no such file or folder'
 expect_exit 0 "$PROGRAM" --help
 expect_text out usage
 expect_text out 'as in --fix-to new.txt'
+expect_text out 'as in --fix-to new.txt --skip 2,6'

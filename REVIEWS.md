@@ -99,3 +99,111 @@ Each of these is allowed by README.md or NOTES.md, but could hurt.
   or closed output, and piping the program into itself.
 - Boards of up to 40 x 200, with up to 400 parts or 100 chips, and resistor matrices of up to 20 x 20.
 - Not tried: a kill or a power cut during a save, and files that the user may not write.
+
+## 2027-01-09, a second look at the same program
+
+Four more bugs, worst first. The two above are still there. No crash was seen.
+
+### Bug 3: one misplaced leg gets cuts that take the ground pin off its net
+
+An RC filter, right but for R1's second leg, which is in B1 and belongs in A1:
+
+    board
+    .........
+    .........
+    .........
+    end
+    part J1 C3 B3 rigid
+    part R1 C1 B1 symmetric
+    part R2 A5 B5 symmetric
+    part C1 A7 B7 symmetric
+    net IN  J1.1 R1.1
+    net GND J1.2 R2.2 C1.2
+    net OUT R1.2 R2.1 C1.1
+
+- **Right:** one fault, with the fix "move R1.2 from B1 to A1". That's what the program says if the
+  last two lines trade places, or if no part is declared symmetric. SPEC.md asks for a small fix, and
+  says that a suggested cut never separates two pins that should stay connected.
+- **Seen:** two faults. The first adds an insulated link from B2 to B4, and cuts the strip on both sides
+  of J1.2. The second is "R2.2 (GND) doesn't reach J1.2", with advice to solder a wire on the back.
+  `--connections` shows the three GND pins joined before, and `J1.2 (alone)` in what `--fix-to` writes,
+  which exits with 1.
+- The report takes R2 and C1 the other way round, so the proofs hold, and NOTES.md doesn't say which
+  way a tie goes. But the order of two `net` lines shouldn't turn a moved leg into all that.
+
+### Bug 4: `--fix-to` in place silently loses an edit that's saved while it runs
+
+Change `range(44)` to `range(15)` in bug 1's script, so that a run takes about 3 s.
+
+    python3 gen.py 5 > b.txt
+    tmp/main --fix-to b.txt b.txt & sleep 1; echo '# my note' >> b.txt; wait
+
+- **Right:** the note is kept, or the run stops with a message and changes nothing. Rule 13 says that no
+  comment is lost, and README.md offers writing to the layout's own file with no such warning.
+- **Seen:** `Wrote b.txt: 143 fixes made, 3 faults left.`, and the note is gone. Most runs are too short
+  for this, but bug 1's last for minutes.
+
+### Bug 5 (minor): the advice for a short is to reach separate strips, when the pins are on them already
+
+    board
+    .......
+    .......
+    .......
+    end
+    part J1 B1 C1 rigid
+    part J2 A5 B5 rigid
+    link B2 A4
+    link A7 C3
+    net X J1.1 J1.2
+    net Y J2.1 J2.2
+
+- **Right:** advice that would clear the short, which runs through the link from B2 to A4.
+- **Seen:** the only fix is "move the whole of J1 or the whole of J2 until J1.1 and J2.1 are on separate
+  strips". They're on B and A, so there's nothing to do, and the short stays. Bug 1's script with
+  `range(11)` and `gen.py 5` gives "move the whole of U4 until U4.5 and U4.8 are on separate strips", for
+  two pins of one chip, on strips E and G.
+
+### Bug 6 (minor): "no leg can move along this strip", when one can
+
+    board
+    ............
+    ............
+    end
+    part R1 A2
+    part R2 A2
+    part J1 A3 A8 rigid
+    link A2 B12
+    net X R1.1 R2.1 J1.1 J1.2
+
+- **Right:** move R2.1 to A1, which is free, and the link's end to A9. That board passes.
+- **Seen:** a crowded hole, with "no leg can move along this strip, so move one of the parts, or solder
+  to the joint on the back". Without the link, the program does move R2.1 to A1.
+
+### For the owner to decide
+
+6. **A leg named like `#CS` can vanish, and the board then passes.** On one strip of 4 holes,
+   `part U1 a=A1 b=A2 #CS=A3` with `net X U1.a U1.b` gives "No faults", though the third leg is shorted
+   to X. NOTES.md says that such a word begins a comment, but README.md doesn't. It's caught only if a
+   net names the leg. Should a comment that looks like a leg be refused?
+7. **A stray cut may be called a missing link.** Draw the strips `.....x..` and `........`, with
+   `part J1 A8 rigid`, `part R1 A1 B1 symmetric`, `part C1 A3 B3 symmetric`, `net OUT R1.2 C1.2` and
+   `net IN J1.1 R1.1 C1.1`. The fix is a link from B7 to A7, which works, but the cut at A6 is never
+   named. It is without `symmetric`. As in bug 3, both ways round have as many breaks. Should a tie go
+   to the one with the smaller fix?
+
+### What was tried
+
+- 190,000 tries at building a right board and then making one to eight mistakes in it. A separate model
+  followed each report step by step: both coordinates, paths, turns, moves, the warnings on links and the
+  choice of link all agreed, and each board passed afterwards unless it had advice. On the first 40,000,
+  the right boards all passed, and `--draw` and `--connections` agreed too.
+- A single missing cut, missing link or stray link never gave more than one finding. A single reversed
+  part that made a fault was named, but for 23 chips. In the two of those that I read, the chip's nets
+  reached no other part, so nothing showed which way round it went.
+- Boards of up to 40 x 200 with 400 parts: right, with up to 30 mistakes, with no links, no cuts or
+  neither, and with the cuts mirrored. The slowest took 4 s.
+- 300 kills at random moments of an in-place save of 8 MB: the file was always whole, old or new. A save
+  over the file size limit exits with 2 and changes nothing. File modes are kept. Named pipes, hard
+  links, very long names and names that aren't UTF-8 gave no surprise.
+- Two layouts in one file, a pin listed twice, and huge hole and pin numbers are refused with a message.
+- Not tried: a power cut, and files that the user may not write.

@@ -1,5 +1,7 @@
+import random
 import ./checker { diagnose }
 import ./helpers { layout_of, names, summary }
+import ./model
 
 test "a missing cut is drilled if there's a free hole, and otherwise made with a knife" {
   expect summary(".....", "part J A1 A5") == "short: drill A3"
@@ -42,4 +44,15 @@ test "a second short between the same pins has the path that its own fix breaks"
   expect paths("... ...", "part J A1 B1; link A2 B2; link A3 B3")
     == ["A1 A2 B2 B1", "A1 A2 A3 B3 B2 B1"]
   expect paths(".....", "part J A2 A4; link A1 A5") == ["A2 A3 A4", "A2 A1 A5 A4"]
+}
+
+test "a short gets advice only if a fresh search finds no fix either" (seed: u64) {
+  var rng = random.new(seed)
+  for round in 0..10 {
+    var plan = Plan(model.random_layout(edit rng, is_tidy: round % 2 == 0))
+    report_shorts(edit plan)
+    count = plan.findings.size
+    report_shorts(edit plan)
+    expect plan.findings[count..].all(finding => finding.fix is :by_hand)
+  }
 }

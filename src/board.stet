@@ -31,6 +31,46 @@ pub fn Board.has_copper_after(self, hole: Hole) -> Bool {
     and not (@cuts.has(:knife(hole)) or @is_drilled(hole) or @is_drilled(hole.right()))
 }
 
+// `has_copper_after` for every hole at once, by strip and then by column.
+pub fn Board.spans(self) -> List<List<Bool>> {
+  claim @has_spans(result)
+
+  var spans = List.filled(@rows, List.filled_by(@columns, column => column + 1 < @columns))
+  for cut in @cuts {
+    invariant spans.size == @rows and every strip in spans { strip.size == @columns }
+    invariant every hole: Hole {
+      if @has(hole) {
+        spans[hole.row][hole.column]
+          == (@has(hole.right())
+            and every made in [Cut.knife(hole), Cut.drill(hole), Cut.drill(hole.right())] {
+              _rest.has(made) or not @cuts.has(made)
+            })
+      }
+    }
+
+    :drill(hole) | :knife(hole) = cut
+    if @has(hole) { spans[hole.row][hole.column] = false }
+    if cut is :drill(_) and @has(hole.left()) { spans[hole.row][hole.column - 1] = false }
+  }
+
+  spans
+}
+
+pub spec fn Board.has_spans(self, spans: [List<Bool>]) -> Bool {
+  spans.size == @rows and (every strip in spans { strip.size == @columns }) and every hole: Hole {
+    if @has(hole) { spans[hole.row][hole.column] == @has_copper_after(hole) }
+  }
+}
+
+// Each link's two ends in turn.
+pub fn Board.link_ends(self) -> List<Hole> {
+  List.filled_by(2 * @links.size, i => if i % 2 == 0 {
+    @links[i / 2].from
+  } else {
+    @links[i / 2].to
+  })
+}
+
 // The copper and wire of this board that the other has too.
 pub fn Board.shared_with(self, other: Board) -> Board {
   claim @includes(result)

@@ -2,7 +2,8 @@
 import ./board { Board, Link }
 import ./edits { Edit, edited }
 import ./holes { Hole }
-import ./layout { Layout, Occupants }
+import ./layout { Layout }
+import ./lookup { HoleLookup }
 import ./tracing { explore, find_path }
 
 // A piece of a path with nothing attached along it: one link, or copper between two used holes.
@@ -16,13 +17,17 @@ pub fn Stretch.severed(self) -> Edit {
 }
 
 // A layout, indexed by what's in each hole.
-pub type Wiring { layout: read Layout, occupants: Map<Hole, Occupants> }
+pub type Wiring { layout: read Layout, legs: HoleLookup, link_ends: HoleLookup }
 
-pub fn Wiring.new(layout: Layout) -> Wiring { Wiring { layout, occupants: layout.occupants() } }
-
-fn Wiring.pins_at(self, hole: Hole) -> [Size] {
-  if @occupants.get(hole) is some(found) { found.pins } else { [] }
+pub fn Wiring.new(layout: Layout) -> Wiring {
+  Wiring {
+    layout,
+    legs: HoleLookup(layout.board, layout.pins.map(pin => pin.hole)),
+    link_ends: HoleLookup(layout.board, layout.board.link_ends()),
+  }
 }
+
+fn Wiring.pins_at(self, hole: Hole) -> List<Size> { @legs.positions(hole) }
 
 // Returns the pairs of pins from different nets that are joined with no other pin on the way, the
 // closest first. An island with two nets on it always has such a pair.
@@ -35,7 +40,7 @@ pub fn Wiring.touched_by(self, pins: [Size]) -> List<(Size, Size)> {
   var found = List<(Int, Size, Size)>()
   for a in pins {
     pin = @layout.pins[a]
-    for visit in explore(@layout.board, pin.hole, hole => @pins_at(hole).is_empty()) {
+    for visit in explore(@layout.board, pin.hole, hole => not @legs.has(hole)) {
       for b in @pins_at(visit.hole) {
         if @layout.pins[b].net != pin.net { found.push((visit.steps, a, b)) }
       }
@@ -48,7 +53,7 @@ pub fn Wiring.touched_by(self, pins: [Size]) -> List<(Size, Size)> {
 // Returns the stretches of a path from pin a to pin b that passes no other pin.
 pub fn Wiring.stretches_between(self, a: Size, b: Size) -> List<Stretch> {
   (start, end) = (@layout.pins[a].hole, @layout.pins[b].hole)
-  path = find_path(@layout.board, start, end, hole => @pins_at(hole).is_empty()) else return []
+  path = find_path(@layout.board, start, end, hole => not @legs.has(hole)) else return []
   @stretches_along(path)
 }
 
@@ -57,13 +62,8 @@ pub fn Wiring.stretches_between(self, a: Size, b: Size) -> List<Stretch> {
 pub fn Wiring.stretches_along(self, path: [Hole]) -> List<Stretch> {
   var stretches = List<Stretch>(), from = path[0]
   for i in 1..path.size {
-    if @occupants.has(path[i]) {
-      stretches.push(Stretch {
-        from,
-        to: path[i],
-        link: link_between(@layout.board, path[i - 1], path[i]),
-      })
-
+    if @legs.has(path[i]) or @link_ends.has(path[i]) {
+      stretches.push(Stretch { from, to: path[i], link: @link_between(path[i - 1], path[i]) })
       from = path[i]
     }
   }
@@ -71,16 +71,17 @@ pub fn Wiring.stretches_along(self, path: [Hole]) -> List<Stretch> {
   stretches.sorted_by(stretch => (stretch.link is none, -stretch.from.distance(stretch.to)))
 }
 
-fn link_between(board: Board, a: Hole, b: Hole) -> Link? {
-  board.links.first_where(
-    link => link == Link { from: a, to: b } or link == Link { from: b, to: a }
-  )
+fn Wiring.link_between(self, a: Hole, b: Hole) -> Link? {
+  links = @link_ends.positions(a).map(end => @layout.board.links[end / 2])
+  links.first_where(link => link.other_end(a) == b)
 }
 
 // Whether some net has no other way round this stretch, except through another net's pins. Severing
 // it might be harmless now, but would leave a short that no cut could clear.
 pub fn Wiring.is_needed(self, stretch: Stretch) -> Bool {
-  board = edited(@layout, [stretch.severed()]).board
+  // The parts are left out, since they're slow to copy.
+  bare = Layout { board: @layout.board, parts: [], pins: [], nets: [] }
+  board = edited(bare, [stretch.severed()]).board
   far_side = @nearest_pins(board, stretch.to)
   @nearest_pins(board, stretch.from).any((net, hole) => {
     other = far_side.get(net) else return false
@@ -92,8 +93,7 @@ pub fn Wiring.is_needed(self, stretch: Stretch) -> Bool {
 // For each net that a hole leads to with no other pin on the way, the hole of one of its pins.
 fn Wiring.nearest_pins(self, board: Board, start: Hole) -> Map<Size, Hole> {
   pins: List<Size> = if @pins_at(start).is_empty() {
-    explore(board, start, hole => @pins_at(hole).is_empty())
-      .flat_map(visit => copy @pins_at(visit.hole))
+    explore(board, start, hole => not @legs.has(hole)).flat_map(visit => @pins_at(visit.hole))
   } else {
     @pins_at(start)
   }

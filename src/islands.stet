@@ -39,6 +39,7 @@ pub fn islands_of(board: Board, holes: [Hole]) -> List<Size> {
 fn merge_board(board: Board) -> UnionFind {
   claim merges_only_connected(board, result) and merges_all_joined(board, result)
 
+  spans = board.spans()
   var sets = UnionFind.new()
   proof separate_holes_are_sound(board, sets)
   for row in 0..board.rows {
@@ -49,7 +50,7 @@ fn merge_board(board: Board) -> UnionFind {
         and merges_copper_before(board, sets, row, column)
 
       hole = Hole { row, column }
-      if board.has_copper_after(hole) { merge(board, edit sets, hole, hole.right()) }
+      if spans[row][column] { merge(board, edit sets, hole, hole.right()) }
     }
   }
 

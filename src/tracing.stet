@@ -1,6 +1,7 @@
 // Follows copper and wire from a hole, as a hobbyist would with a finger.
 import ./board { Board }
 import ./holes { Hole }
+import ./lookup { HoleLookup }
 
 // A hole that a search got to, and the index of the visit that it came from.
 pub data Visit { hole: Hole, previous: Size, steps: Int }
@@ -15,15 +16,17 @@ pub fn explore(
 ) -> List<Visit> {
   claim leads_back_to(board, result, start)
 
+  (spans, ends) = (board.spans(), HoleLookup(board, board.link_ends()))
   var visits: List<Visit> = [Visit { hole: start, previous: 0, steps: 0 }]
-  var seen = Set.of([start]), next: Size = 0
+  var seen = List.filled(board.rows * board.columns, false), next: Size = 0
+  seen[start.row * board.columns + start.column] = true
   while next < visits.size and visits[next].hole != goal {
     invariant leads_back_to(board, visits, start)
 
     visit = visits[next]
     if next == 0 or can_pass(visit.hole) {
-      for hole in neighbors(board, visit.hole) {
-        if seen.add(hole) {
+      for hole in neighbors(board, spans, ends, visit.hole) {
+        if not replace(edit seen[hole.row * board.columns + hole.column], true) {
           visits.push(Visit { hole, previous: next, steps: visit.steps + 1 })
         }
       }
@@ -57,14 +60,16 @@ pub fn find_path(
   path
 }
 
-fn neighbors(board: Board, hole: Hole) -> List<Hole> {
+fn neighbors(board: Board, spans: [List<Bool>], ends: HoleLookup, hole: Hole) -> List<Hole> {
   require board.has(hole)
+  proved require board.has_spans(spans)
   claim every other in result { board.joins(other, hole) }
 
   var found = List<Hole>()
-  if board.has_copper_after(hole.left()) { found.push(hole.left()) }
-  if board.has_copper_after(hole) { found.push(hole.right()) }
-  for link in board.links {
+  if hole.column > 0 and spans[hole.row][hole.column - 1] { found.push(hole.left()) }
+  if spans[hole.row][hole.column] { found.push(hole.right()) }
+  for end in ends.positions(hole) {
+    link = board.links[end / 2]
     if link.from == hole and board.has(link.to) { found.push(link.to) }
     if link.to == hole and board.has(link.from) { found.push(link.from) }
   }

@@ -119,20 +119,22 @@ fn cuts_around(survey: Survey, piece: [Size], is_tight: Bool) -> List<Edit>? {
     every cut in cuts { takes_away(cut) }
   }
 
+  // No cut can part two legs that share a hole.
+  pins = survey.layout.pins
+  pairs = Wiring(survey.layout).touched_by(piece).filter(((a, b)) => pins[a].hole != pins[b].hole)
   var cuts = List<Edit>(), trial = copy survey.layout
-  for (inner, outer) in Wiring(survey.layout).touched_by(piece) {
-    loop {
-      wiring = Wiring(trial)
-      stretch =
-        wiring.stretches_between(inner, outer).min_by(each => wiring.is_needed(each)) else break
-      if cuts.size == max_cuts { return none }
-      cut = if is_tight { tight_cut(stretch) } else { stretch.severed() }
-      trial = edited(trial, [cut])
-      cuts.push(cut)
-    }
-  }
+  loop {
+    wiring = Wiring(trial)
+    still_touching = Set.of(wiring.touched_by(piece))
+    (inner, outer) = pairs.first_where(pair => still_touching.has(pair)) else return cuts
+    if cuts.size == max_cuts { return none }
 
-  cuts
+    stretches = wiring.stretches_between(inner, outer)
+    stretch = stretches.first_where(each => not wiring.is_needed(each)) else stretches[0]
+    cut = if is_tight { tight_cut(stretch) } else { stretch.severed() }
+    trial = edited(trial, [cut])
+    cuts.push(cut)
+  }
 }
 
 // A knife cut at the start of a stretch leaves all of its free holes to the far side.

@@ -1,23 +1,36 @@
 // Reports each short, with the smallest fix that we can find for it.
-import ./cutting { Wiring }
+import ./cutting { Stretch, Wiring }
 import ./edits { Edit, edited, takes_away }
 import ./layout { Layout }
 import ./plan { Plan }
 import ./rework { ways_to_evict, ways_to_return }
 import ./rules { Survey }
 
+// What's been tried in vain since the last fix. Thousands of pairs of pins can be joined by the
+// same few stretches, so this saves trying each again for every pair.
+data DeadEnds {
+  finding_count: Size = 0,
+  stretches: Set<Stretch> = Set(),  // that can't be severed
+  pins: Set<Size> = Set(),          // with no way to be evicted
+}
+
+fn DeadEnds.catch_up(edit self, plan: Plan) {
+  if @finding_count != plan.findings.size { self = DeadEnds { finding_count: plan.findings.size } }
+}
+
 // One fix can make way for another, so this goes round until it finds no more. It ends, because
 // each fix takes away copper or a link, or parts two pins that no later fix may join again.
 pub fn report_shorts(edit plan: Plan) {
+  var dead_ends = DeadEnds {}
   loop {
     count = plan.findings.size
     pairs = Wiring(plan.current.layout).touching_pins()
-    for (a, b) in pairs { part_simply(edit plan, a, b) }
+    for (a, b) in pairs { part_simply(edit plan, edit dead_ends, a, b) }
     if plan.findings.size > count { continue }
 
     for (a, b) in pairs {
-      part_simply(edit plan, a, b)
-      part_by_rework(edit plan, a, b)
+      part_simply(edit plan, edit dead_ends, a, b)
+      part_by_rework(edit plan, edit dead_ends, a, b)
     }
 
     if plan.findings.size == count { break }
@@ -26,13 +39,21 @@ pub fn report_shorts(edit plan: Plan) {
   note_remaining(edit plan)
 }
 
-fn part_by_rework(edit plan: Plan, a: Size, b: Size) {
+fn part_by_rework(edit plan: Plan, edit dead_ends: DeadEnds, a: Size, b: Size) {
   if not plan.current.connects(a, b) { return }
-  ways = ways_to_evict(plan.current, b) + ways_to_evict(plan.current, a)
+  dead_ends.catch_up(plan)
+  var ways = List<List<Edit>>()
+  for pin in [b, a] {
+    if dead_ends.pins.has(pin) { continue }
+    found = ways_to_evict(plan.current, pin)
+    if found.is_empty() { dead_ends.pins.add(pin) }
+    ways += found
+  }
+
   _ = plan.suggest_first(:short(a, b), ways.sorted_by(edits => edits.size))
 }
 
-fn part_simply(edit plan: Plan, a: Size, b: Size) {
+fn part_simply(edit plan: Plan, edit dead_ends: DeadEnds, a: Size, b: Size) {
   if not plan.current.connects(a, b) { return }
   _ = plan.suggest_first(
     :short(a, b),
@@ -41,21 +62,26 @@ fn part_simply(edit plan: Plan, a: Size, b: Size) {
 
   // Two pins may be joined in several ways, and each way is a finding.
   while plan.current.connects(a, b) {
-    cut = best_cut(plan, a, b) else return
+    cut = best_cut(plan, edit dead_ends, a, b) else return
     if not plan.suggest(:short(a, b), [cut]) { panic("the cut was previewed") }
   }
 }
 
 // Prefers a cut that parts the pins to one that only opens a loop.
-fn best_cut(plan: Plan, a: Size, b: Size) -> Edit? {
+fn best_cut(plan: Plan, edit dead_ends: DeadEnds, a: Size, b: Size) -> Edit? {
   claim if result is some(cut) { takes_away(cut) }
 
+  dead_ends.catch_up(plan)
   wiring = Wiring(plan.current.layout)
   var opens_loop: Edit? = none
   for stretch in wiring.stretches_between(a, b) {
-    if wiring.is_needed(stretch) { continue }
+    if dead_ends.stretches.has(stretch) { continue }
     cut = stretch.severed()
-    after = plan.preview([cut]) else continue
+    after = (if wiring.is_needed(stretch) { none } else { plan.preview([cut]) }) else {
+      dead_ends.stretches.add(stretch)
+      continue
+    }
+
     if not after.connects(a, b) { return cut }
     if cut is :remove_link(_) and only_spare_links_join(copy plan.current.layout, a, b) {
       return cut

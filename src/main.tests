@@ -192,7 +192,7 @@ test "a trimmer with its wiper crossed with one end has shorts and breaks" with 
 
       4. Break (missing link): J3.1 (IN) doesn't reach RV1.1
          No path from C1 (back C10) to A6 (back A5)
-         Fix: add a link from C3 (back C8) to A4 (back A7)
+         Fix: add a link from C3 (back C8) to A4 (back A7), in insulated wire on the back, since another link is in the way
 
       4 faults. Each fix assumes the ones above it.
       """,
@@ -233,7 +233,7 @@ test "a trimmer with its ends crossed isn't turned, since its wiper would miss i
 
       4. Break (missing link): J3.1 (GND) doesn't reach RV1.3
          No path from C1 (back C10) to A7 (back A4)
-         Fix: add a link from C3 (back C8) to A5 (back A6)
+         Fix: add a link from C3 (back C8) to A5 (back A6), in insulated wire on the back, since another link is in the way
 
       4 faults. Each fix assumes the ones above it.
       """,
@@ -561,6 +561,172 @@ test "a link straight across beats a shorter slanting one" with scenarios {
   )
 }
 
+test "the blinker's power link doesn't lie on top of its ground link" with scenarios {
+  expect_faults(
+    """
+      # A 555 blinker: parts only, so far.
+      board
+      A  . . . . . . . . . . . . .
+      B  . . . . . . . . . . . . .
+      C  . . . . . . . . . . . . .
+      D  . . . . . . . . . . . . .
+      E  . . . . . . . . . . . . .
+      F  . . . . . . . . . . . . .
+      G  . . . . . . . . . . . . .
+      H  . . . . . . . . . . . . .
+      end
+      dip  U1 1=C5 8=C8
+      part J1 +=A1 -=H1
+      part R1 A11 D11 symmetric
+      part R2 D12 E12 symmetric
+      part R3 G2 E2 symmetric
+      part C1 +=E13 -=H13
+      part D1 a=G7 k=H7
+      net VCC    J1.+ U1.8 U1.4 R1.1
+      net GND    J1.- U1.1 C1.- D1.k
+      net DISCH  U1.7 R1.2 R2.1
+      net TIMING U1.2 U1.6 R2.2 C1.+
+      net OUT    U1.3 R3.1
+      net LED    R3.2 D1.a
+      """,
+    """
+      1. Short (missing cut): U1.1 (GND) is joined to U1.8 (VCC)
+         Path: from C5 (back C9)
+               along the copper to C8 (back C6)
+         Fix: drill out C6 (back C8)
+
+      2. Short (missing cut): U1.2 (TIMING) is joined to U1.7 (DISCH)
+         Path: from D5 (back D9)
+               along the copper to D8 (back D6)
+         Fix: drill out D6 (back D8)
+
+      3. Short (missing cut): U1.3 (OUT) is joined to U1.6 (TIMING)
+         Path: from E5 (back E9)
+               along the copper to E8 (back E6)
+         Fix: drill out E6 (back E8)
+
+      4. Short (missing cut): U1.4 (VCC) is joined to U1.5 (in no net)
+         Path: from F5 (back F9)
+               along the copper to F8 (back F6)
+         Fix: drill out F6 (back F8)
+
+      5. Break (missing link): D1.k (GND) doesn't reach U1.1
+         No path from H7 (back H7) to C5 (back C9)
+         Fix: add a link from H4 (back H10) to C4 (back C10)
+
+      6. Break (missing link): U1.6 (TIMING) doesn't reach U1.2
+         No path from E8 (back E6) to D5 (back D9)
+         Fix: add a link from E9 (back E5) to D4 (back D10), in insulated wire on the back, since U1 is in the way
+
+      7. Break (missing link): J1.+ (VCC) doesn't reach U1.4
+         No path from A1 (back A13) to F5 (back F9)
+         Fix: add a link from A3 (back A11) to F3 (back F11)
+
+      8. Break (missing link): R1.1 (VCC) doesn't reach U1.8
+         No path from A11 (back A3) to C8 (back C6)
+         Fix: add a link from A9 (back A5) to C9 (back C5)
+
+      8 faults. Each fix assumes the ones above it.
+      """,
+  )
+}
+
+test "a new link keeps clear of one that a fix above it adds" with scenarios {
+  expect_faults(
+    """
+      board
+      A  . . . . . .
+      B  . . . . . .
+      C  . . . . . .
+      D  . . . . . .
+      end
+      part J1 A1 B1 C1 D1 rigid
+      net X J1.1 J1.4
+      net Y J1.2 J1.3
+      """,
+    """
+      1. Break (missing link): J1.1 (X) doesn't reach J1.4
+         No path from A1 (back A6) to D1 (back D6)
+         Fix: add a link from A2 (back A5) to D2 (back D5)
+
+      2. Break (missing link): J1.2 (Y) doesn't reach J1.3
+         No path from B1 (back B6) to C1 (back C6)
+         Fix: add a link from B3 (back B4) to C3 (back C4)
+
+      2 faults. Each fix assumes the ones above it.
+      """,
+  )
+}
+
+test "a new link keeps clear of a leg, and of a link that was drawn" with scenarios {
+  expect_faults(
+    """
+      board
+      A  . . . . . .
+      B  . . . . . .
+      C  . . . . . .
+      D  . . . . . .
+      E  . . . . . .
+      end
+      part J1 A1 C1 rigid
+      part R1 B2 D2
+      link B3 E3
+      net VCC J1.1 J1.2
+      """,
+    """
+      1. Break (missing link): J1.1 (VCC) doesn't reach J1.2
+         No path from A1 (back A6) to C1 (back C6)
+         Fix: add a link from A4 (back A3) to C4 (back C3)
+
+      1 fault.
+      """,
+  )
+}
+
+test "a link that the same fix removes isn't in the way" with scenarios {
+  expect_faults(
+    """
+      board
+      A  . . . . .
+      B  . . . . .
+      C  . . . . .
+      end
+      part J1 A1 rigid
+      part J2 C3 rigid
+      link A1 C1
+      net VCC J1.1 J2.1
+      """,
+    """
+      1. Crowded hole: A1 (back A5) holds J1.1 and the link to C1 (back C5)
+         Fix: add a link from C1 (back C5) to A2 (back A4)
+              and remove the link from A1 (back A5) to C1 (back C5)
+
+      1 fault.
+      """,
+  )
+}
+
+test "links that were drawn on top of each other aren't a fault" with scenarios {
+  input = """
+    board
+    A  . . . .
+    B  . . . .
+    C  . . . .
+    D  . . . .
+    end
+    part J1 A1 B1 C1 D1 rigid
+    link A3 D3
+    link B3 C3
+    net X J1.1 J1.4
+    net Y J1.2 J1.3
+    """
+  with_tool(() => {
+    expect run_command("-", input: input) == CommandResult {
+      stdout: "No faults: the board connects exactly the pins that are listed.\n",
+    }
+  })
+}
+
 test "eleven symmetric resistors are read the way round that has the fewest breaks" with scenarios {
   expect_faults(
     """
@@ -727,6 +893,23 @@ test "--fix-to turns a chip, and adds its cuts and links" with scenarios {
     link A7 B7  # added
     """
   expect_fixed(layout + "\n", fixed + "\n", "8 fixes made, 0 faults left")
+}
+
+test "--fix-to warns of a link that has to run over a leg" with scenarios {
+  layout = """
+    board
+    A  . . .
+    B  . . .
+    C  . . .
+    end
+    part J1 A1 rigid
+    part J2 C1 rigid
+    part D1 a=B2 k=B3
+    net VCC J1.1 J2.1
+    net X D1.a D1.k
+    """
+  added = "link A2 C2  # added, in insulated wire on the back, since D1 is in the way"
+  expect_fixed("{layout}\n", "{layout}\n{added}\n", "1 fix made, 0 faults left")
 }
 
 test "--fix-to keeps dashes, case and line endings" with scenarios {

@@ -1,5 +1,5 @@
-// Which rigid parts are in a link's way. Each hole owns the square around it, out to halfway to its
-// neighbours.
+// What's in a link's way: a rigid part, a leg or another link. Each hole owns the square around it,
+// out to halfway to its neighbours.
 part proofs/clearance
 
 import ./board { Link }
@@ -14,6 +14,50 @@ pub spec fn is_in_way(layout: Layout, part: Part, link: Link) -> Bool {
   }
 }
 
+// Whether the line goes inside the square of one of a part's legs, other than at its own ends.
+spec fn has_leg_in_way(layout: Layout, part: Part, link: Link) -> Bool {
+  opaque
+  any leg in part.pins {
+    layout.pins.get(leg) is some(pin)
+      and pin.hole != link.from
+      and pin.hole != link.to
+      and enters(link, pin.hole)
+  }
+}
+
+// The link is on the board itself, so one copy of it doesn't count.
+spec fn has_link_in_way(layout: Layout, link: Link) -> Bool {
+  opaque
+  layout.board.links.count(other => other == link) > 1 or any other in layout.board.links {
+    other != link
+      and (lines_meet(link, other) or any hole: Hole { enters(link, hole) and enters(other, hole) })
+  }
+}
+
+pub spec fn is_blocked(layout: Layout, link: Link) -> Bool {
+  has_link_in_way(layout, link) or any part in layout.parts {
+    is_in_way(layout, part, link) or has_leg_in_way(layout, part, link)
+  }
+}
+
+// What a warning names. The first two cases hold the index of a part.
+pub type Obstacle = rigid_part(Size) | leg(Size) | link
+
+// Whether nothing is in the link's way that should be named ahead of this obstacle.
+pub spec fn comes_first(layout: Layout, link: Link, obstacle: Obstacle) -> Bool {
+  match obstacle {
+    :rigid_part(at) => at < layout.parts.size
+      and layout.parts[at].is_rigid
+      and every i in 0..at { not is_in_way(layout, layout.parts[i], link) }
+    :leg(at) => at < layout.parts.size
+      and (every part in layout.parts { not is_in_way(layout, part, link) })
+      and every i in 0..at { not has_leg_in_way(layout, layout.parts[i], link) }
+    :link => every part in layout.parts {
+      not (is_in_way(layout, part, link) or has_leg_in_way(layout, part, link))
+    }
+  }
+}
+
 // How far a point is along a link.
 spec data Fraction { along: Int, whole: Int }
 
@@ -25,6 +69,28 @@ spec fn is_inside(link: Link, point: Fraction, hole: Hole) -> Bool {
   0 <= point.along <= point.whole
     and 2 * down.abs() < point.whole
     and 2 * across.abs() < point.whole
+}
+
+spec fn enters(link: Link, hole: Hole) -> Bool {
+  any point: Fraction { is_inside(link, point, hole) }
+}
+
+spec fn lines_meet(a: Link, b: Link) -> Bool {
+  any on_a: Fraction {
+    any on_b: Fraction { is_same_point(a, on_a, b, on_b) }
+  }
+}
+
+// Any two fractions can be written with the same `whole`.
+spec fn is_same_point(a: Link, on_a: Fraction, b: Link, on_b: Fraction) -> Bool {
+  whole = on_a.whole
+  0 < whole == on_b.whole
+    and 0 <= on_a.along <= whole
+    and 0 <= on_b.along <= whole
+    and a.from.row * whole + (a.to.row - a.from.row) * on_a.along
+      == b.from.row * whole + (b.to.row - b.from.row) * on_b.along
+    and a.from.column * whole + (a.to.column - a.from.column) * on_a.along
+      == b.from.column * whole + (b.to.column - b.from.column) * on_b.along
 }
 
 // The smallest rectangle that holds a part's legs, by its top left and bottom right holes.

@@ -25,6 +25,6 @@ test "every link on a small board is blocked just as the model says" {
   layout = layout_of("...... ".repeat(5), "part U {each("B2 B2", "C2 C4", "D3 B3", "C2 B4")} rigid")
   holes = model.all_holes(layout.board)
   for link in holes.flat_map(from => holes.map(to => Link { from, to })) {
-    expect first_in_way(layout, link) == model.first_part_in_way(layout, link)
+    expect first_in_way(layout, link).map(_ => "U") == model.first_in_way(layout, link)
   }
 }

@@ -90,9 +90,45 @@ fn covers(layout: Layout, part: Part, hole: Hole) -> Bool {
   rows[0] <= hole.row <= rows[legs.size - 1] and columns[0] <= hole.column <= columns[legs.size - 1]
 }
 
-pub fn first_part_in_way(layout: Layout, link: Link) -> Size? {
+// What a new link's warning would name, on a board that has all else but not that link.
+pub fn first_in_way(layout: Layout, link: Link) -> Text? {
   squares = squares_along(link)
-  layout.parts.find_where(part => squares.any(hole => covers(layout, part, hole)))
+  for part in layout.parts {
+    if squares.any(hole => covers(layout, part, hole)) { return part.name }
+  }
+
+  between = squares.filter(hole => hole != link.from and hole != link.to)
+  for part in layout.parts {
+    if part.pins.any(pin => between.has(layout.pins[pin].hole)) { return part.name }
+  }
+
+  corners = corners_along(link)
+  for other in layout.board.links {
+    if squares_along(other).any(hole => squares.has(hole))
+        or corners_along(other).any(corner => corners.has(corner)) {
+      return "another link"
+    }
+  }
+
+  none
+}
+
+// The words that should follow a link that a fix adds, given the board once that whole fix is made.
+pub fn warning_for(after: Layout, link: Link) -> Text {
+  var others = copy after
+  make_edit(edit others, :remove_link(link))
+  name = first_in_way(others, link) else return ""
+  ", in insulated wire on the back, since {name} is in the way"
+}
+
+// Where a link goes from one square to another that's diagonally next to it, as the sum of the two.
+// That's the only place where two links can cross without sharing a square.
+fn corners_along(link: Link) -> List<(Int, Int)> {
+  squares = squares_along(link)
+  List
+    .filled_by(squares.size - 1, i => (squares[i], squares[i + 1]))
+    .filter(((a, b)) => a.row != b.row and a.column != b.column)
+    .map(((a, b)) => (a.row + b.row, a.column + b.column))
 }
 
 // Walks along a link, and returns the holes whose squares it goes inside. The steps are so short

@@ -106,6 +106,11 @@ pub fn Plan.new(layout: Layout) -> Plan {
   }
 }
 
+// The board once a finding's whole fix is made, after all of those above it.
+pub spec fn Plan.board_after(self, index: Int) -> Layout {
+  if @stages.get(index + 1) is some(stage) { stage.layout } else { @current.layout }
+}
+
 // Whether these edits would do no harm, and overstretch no leg.
 pub spec fn Plan.allows(self, edits: [Edit], after: Layout) -> Bool {
   does_no_harm(@current.layout, after)

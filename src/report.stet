@@ -3,7 +3,7 @@ part proofs/report
 
 import ./board { Board, Cut, Link, Trail }
 import ./checker { Diagnosis }
-import ./clearance { first_in_way, is_in_way }
+import ./clearance { Obstacle, comes_first, first_in_way, is_blocked }
 import ./drawing { draw }
 import ./edits { Edit }
 import ./holes { Hole, coordinate }
@@ -46,44 +46,39 @@ spec fn has_paragraph_at(report: [Text], paragraph: [Text], start: Int) -> Bool 
     and every i, line in paragraph { report[start + i].ends_with(line) }
 }
 
-// Whether these lines have a warning for each link that a fix adds across a rigid part.
-spec fn warns_of_links(lines: [Text], layout: Layout, fix: Fix) -> Bool {
+// Whether these lines have a warning for each link that a fix adds with something in its way, on
+// the board that the fix leaves.
+spec fn warns_of_links(lines: [Text], drawn: Layout, after: Layout, fix: Fix) -> Bool {
   :edits(edits) = fix else return true
   every change in edits {
-    if change is :add_link(link) and crosses_a_part(layout, link) {
-      any line in lines { has_warning(line, layout, link) }
+    if change is :add_link(link) and is_blocked(after, link) {
+      any obstacle: Obstacle {
+        comes_first(after, link, obstacle)
+          and any line in lines { line.ends_with(warning(drawn, link, obstacle)) }
+      }
     }
   }
 }
 
-spec fn crosses_a_part(layout: Layout, link: Link) -> Bool {
-  any part in layout.parts { is_in_way(layout, part, link) }
-}
-
-// Whether a line says to add this link on the back, and names a rigid part with none before it in
-// the link's way.
-spec fn has_warning(line: [u8], layout: Layout, link: Link) -> Bool {
-  any at, part in layout.parts {
-    part.is_rigid
-      and (every i in 0..at { not is_in_way(layout, layout.parts[i], link) })
-      and line.ends_with(warning(layout.board, link, part.name))
-  }
-}
-
-spec fn warning(board: Board, link: Link, part: [u8]) -> [u8] {
+spec fn warning(layout: Layout, link: Link, obstacle: Obstacle) -> [u8] {
   opaque
+  name: [u8] = match obstacle {
+    :rigid_part(at) | :leg(at) => if layout.parts.get(at) is some(part) { part.name } else { "" }
+    :link => "another link"
+  }
+
   "add a link from "
-    + both_coordinates(board, link.from)
+    + both_coordinates(layout.board, link.from)
     + " to "
-    + both_coordinates(board, link.to)
+    + both_coordinates(layout.board, link.to)
     + ", in insulated wire on the back, since "
-    + part
+    + name
     + " is in the way"
 }
 
 pub fn findings(diagnosis: Diagnosis) -> List<Text> {
-  claim every finding in diagnosis.plan.findings {
-    warns_of_links(result, diagnosis.plan.drawn, finding.fix)
+  claim every i, finding in diagnosis.plan.findings {
+    warns_of_links(result, diagnosis.plan.drawn, diagnosis.plan.board_after(i), finding.fix)
   }
 
   claim every finding in diagnosis.plan.findings {
@@ -143,7 +138,6 @@ fn reversal_entry(layout: Layout, reversal: Reversal) -> List<Text> {
 fn entry(layout: Layout, mended: Layout, finding: Finding) -> List<Text> {
   proved require has_path(layout, finding)
   claim if finding.fault is :short(_, _) { has_directions(result, layout, finding.fault) }
-  claim warns_of_links(result, layout, finding.fix)
 
   steps: List<Text> = match finding.fix {
     :edits(edits) => edits.map(change => instruction(layout, change))
@@ -260,10 +254,6 @@ fn is_copper(board: Board, a: Hole, b: Hole) -> Bool {
 }
 
 fn instruction(layout: Layout, change: Edit) -> Text {
-  claim if change is :add_link(link) and crosses_a_part(layout, link) {
-    has_warning(result, layout, link)
-  }
-
   board = layout.board
   match change {
     :cut(:drill(hole)) => "drill out {place(board, hole)}"
@@ -278,8 +268,6 @@ fn instruction(layout: Layout, change: Edit) -> Text {
 }
 
 fn link_instruction(layout: Layout, link: Link) -> Text {
-  claim if crosses_a_part(layout, link) { has_warning(result, layout, link) }
-
   step = "add a link from {place(layout.board, link.from)} to {place(layout.board, link.to)}"
   step + link_warning(layout, link)
 }

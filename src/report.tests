@@ -185,19 +185,17 @@ test "no step and no advice says to move a rigid part's leg" (seed: u64) {
   }
 }
 
-test "a step that adds a link names the first part in its way, if there is one" (seed: u64) {
+test "a step that adds a link names what's in its way once the whole fix is made" (seed: u64) {
   var rng = random.new(seed)
   for round in 0..10 {
-    layout = random_layout(edit rng, is_tidy: round % 2 == 0)
-    for step in entries_in(findings(diagnose(layout))).flat_map(found => copy found.steps) {
-      if not step.starts_with("add a link") { continue }
-      ends = holes_in(layout.board, step)
-      link = Link { from: ends[0], to: ends[1] }
-      expect match model.first_part_in_way(layout, link) {
-        some(part) => step.ends_with(
-          "), in insulated wire on the back, since {layout.parts[part].name} is in the way"
-        )
-        none => step.ends_with(")")
+    diagnosis = diagnose(random_layout(edit rng, is_tidy: round % 2 == 0))
+    var layout = copy diagnosis.plan.drawn
+    for index, found in entries_in(findings(diagnosis))[diagnosis.reversals.size..] {
+      :edits(edits) = diagnosis.plan.findings[index].fix else continue
+      for change in edits { make_edit(edit layout, change) }
+      for step in found.steps {
+        some(:add_link(link)) = edit_in(layout, step) else continue
+        expect step.ends_with(")" + model.warning_for(layout, link))
       }
     }
   }

@@ -10,7 +10,8 @@ import ./selection { select_fixes }
 
 fn fixed(text: Str, skipped: [Int] = []) -> Text {
   source = parse_source(text)
-  selection = select_fixes(source.layout, diagnose(source.layout), Set.of(skipped))
+  diagnosis = diagnose(source.layout)
+  selection = select_fixes(source.layout, diagnosis, Set.of(skipped))
   with_fixes_made(source, selection).text
 }
 
@@ -102,7 +103,12 @@ test "reading back lets links change their order and their way round, and nothin
 
 data LinkLine { link: Link, is_removed: Bool = false }
 
-data Draft { layout: Layout, links: List<LinkLine>, added: List<Link> = [] }
+data Draft {
+  layout: Layout,
+  links: List<LinkLine>,
+  added: List<Link> = [],
+  warnings: Map<Link, Text> = Map(),
+}
 
 fn Draft.new(layout: Layout) -> Draft {
   Draft { layout, links: layout.board.links.map(link => LinkLine { link }) }
@@ -141,10 +147,17 @@ fn model_fixes(written: Layout, diagnosis: Diagnosis, left_out: [Int] = []) -> D
   }
 
   for (a, b) in renamed { draft.layout.swap_legs(a, b) }
+
+  // The warnings are the report's, so they're about a board on which no fix is left out.
+  var reported = copy diagnosis.plan.drawn
   for index, finding in diagnosis.plan.findings {
     :edits(edits) = finding.fix else continue
+    for change in edits { make_edit(edit reported, change) }
     if left_out.has(diagnosis.reversals.size + index + 1) { continue }
-    for change in edits { draft.make(change) }
+    for change in edits {
+      draft.make(change)
+      if change is :add_link(link) { draft.warnings[link] = model.warning_for(reported, link) }
+    }
   }
 
   for (a, b) in renamed { draft.layout.swap_legs(a, b) }
@@ -216,10 +229,8 @@ fn statements(edit rng: Rng, was: Layout, draft: Draft) -> List<Statement> {
   found
 }
 
-fn added_line(layout: Layout, link: Link) -> Text {
-  line = "link {link.from.name()} {link.to.name()}  # added"
-  part = model.first_part_in_way(layout, link) else return line
-  "{line}, in insulated wire on the back, since {layout.parts[part].name} is in the way"
+fn added_line(draft: Draft, link: Link) -> Text {
+  "link {link.from.name()} {link.to.name()}  # added{draft.warnings[link]}"
 }
 
 fn file_text(seed: u64, was: Layout, draft: Draft) -> Text {
@@ -246,7 +257,7 @@ fn file_text(seed: u64, was: Layout, draft: Draft) -> Text {
       text += ending
     }
 
-    for link in added { text += added_line(was, link) + ending }
+    for link in added { text += added_line(draft, link) + ending }
   }
 
   text

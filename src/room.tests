@@ -5,7 +5,7 @@ import ./model
 // Lower is better.
 fn rank(layout: Layout, link: Link) -> (Bool, Bool, Int) {
   (down, across) = (link.to.row - link.from.row, link.to.column - link.from.column)
-  (model.first_part_in_way(layout, link) is not none, across != 0, down.abs() + across.abs())
+  (model.first_in_way(layout, link) is not none, across != 0, down.abs() + across.abs())
 }
 
 // The free holes that are connected to a pin.

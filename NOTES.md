@@ -1,11 +1,7 @@
 # Notes
 
 ## Open questions
-- What if a fix that I didn't skip needs one that I did? Each fix assumes the ones above it, so a link
-  may make a new short once a cut is skipped. Rules 3, 4, 10 and 15 outrank the ticket there, so that
-  fix is left out too, and `Not made` lists it. Would you rather have the run refused?
-- What if such a fix would only crowd a hole, or leave something with no copper? No rule below forbids
-  that, but it couldn't be soldered, and `--fix-to` has never added a fault. So it's left out too.
+None.
 
 ## Rules that must always hold
 1. Swapping the legs of a part that I declared symmetric is never a fault.
@@ -20,7 +16,7 @@
 9. No fix moves a leg to a hole under a rigid part, or puts a new end of a link there.
 10. Apart from trading holes with another leg of its part, no leg is moved by more than five holes,
     counting down and across, singly or together.
-11. I'm never told to add a link across a rigid part without being told that it's in the way.
+11. I'm never told to add a link over a leg, another link or a rigid part without a warning.
 12. What `--fix-to` writes reads back as exactly my layout with the fixes that are counted as made,
     with the same parts and nets. So if none was left out and no finding had only advice, it passes.
 13. None of my comments is lost, and a right board is written back byte for byte.
@@ -49,7 +45,7 @@
   with many faults. There may then be more findings than necessary.
 - Parts don't conduct, even between legs that are joined inside them.
 - A link is stray only if it makes a short. One that does nothing isn't a fault, and nor is one that
-  runs across a part.
+  runs over a part, a leg or another link.
 - A leg or a link in a drilled hole is a fault, except for a pin that's in no net, symmetric or not.
 - A rigid part covers the smallest rectangle that holds its legs. The copper there may still be cut.
   When a fix moves one end of a link, the other end stays put, even if it's under a rigid part.
@@ -59,10 +55,14 @@
 - Each hole owns the square around it, out to halfway to its neighbours. A rigid part is in a link's
   way if the straight line between the link's ends goes inside a square that the part covers.
   Touching an edge or a corner is clear. A link with an end under a rigid part never is.
+- A leg is in a link's way if that line goes inside its hole's square, other than at the link's own
+  ends. Another link is if their lines cross, even at a corner, or go inside the same square, even
+  at an end. All this is judged on the board as it stands once the link's whole fix is made.
 - Where a fix picks both ends of a link, a clear link comes first, then one straight across the
   strips, then the shortest. Where it moves one end, that goes to the nearest free hole on its
   copper, clear or not. Whether a link is clear has no say in which kind of fix is given.
-- A step that adds a link that isn't clear names the first part in the file that's in its way.
+- A step that adds a link that isn't clear names the first rigid part in the file that's in its way,
+  or else the first part with a leg in its way, or else "another link".
 - If no small, safe fix is found, the finding gives advice. For a break that's a wire on the back,
   between the holes that the two pins are in once every fix is made. For a short it's to move
   one of the two legs, or the whole of its part if that's rigid.
@@ -100,5 +100,6 @@
   - make a new short or a new break, even if a later fix would clear it
   - make a crowded hole, or a drilled hole that needs copper, where there wasn't one.
 - A fix that does none of those is made, even if it no longer clears its fault.
+- A new link's warning is the report's, even if a fix that's left out changes what's in its way.
 - If two findings each remove a link that's written twice, skipping one keeps one of the two lines.
 - `Not made` never lists a finding with advice or "nothing more", even if the fix above it is left out.

@@ -100,6 +100,19 @@ pub spec fn Body.has(self, hole: Hole) -> Bool {
   @first.row <= hole.row <= @last.row and @first.column <= hole.column <= @last.column
 }
 
+pub fn Body.holes(self) -> List<Hole> {
+  claim every hole: Hole {
+    if @has(hole) { result.has(hole) }
+  }
+
+  var holes = List<Hole>()
+  for row in @first.row..@last.row + 1 {
+    for column in @first.column..@last.column + 1 { holes.push(Hole { row, column }) }
+  }
+
+  holes
+}
+
 pub fn body_of(layout: Layout, part: Part) -> Body {
   claim every hole: Hole {
     if layout.lies_over(part, hole) { result.has(hole) }
@@ -141,14 +154,88 @@ pub fn Body.blocks(self, link: Link) -> Bool {
   from == to or offset.abs() < spread
 }
 
-// Returns the first part in the file that's in a link's way.
-pub fn first_in_way(layout: Layout, link: Link) -> Size? {
+fn goes_inside(link: Link, hole: Hole) -> Bool {
+  claim if enters(link, hole) { result }
+
+  Body { first: hole, last: hole }.blocks(link)
+}
+
+fn squares_entered(link: Link) -> List<Hole> {
+  claim every hole: Hole {
+    if enters(link, hole) { result.has(hole) }
+  }
+
+  (from, to) = (link.from, link.to)
+  bounds = Body {
+    first: Hole { row: min(from.row, to.row), column: min(from.column, to.column) },
+    last: Hole { row: max(from.row, to.row), column: max(from.column, to.column) },
+  }
+
+  bounds.holes().filter(hole => goes_inside(link, hole))
+}
+
+// Whether neither link lies wholly to one side of the other. Two slanting links can cross like this
+// at a corner, with no square in common.
+fn crosses(a: Link, b: Link) -> Bool {
+  claim if lines_meet(a, b) { result }
+
+  proof meeting_lines_reach_each_other(a, b)
+  reaches(a, b) and reaches(b, a)
+}
+
+// Whether the first link gets as far as the second's top row and left column, and as far as its
+// line.
+fn reaches(a: Link, b: Link) -> Bool {
+  (down, across) = (b.to.row - b.from.row, b.to.column - b.from.column)
+  first = down * (a.from.column - b.from.column) - across * (a.from.row - b.from.row)
+  second = down * (a.to.column - b.from.column) - across * (a.to.row - b.from.row)
+  max(a.from.row, a.to.row) >= min(b.from.row, b.to.row)
+    and max(a.from.column, a.to.column) >= min(b.from.column, b.to.column)
+    and min(first, second) <= 0 <= max(first, second)
+}
+
+// Returns what a warning should name, for a link that's on this board.
+pub fn first_in_way(layout: Layout, link: Link) -> Obstacle? {
+  claim match result {
+    some(obstacle) => comes_first(layout, link, obstacle)
+    none => not is_blocked(layout, link)
+  }
+
+  if first_rigid_part_in_way(layout, link) is some(part) { return :rigid_part(part) }
+  if first_part_with_leg_in_way(layout, link) is some(part) { return :leg(part) }
+  if meets_another_link(layout, link) { :link } else { none }
+}
+
+fn first_rigid_part_in_way(layout: Layout, link: Link) -> Size? {
   claim if result is some(found) { found < layout.parts.size and layout.parts[found].is_rigid }
   claim every i, part in layout.parts {
     if is_in_way(layout, part, link) { result is some(found) and found <= i }
   }
 
   layout.parts.find_where(part => part.is_rigid and body_of(layout, part).blocks(link))
+}
+
+fn first_part_with_leg_in_way(layout: Layout, link: Link) -> Size? {
+  claim if result is some(found) { found < layout.parts.size }
+  claim every i, part in layout.parts {
+    if has_leg_in_way(layout, part, link) { result is some(found) and found <= i }
+  }
+
+  layout.parts.find_where(part => part.pins.any(leg => {
+    hole = layout.pins[leg].hole
+    hole != link.from and hole != link.to and goes_inside(link, hole)
+  }))
+}
+
+fn meets_another_link(layout: Layout, link: Link) -> Bool {
+  claim if has_link_in_way(layout, link) { result }
+
+  (links, squares) = (layout.board.links, squares_entered(link))
+  links.count(other => other == link) > 1
+    or links.any(
+      other => other != link
+        and (crosses(link, other) or squares.any(hole => goes_inside(other, hole)))
+    )
 }
 
 // The bodies that many links are to be tried against.

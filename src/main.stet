@@ -69,7 +69,7 @@ fn main() -> u8 {
   claim before write_layout(_, text) { last with_fixes_made returned file and file.text == text }
 
   // The fixes in that text are the ones that were chosen for the lists that the user gave.
-  claim before with_fixes_made(_, selection) {
+  claim before with_fixes_made(_, _, selection) {
     last select_fixes returned chosen and identical(chosen, selection)
   }
 
@@ -101,7 +101,7 @@ fn main() -> u8 {
     }
 
     selection = select_fixes(layout, diagnosis, skipped)
-    fixed = with_fixes_made(source, selection)
+    fixed = with_fixes_made(source, diagnosis, selection)
     write_layout(new.path(), fixed.text) catch e {
       return match e {
         io.Error(cause) => stop(2, "{cause}")

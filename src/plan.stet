@@ -1,6 +1,8 @@
 // The findings so far. Other modules look for faults and propose fixes, and this one decides which
 // fixes may be suggested. Each is tried on the board that the earlier ones leave, so they can all
 // be made together.
+import ./board { Link }
+import ./clearance { Obstacle, comes_first, first_in_way, is_blocked }
 import ./edits {
   Edit, are_workable, covered_holes_stay, edited, has_cuts_last, has_same_rigid_parts,
   has_short_moves, is_workable, results_from, rigid_parts_stay, spares_covered_holes,
@@ -24,8 +26,24 @@ pub type Fix =
   | made_above  // An earlier finding's fix clears this fault too.
   | by_hand     // No small, safe edit was found.
 
-// Only a short has a path.
-pub data Finding { fault: Fault, path: List<Hole>, fix: Fix }
+pub data Finding {
+  fault: Fault,
+  path: List<Hole>,  // only for a short
+  fix: Fix,
+  obstacles: Map<Link, Obstacle> = Map(),  // for each link that the fix adds and that isn't clear
+}
+
+// Whether a finding has an obstacle for each new link that's blocked, on the board that its fix
+// leaves.
+pub spec fn has_obstacles(after: Layout, finding: Finding) -> Bool {
+  opaque
+  :edits(edits) = finding.fix else return true
+  every change in edits {
+    if change is :add_link(link) and is_blocked(after, link) {
+      finding.obstacles.get(link) is some(obstacle) and comes_first(after, link, obstacle)
+    }
+  }
+}
 
 pub spec fn shorts_have_paths(layout: Layout, findings: [Finding]) -> Bool {
   every finding in findings { has_path(layout, finding) }
@@ -83,6 +101,7 @@ pub type Plan {
     and @stages[@findings.size].anchors == @anchors
     and every i, finding in @findings { is_safe_step(@stages[i], finding.fix, @stages[i + 1]) }
   claim every stage in @stages { has_legs_in_reach(stage.anchors, stage.layout) }
+  claim every i, finding in @findings { has_obstacles(@stages[i + 1].layout, finding) }
   claim does_no_harm(@drawn, @current.layout)
   claim shorts_have_paths(@drawn, @findings)
   claim @drawn.is_well_formed() and has_same_rigid_parts(@drawn, @current.layout)
@@ -146,7 +165,7 @@ pub fn Plan.suggest(edit self, fault: Fault, edits: [Edit]) -> Bool {
   proof last_cuts_are_safe(@current.layout, edits, after.layout)
   proof rigid_parts_stay(@current.layout, edits, after.layout)
   proof legs_stay_in_reach(@anchors, @current.layout, edits, after.layout)
-  @findings.push(finding_of(@drawn, @current.layout, fault, :edits(edits)))
+  @findings.push(finding_of(@drawn, @current.layout, after.layout, fault, :edits(edits)))
   if trades_holes(@current.layout, edits) {
     @anchors = carried(@anchors, @current.layout, after.layout)
   }
@@ -189,7 +208,7 @@ pub fn Plan.suggest_first(edit self, fault: Fault, fixes: [List<Edit>]) -> Bool 
 pub fn Plan.note(edit self, fault: Fault, fix: Fix) {
   proved require fix is not :edits(_)
 
-  @findings.push(finding_of(@drawn, @current.layout, fault, fix))
+  @findings.push(finding_of(@drawn, @current.layout, @current.layout, fault, fix))
   @stages = proof_only(@stages + [Stage { layout: @current.layout, anchors: @anchors }])
 }
 
@@ -200,14 +219,26 @@ spec fn adds_one(before: [Finding], after: [Finding], fault: Fault, fix: Fix) ->
     and last.fix == fix
 }
 
-fn finding_of(drawn: Layout, current: Layout, fault: Fault, fix: Fix) -> Finding {
+// `before` and `after` are the board on each side of the fix.
+fn finding_of(drawn: Layout, before: Layout, after: Layout, fault: Fault, fix: Fix) -> Finding {
   claim has_path(drawn, result) and result.fault == fault and result.fix == fix
+  claim has_obstacles(after, result)
 
-  :short(from, to) = fault else return Finding { fault, path: [], fix }
+  var obstacles = Map<Link, Obstacle>()
+  if fix is :edits(edits) {
+    for change in edits {
+      if change is :add_link(link) and first_in_way(after, link) is some(obstacle) {
+        obstacles[link] = obstacle
+      }
+    }
+  }
+
+  :short(from, to) = fault else return Finding { fault, path: [], fix, obstacles }
   Finding {
     fault,
-    path: short_path(drawn, current, drawn.pins[from].hole, drawn.pins[to].hole),
+    path: short_path(drawn, before, drawn.pins[from].hole, drawn.pins[to].hole),
     fix,
+    obstacles,
   }
 }
 

@@ -3,7 +3,7 @@ part proofs/report
 
 import ./board { Board, Cut, Link, Trail }
 import ./checker { Diagnosis }
-import ./clearance { Obstacle, comes_first, first_in_way, is_blocked }
+import ./clearance { Obstacle, comes_first, is_blocked }
 import ./drawing { draw }
 import ./edits { Edit }
 import ./holes { Hole, coordinate }
@@ -56,6 +56,16 @@ spec fn warns_of_links(lines: [Text], drawn: Layout, after: Layout, fix: Fix) ->
         comes_first(after, link, obstacle)
           and any line in lines { line.ends_with(warning(drawn, link, obstacle)) }
       }
+    }
+  }
+}
+
+// Whether these lines have a warning for each of a finding's obstacles.
+spec fn names_obstacles(lines: [Text], layout: Layout, finding: Finding) -> Bool {
+  :edits(edits) = finding.fix else return true
+  every change in edits {
+    if change is :add_link(link) and finding.obstacles.get(link) is some(obstacle) {
+      any line in lines { line.ends_with(warning(layout, link, obstacle)) }
     }
   }
 }
@@ -138,9 +148,10 @@ fn reversal_entry(layout: Layout, reversal: Reversal) -> List<Text> {
 fn entry(layout: Layout, mended: Layout, finding: Finding) -> List<Text> {
   proved require has_path(layout, finding)
   claim if finding.fault is :short(_, _) { has_directions(result, layout, finding.fault) }
+  claim names_obstacles(result, layout, finding)
 
   steps: List<Text> = match finding.fix {
-    :edits(edits) => edits.map(change => instruction(layout, change))
+    :edits(edits) => edits.map(change => instruction(layout, finding, change))
     :made_above => ["nothing more, since a fix above clears this too"]
     :by_hand => [advice(layout, mended, finding.fault)]
   }
@@ -253,13 +264,17 @@ fn is_copper(board: Board, a: Hole, b: Hole) -> Bool {
   (a.right() == b and board.has_copper_after(a)) or (b.right() == a and board.has_copper_after(b))
 }
 
-fn instruction(layout: Layout, change: Edit) -> Text {
+fn instruction(layout: Layout, finding: Finding, change: Edit) -> Text {
+  claim if change is :add_link(link) and finding.obstacles.get(link) is some(obstacle) {
+    result == warning(layout, link, obstacle)
+  }
+
   board = layout.board
   match change {
     :cut(:drill(hole)) => "drill out {place(board, hole)}"
     :cut(cut) => "cut the strip {position(board, cut)}"
     :restore(cut) => "leave out the cut {position(board, cut)}"
-    :add_link(link) => link_instruction(layout, link)
+    :add_link(link) => link_instruction(layout, finding, link)
     :remove_link(link) =>
       "remove the link from {place(board, link.from)} to {place(board, link.to)}"
     :move_leg(pin, from, to) =>
@@ -267,15 +282,24 @@ fn instruction(layout: Layout, change: Edit) -> Text {
   }
 }
 
-fn link_instruction(layout: Layout, link: Link) -> Text {
+fn link_instruction(layout: Layout, finding: Finding, link: Link) -> Text {
+  claim if finding.obstacles.get(link) is some(obstacle) {
+    result == warning(layout, link, obstacle)
+  }
+
   step = "add a link from {place(layout.board, link.from)} to {place(layout.board, link.to)}"
-  step + link_warning(layout, link)
+  step + link_warning(layout, finding, link)
 }
 
-// The words that follow a new link, which are none if it's clear.
-pub fn link_warning(layout: Layout, link: Link) -> Text {
-  part = first_in_way(layout, link) else return ""
-  ", in insulated wire on the back, since {layout.parts[part].name} is in the way"
+// The words that follow a link that a finding adds, which are none if it's clear.
+pub fn link_warning(layout: Layout, finding: Finding, link: Link) -> Text {
+  name: Text = match finding.obstacles.get(link) {
+    some(:rigid_part(part) | :leg(part)) => layout.parts[part].name
+    some(:link) => "another link"
+    none => return ""
+  }
+
+  ", in insulated wire on the back, since {name} is in the way"
 }
 
 fn advice(layout: Layout, mended: Layout, fault: Fault) -> Text {

@@ -1,7 +1,7 @@
 // Writes a layout file out again with the chosen fixes made. It compares the board before the
 // first fix with the board after the last, so what one fix does and another undoes leaves no trace.
 import ./board { Board, Link }
-import ./checker { diagnose }
+import ./checker { Diagnosis, diagnose }
 import ./drawing { redraw_strip }
 import ./holes { Hole }
 import ./layout { Layout, Pin }
@@ -32,13 +32,13 @@ spec fn has_same_legs(found: Layout, mended: Layout) -> Bool {
   }
 }
 
-pub fn with_fixes_made(source: Source, selection: Selection) -> FixedFile {
+pub fn with_fixes_made(source: Source, diagnosis: Diagnosis, selection: Selection) -> FixedFile {
   proved require source.layout.is_well_formed()
   proved require starts_from(source.layout, selection)
   claim parse(result.text) returns found and matches(found, selection.mended)
 
   fixed = fixed_layout(source.layout, selection)
-  text = rewritten(source, fixed)
+  text = rewritten(source, fixed, link_warnings(diagnosis, selection.left_out))
 
   // Editing the text isn't proved, and it may replace the user's only copy, so it's read back.
   found = parse(text) catch _ { panic("what's written can be read") }
@@ -87,7 +87,22 @@ fn reported_as(written: Layout, judged: Layout, pin: Size) -> Size {
   if judged.pins[pin].hole == written.pins[pin].hole { pin } else { twin }
 }
 
-fn rewritten(source: Source, fixed: Layout) -> Text {
+// For each link that's added, the report's warning in the last fix that adds it and is made.
+fn link_warnings(diagnosis: Diagnosis, left_out: [Int]) -> Map<Link, Text> {
+  var warnings = Map<Link, Text>()
+  for index, finding in diagnosis.plan.findings {
+    :edits(edits) = finding.fix else continue
+    if left_out.has(diagnosis.reversals.size + index + 1) { continue }
+    for change in edits {
+      :add_link(link) = change else continue
+      warnings[link] = link_warning(diagnosis.plan.drawn, finding, link)
+    }
+  }
+
+  warnings
+}
+
+fn rewritten(source: Source, fixed: Layout, warnings: Map<Link, Text>) -> Text {
   written = source.layout
   var lines = lines_with_endings(source.text)
   for row, number in source.strip_lines {
@@ -108,7 +123,7 @@ fn rewritten(source: Source, fixed: Layout) -> Text {
   last = (source.link_lines.last() else lines.size) - 1
   for link in added {
     if not lines[last].ends_with("\n") { lines[last] += ending }
-    lines[last] += "link {link.from.name()} {link.to.name()}  # added{link_warning(fixed, link)}"
+    lines[last] += "link {link.from.name()} {link.to.name()}  # added{warnings[link]}"
     lines[last] += ending
   }
 

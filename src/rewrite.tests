@@ -12,7 +12,7 @@ fn fixed(text: Str, skipped: [Int] = []) -> Text {
   source = parse_source(text)
   diagnosis = diagnose(source.layout)
   selection = select_fixes(source.layout, diagnosis, Set.of(skipped))
-  with_fixes_made(source, selection).text
+  with_fixes_made(source, diagnosis, selection).text
 }
 
 test "cuts are made and left out in the drawing" {
@@ -76,6 +76,15 @@ test "a new link keeps its warning" {
   statements = "part J A1; part K C1; part W B1 B2 rigid; net N J.1 K.1; net M W.1 W.2"
   expect fixed(file_of(".. .. ..", statements))
     .ends_with("\nlink A2 C2  # added, in insulated wire on the back, since W is in the way\n")
+}
+
+test "a new link's warning is the report's, whatever a later fix adds or a skipped one leaves out" {
+  parts = "part J A1 B1 C1 D1 rigid; net X J.1 J.4; net Y J.2 J.3"
+  text = file_of(".. .. .. ..", parts)
+  (first, second) = ("link A2 D2  # added", "link B2 C2  # added")
+  warning = ", in insulated wire on the back, since another link is in the way"
+  expect fixed(text) == "{text}{first}\n{second}{warning}\n"
+  expect fixed(text, skipped: [1]) == "{text}{second}{warning}\n"
 }
 
 test "a link that's removed and then added again, either way round, leaves no trace" {
@@ -270,7 +279,7 @@ test "a file changes just as the model's does, and passes if there was no advice
     style = u64(rng.below(1_000_000))
     source = parse_source(file_text(style, layout, Draft(layout)))
     diagnosis = diagnose(source.layout)
-    file = with_fixes_made(source, select_fixes(source.layout, diagnosis, Set()))
+    file = with_fixes_made(source, diagnosis, select_fixes(source.layout, diagnosis, Set()))
     expect file.text == file_text(style, layout, model_fixes(source.layout, diagnosis))
     expect file.faults_left == diagnose(parse(file.text)).fault_count()
     if diagnosis.plan.findings.all(finding => finding.fix is not :by_hand) {
@@ -288,7 +297,7 @@ test "with fixes skipped, a file has just those that aren't listed as left out" 
     diagnosis = diagnose(source.layout)
     skipped = model.random_numbers(edit rng, diagnosis.fault_count())
     selection = select_fixes(source.layout, diagnosis, skipped)
-    file = with_fixes_made(source, selection)
+    file = with_fixes_made(source, diagnosis, selection)
     expect file.text
       == file_text(style, layout, model_fixes(source.layout, diagnosis, selection.left_out))
     expect file.faults_left == diagnose(parse(file.text)).fault_count()

@@ -1,6 +1,6 @@
 // Finds free holes for a new link or a moved leg.
 import ./board { Link }
-import ./clearance { Body, Obstacles, body_of }
+import ./clearance { Obstacles, body_of }
 import ./edits { Edit, has_short_moves, is_workable }
 import ./holes { Hole }
 import ./islands { islands_of }
@@ -32,24 +32,10 @@ pub fn covered_holes(layout: Layout) -> Set<Hole> {
       }
     }
 
-    if part.is_rigid { covered.extend(holes_under(body_of(layout, part))) }
+    if part.is_rigid { covered.extend(body_of(layout, part).holes()) }
   }
 
   covered
-}
-
-fn holes_under(body: Body) -> List<Hole> {
-  claim every hole: Hole {
-    if body.has(hole) { result.has(hole) }
-  }
-
-  (first, last) = (body.first, body.last)
-  var holes = List<Hole>()
-  for row in first.row..last.row + 1 {
-    for column in first.column..last.column + 1 { holes.push(Hole { row, column }) }
-  }
-
-  holes
 }
 
 pub type Room {

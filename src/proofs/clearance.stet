@@ -1,4 +1,4 @@
-// The lemmas that tie the quick test of a body to the squares that it covers.
+// The lemmas that tie the quick tests of bodies and links to the points that they cover.
 part of clearance
 
 spec fn is_clear_of(body: Body, link: Link) -> Bool {
@@ -57,4 +57,57 @@ proof fn inside_point_is_near(body: Body, link: Link, point: Fraction, hole: Hol
 proof fn product_is_bounded(factor: Int, value: Int, bound: Int) {
   require value.abs() < bound
   claim (factor * value).abs() <= factor.abs() * bound - factor.abs()
+}
+
+// This is above 0 on one side of a link's line, drawn on for ever, and below 0 on the other.
+spec fn side(link: Link, hole: Hole) -> Int {
+  (link.to.row - link.from.row) * (hole.column - link.from.column)
+    - (link.to.column - link.from.column) * (hole.row - link.from.row)
+}
+
+spec fn gets_to(a: Link, b: Link) -> Bool {
+  max(a.from.row, a.to.row) >= min(b.from.row, b.to.row)
+    and max(a.from.column, a.to.column) >= min(b.from.column, b.to.column)
+    and min(side(b, a.from), side(b, a.to)) <= 0 <= max(side(b, a.from), side(b, a.to))
+}
+
+proof fn meeting_lines_reach_each_other(a: Link, b: Link) {
+  claim if lines_meet(a, b) { gets_to(a, b) and gets_to(b, a) }
+
+  prove every on_a: Fraction {
+    every on_b: Fraction {
+      if is_same_point(a, on_a, b, on_b) { gets_to(a, b) and gets_to(b, a) }
+    }
+  } by {
+    shared_point_is_reached(a, on_a, b, on_b)
+    shared_point_is_reached(b, on_b, a, on_a)
+  }
+}
+
+proof fn shared_point_is_reached(a: Link, on_a: Fraction, b: Link, on_b: Fraction) {
+  require is_same_point(a, on_a, b, on_b)
+  claim gets_to(a, b)
+
+  ranges_overlap(a.from.row, a.to.row, on_a, b.from.row, b.to.row, on_b)
+  ranges_overlap(a.from.column, a.to.column, on_a, b.from.column, b.to.column, on_b)
+
+  // `side` changes evenly along the first link, and is 0 at the point that's on the second.
+  (down, across) = (b.to.row - b.from.row, b.to.column - b.from.column)
+  y = (a.from.row - b.from.row) * on_a.whole + (a.to.row - a.from.row) * on_a.along
+  x = (a.from.column - b.from.column) * on_a.whole + (a.to.column - a.from.column) * on_a.along
+  prove y == down * on_b.along and x == across * on_b.along
+  (first, second) = (side(b, a.from), side(b, a.to))
+  prove first * on_a.whole + (second - first) * on_a.along == down * x - across * y
+  prove down * x - across * y == 0
+  ranges_overlap(first, second, on_a, 0, 0, on_b)
+  ranges_overlap(0, 0, on_b, first, second, on_a)
+}
+
+proof fn ranges_overlap(a: Int, a_end: Int, on_a: Fraction, b: Int, b_end: Int, on_b: Fraction) {
+  require 0 < on_a.whole == on_b.whole, 0 <= on_a.along <= on_a.whole, 0 <= on_b.along <= on_b.whole
+  require a * on_a.whole + (a_end - a) * on_a.along == b * on_b.whole + (b_end - b) * on_b.along
+  claim max(a, a_end) >= min(b, b_end)
+
+  prove a * on_a.whole + (a_end - a) * on_a.along <= max(a, a_end) * on_a.whole
+  prove b * on_b.whole + (b_end - b) * on_b.along >= min(b, b_end) * on_b.whole
 }

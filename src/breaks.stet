@@ -45,7 +45,7 @@ fn ways_to_join(plan: Plan, a: Size, b: Size) -> List<List<Edit>> {
     if survey.piece_of(pin).size == 1 and room.nudge(pin, mate) is some(moves) { ways.push(moves) }
   }
 
-  if room.link(a, b) is some(link) { ways.push([link]) }
+  if room.link(a, b) is some(link) { ways.push([:add_link(link)]) }
   for (pin, mate) in [(b, a), (a, b)] {
     piece = survey.piece_of(pin)
     if piece.size <= max_moved_legs

@@ -237,19 +237,3 @@ fn meets_another_link(layout: Layout, link: Link) -> Bool {
         and (crosses(link, other) or squares.any(hole => goes_inside(other, hole)))
     )
 }
-
-// The bodies that many links are to be tried against.
-pub data Obstacles { bodies: List<Body> = [] }
-
-pub fn Obstacles.new(layout: Layout) -> Obstacles {
-  Obstacles {
-    bodies: layout.parts.filter(part => part.is_rigid).map(part => body_of(layout, part)),
-  }
-}
-
-// A body that blocks one link is likely to block the next, so it's moved to the front.
-pub fn Obstacles.block(edit self, link: Link) -> Bool {
-  at = @bodies.find_where(body => body.blocks(link)) else return false
-  @bodies.swap(0, at)
-  true
-}

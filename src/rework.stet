@@ -93,7 +93,7 @@ fn cut_and_bridge(survey: Survey, pin: Size, is_tight: Bool) -> List<Edit>? {
 
     first = first_of_piece.get_or_insert((each.net, survey.islands[index]), index)
     if not trial.connects(first, index) {
-      link = try Room(trial.layout).link(first, index)
+      link = Edit.add_link(try Room(trial.layout).link(first, index))
       trial = Survey(edited(trial.layout, [link]))
 
       // If the bridge is a link that was to be removed, that link just stays.

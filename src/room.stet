@@ -1,6 +1,7 @@
 // Finds free holes for a new link or a moved leg.
+import ./airspace { Airspace }
 import ./board { Link }
-import ./clearance { Obstacles, body_of }
+import ./clearance { body_of }
 import ./edits { Edit, has_short_moves, is_workable }
 import ./holes { Hole }
 import ./islands { islands_of }
@@ -96,24 +97,26 @@ pub fn Room.spare_copper(self, near: Hole, count: Size) -> List<Hole>? {
   spare.min_by(holes => holes.map(hole => hole.distance(near)).sorted())
 }
 
-// The best link that would join two pins. It's clear of the rigid parts if any is.
-pub fn Room.link(self, a: Size, b: Size) -> Edit? {
-  claim if result is some(change) {
-    change is :add_link(link)
-      and not @layout.is_covered(link.from)
-      and not @layout.is_covered(link.to)
+// The best link that would join two pins. It's clear if any is.
+pub fn Room.link(self, a: Size, b: Size) -> Link? {
+  claim if result is some(link) {
+    not @layout.is_covered(link.from) and not @layout.is_covered(link.to)
   }
 
   (starts, ends, near) = (@free_with(a), @free_with(b), @layout.pins[b].hole)
-  :add_link(
-    try (cheapest_link(starts, ends, near, Obstacles(@layout))
-      else cheapest_link(starts, ends, near, Obstacles {}))
-  )
+  space = Airspace(@layout)
+  cheapest_link(starts, ends, near, link => space.is_clear(link))
+    else cheapest_link(starts, ends, near, _ => true)
 }
 
-// Of the links that no obstacle blocks, returns the cheapest, and in a tie the one that ends
-// nearest to a hole.
-fn cheapest_link(starts: [Hole], ends: [Hole], near: Hole, take obstacles: Obstacles) -> Link? {
+// Of the links that are allowed, returns the cheapest, and in a tie the one that ends nearest to a
+// hole.
+fn cheapest_link(
+  starts: [Hole],
+  ends: [Hole],
+  near: Hole,
+  is_allowed: pure fn(Link) -> Bool,
+) -> Link? {
   claim if result is some(link) { starts.has(link.from) and ends.has(link.to) }
 
   var options = List<Link>()
@@ -121,8 +124,8 @@ fn cheapest_link(starts: [Hole], ends: [Hole], near: Hole, take obstacles: Obsta
     // Looking for obstacles is slow, so it's only done for a link that could win.
     limit = options.last().map(link => link_cost(link.from, link.to))
     rivals = ends.filter(to => not (limit is some(cost) and link_cost(from, to) > cost))
-    clear = rivals.filter(to => not obstacles.block(Link { from, to }))
-    if clear.min_by(to => link_cost(from, to)) is some(to) { options.push(Link { from, to }) }
+    allowed = rivals.filter(to => is_allowed(Link { from, to }))
+    if allowed.min_by(to => link_cost(from, to)) is some(to) { options.push(Link { from, to }) }
   }
 
   options.min_by(link => (link_cost(link.from, link.to), link.to.distance(near)))

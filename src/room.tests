@@ -27,7 +27,7 @@ test "no other link between two pins is better than the one that's picked" (seed
       if colors[a] == colors[b] { continue }
       links = holes[a].flat_map(from => holes[b].map(to => Link { from, to }))
       match room.link(a, b) {
-        some(:add_link(link)) => expect links.has(link)
+        some(link) => expect links.has(link)
           and rank(layout, link) == links.map(each => rank(layout, each)).min()
         else => expect links.is_empty()
       }

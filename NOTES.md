@@ -61,6 +61,7 @@ None.
 - Where a fix picks both ends of a link, a clear link comes first, then one straight across the
   strips, then the shortest. Where it moves one end, that goes to the nearest free hole on its
   copper, clear or not. Whether a link is clear has no say in which kind of fix is given.
+- A fix with several links picks them one at a time, and then moves any that isn't clear but can be.
 - A step that adds a link that isn't clear names the first rigid part in the file that's in its way,
   or else the first part with a leg in its way, or else "another link".
 - If no small, safe fix is found, the finding gives advice. For a break that's a wire on the back,

@@ -1,4 +1,6 @@
 // Fixes for a short that a single cut can't clear, or that comes from a leg in the wrong hole.
+import ./airspace { Airspace }
+import ./board { Link }
 import ./cutting { Stretch, Wiring }
 import ./edits { Edit, are_workable, edited, is_workable, keeps_its_links, takes_away }
 import ./layout { Layout }
@@ -84,33 +86,83 @@ fn cut_and_bridge(survey: Survey, pin: Size, is_tight: Bool) -> List<Edit>? {
   claim if result is some(edits) { is_workable(survey.layout, edits) and keeps_its_links(edits) }
 
   var cuts = try cuts_around(survey, survey.piece_of(pin), is_tight)
-  var trial = Survey(edited(survey.layout, cuts)), links = List<Edit>()
-  var first_of_piece = Map<(Size, Size), Size>()
-  for index, each in survey.layout.pins {
-    invariant trial.layout.pins == survey.layout.pins and trial.layout.parts == survey.layout.parts
+  var links = List<Edit>()
+  for bridge in try bridges_over(survey, cuts) {
     invariant is_workable(survey.layout, links) and every link in links { link is :add_link(_) }
     invariant (every cut in cuts { takes_away(cut) }) and keeps_its_links(links + cuts)
 
-    first = first_of_piece.get_or_insert((each.net, survey.islands[index]), index)
-    if not trial.connects(first, index) {
-      link = Edit.add_link(try Room(trial.layout).link(first, index))
-      trial = Survey(edited(trial.layout, [link]))
-
-      // If the bridge is a link that was to be removed, that link just stays.
-      if cuts.find_where(cut => undoes(cut, link)) is some(at) {
-        cuts.remove(at)
-      } else {
-        links.push(link)
-      }
+    // If the bridge is a link that was to be removed, that link just stays.
+    if cuts.find_where(cut => undoes(cut, bridge.link)) is some(at) {
+      cuts.remove(at)
+    } else {
+      links.push(:add_link(bridge.link))
     }
   }
 
   links + cuts
 }
 
-fn undoes(removal: Edit, addition: Edit) -> Bool {
+// A link that joins two pins again.
+data Bridge { a: Size, b: Size, link: Link }
+
+spec fn are_in_the_open(layout: Layout, bridges: [Bridge]) -> Bool {
+  every bridge in bridges {
+    not layout.is_covered(bridge.link.from) and not layout.is_covered(bridge.link.to)
+  }
+}
+
+fn bridges_over(survey: Survey, cuts: [Edit]) -> List<Bridge>? {
+  proved require every cut in cuts { takes_away(cut) }
+  claim if result is some(bridges) { are_in_the_open(survey.layout, bridges) }
+
+  var trial = Survey(edited(survey.layout, cuts)), bridges = List<Bridge>()
+  var first_of_piece = Map<(Size, Size), Size>()
+  for index, each in survey.layout.pins {
+    invariant trial.layout.pins == survey.layout.pins and trial.layout.parts == survey.layout.parts
+    invariant are_in_the_open(survey.layout, bridges)
+
+    first = first_of_piece.get_or_insert((each.net, survey.islands[index]), index)
+    if not trial.connects(first, index) {
+      link = try Room(trial.layout).link(first, index)
+      trial = Survey(edited(trial.layout, [:add_link(link)]))
+      bridges.push(Bridge { a: first, b: index, link })
+    }
+  }
+
+  // A later bridge may be in an earlier one's way. Each move leaves fewer that aren't clear.
+  var bridged = copy trial.layout
+  while bridges.size > 1 and clearer_bridge(bridged, bridges, cuts) is some((at, link)) {
+    invariant bridged.pins == survey.layout.pins and bridged.parts == survey.layout.parts
+    invariant are_in_the_open(survey.layout, bridges)
+
+    bridged = edited(bridged, [:remove_link(bridges[at].link), :add_link(link)])
+    bridges[at].link = link
+  }
+
+  bridges
+}
+
+// Returns the position of a new link that has something in its way, and a clear one to replace it.
+fn clearer_bridge(bridged: Layout, bridges: [Bridge], cuts: [Edit]) -> (Size, Link)? {
+  claim if result is some((_, link)) {
+    not bridged.is_covered(link.from) and not bridged.is_covered(link.to)
+  }
+
+  for at, bridge in bridges {
+    if cuts.any(cut => undoes(cut, bridge.link)) { continue }
+    rest = edited(bridged, [:remove_link(bridge.link)])
+    space = Airspace(rest)
+    if space.is_clear(bridge.link) { continue }
+    if Room(rest).link(bridge.a, bridge.b) is some(link) and space.is_clear(link) {
+      return (at, link)
+    }
+  }
+
+  none
+}
+
+fn undoes(removal: Edit, added: Link) -> Bool {
   removal is :remove_link(removed)
-    and addition is :add_link(added)
     and (added == removed or (added.from == removed.to and added.to == removed.from))
 }
 

@@ -86,3 +86,11 @@ test "a bridge goes round a rigid part if it can" {
   statements = "part J A1 rigid; part U A4 rigid; part K A6 rigid; net P J.1 K.1; link A2 B2"
   expect summary("...... ....|..", statements) == "short: link B4 A5, knife A4, knife A3"
 }
+
+test "a bridge gets out of the way of one that the same fix adds after it" {
+  strips = "x........... ......x|..... .|........... ............"
+  links = "link A6 C1; link D8 A12; link A2 C7; link B1 C8"
+  parts = "part P C6 B12 B3 symmetric 1 2; part U C4 D9 D6 rigid; part Q C10 A10; part R D1"
+  expect summary(strips, "{links}; {parts}; net X P.3 U.1 U.3; net Y Q.1 R.1")
+    .starts_with("short: knife D8; short: link B1 A2, link C3 D3, ")
+}

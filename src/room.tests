@@ -1,4 +1,5 @@
 import random
+import ./checker { diagnose }
 import ./layout { Pin }
 import ./model
 
@@ -8,11 +9,11 @@ fn rank(layout: Layout, link: Link) -> (Bool, Bool, Int) {
   (model.first_in_way(layout, link) is not none, across != 0, down.abs() + across.abs())
 }
 
-// The free holes that are connected to a pin.
-fn holes_for(layout: Layout, pin: Size) -> List<Hole> {
+// The free holes that are connected to a hole.
+fn holes_for(layout: Layout, start: Hole) -> List<Hole> {
   holes = model.empty_holes(layout).filter(hole => not model.is_under_rigid_part(layout, hole))
-  probes = holes.map(hole => Pin { ..layout.pins[pin], hole })
-  colors = model.pin_colors(Layout { ..layout, pins: [copy layout.pins[pin]] + probes })
+  probes = ([start] + holes).map(hole => Pin { name: "probe", part: 0, net: 0, hole })
+  colors = model.pin_colors(Layout { ..layout, pins: probes })
   List.filled_by(holes.size, i => i).filter(i => colors[i + 1] == colors[0]).map(i => holes[i])
 }
 
@@ -21,7 +22,7 @@ test "no other link between two pins is better than the one that's picked" (seed
   for _ in 0..10 {
     layout = model.random_layout(edit rng, is_tidy: true)
     (room, colors) = (Room(layout), model.pin_colors(layout))
-    holes = List.filled_by(layout.pins.size, pin => holes_for(layout, pin))
+    holes = layout.pins.map(pin => holes_for(layout, pin.hole))
     for b in 1..layout.pins.size {
       a = rng.below(b)
       if colors[a] == colors[b] { continue }
@@ -30,6 +31,33 @@ test "no other link between two pins is better than the one that's picked" (seed
         some(link) => expect links.has(link)
           and rank(layout, link) == links.map(each => rank(layout, each)).min()
         else => expect links.is_empty()
+      }
+    }
+  }
+}
+
+test "a link that a fix picks is clear if any could be, with the rest of that fix made" (
+  seed: u64,
+) {
+  var rng = random.new(seed)
+  for round in 0..10 {
+    plan = diagnose(model.random_layout(edit rng, is_tidy: round % 2 == 0)).plan
+    var layout = copy plan.drawn
+    for finding in plan.findings {
+      :edits(edits) = finding.fix else continue
+      for change in edits { model.make_edit(edit layout, change) }
+
+      // A crowded hole's fix picks just one end.
+      if finding.fault is :crowded(_) { continue }
+      for change in edits {
+        :add_link(link) = change else continue
+        var rest = copy layout
+        model.make_edit(edit rest, :remove_link(link))
+        if model.first_in_way(rest, link) is none { continue }
+        ends = holes_for(rest, link.to)
+        for from in holes_for(rest, link.from) {
+          expect ends.all(to => model.first_in_way(rest, Link { from, to }) is not none)
+        }
       }
     }
   }

@@ -1,4 +1,5 @@
 // These tests run the real main on a simulated machine.
+import sim
 import server/scenarios { CommandResult, read_file, run_command, write_file }
 import ./helpers { file_of }
 
@@ -1081,6 +1082,25 @@ test "a sync that fails exits with 2 before NEW is in place, and with 3 after" w
     expect run_command("--fix-to faulty faulty")
       == CommandResult { exit_code: 3, stderr: "{message}, but the file may have been replaced\n" }
     expect read_file("faulty") == fixed
+  })
+}
+
+// Runs a command, and does something else just before one of its file operations.
+fn run_with_edit(command: Str, operation: Int, change: concurrent fn()) -> CommandResult {
+  sim.pause_at_file_operation(operation, 1m, () => run_command(command), _ => change()).0
+}
+
+test "a comment that's saved while --fix-to runs in place isn't lost" with scenarios {
+  with_tool(() => {
+    write_file("b.txt", faulty_blinker)
+    edited = faulty_blinker.utf8_lossy() + "# my note\n"
+    expect run_with_edit("--fix-to b.txt b.txt", 10, () => write_file("b.txt", edited))
+      == CommandResult {
+        exit_code: 2,
+        stderr: "stripcheck: b.txt has changed since it was read, so nothing was written\n",
+      }
+
+    expect read_file("b.txt") == edited
   })
 }
 

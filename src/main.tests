@@ -1,4 +1,6 @@
 // These tests run the real main on a simulated machine.
+import file_details
+import io
 import sim
 import server/scenarios { CommandResult, read_file, run_command, write_file }
 import ./helpers { file_of }
@@ -1101,6 +1103,94 @@ test "a comment that's saved while --fix-to runs in place isn't lost" with scena
       }
 
     expect read_file("b.txt") == edited
+  })
+}
+
+type Change = written_over | replaced | removed
+
+// What became of a change that was made during a run.
+type Fate = fixed_too | refused | lost | made_afterwards
+
+fn fate_of(change: Change, file: Str, new: Str, operation: Int) -> Fate? {
+  for name in ["b.txt", "soft", "hard"] { io.remove("./{name}") }
+  write_file("b.txt", faulty_blinker)
+  file_details.make_symlink("b.txt", "soft")
+  file_details.make_hard_link("b.txt", "hard")
+  names = io.list_names(".")
+
+  // The file keeps its size.
+  edited = faulty_blinker.utf8_lossy().replace("four mistakes", "FOUR mistakes")
+  (result, was_changed) = sim.pause_at_file_operation(
+    operation,
+    1m,
+    () => run_command("--fix-to {new} {file}"),
+    _ => match change {
+      :written_over => write_file("b.txt", edited)
+      :replaced => {
+        write_file("b.txt~", edited)
+        io.rename("b.txt~", "b.txt")
+      }
+      :removed => io.remove("b.txt")
+    },
+  )
+
+  if was_changed is none { return none }
+  left = if change is :removed { none } else { some(edited) }
+  if result.exit_code == 2 {
+    expect result.stdout == "" and read_file("b.txt") == left
+    expect io.list_names(".").all(name => names.has(name))
+
+    // A file that was removed before it was read is just missing.
+    if result.stderr == "stripcheck: \"{file}\": no such file or folder\n" { return :fixed_too }
+    expect result.stderr
+      == "stripcheck: {new} has changed since it was read, so nothing was written\n"
+    return :refused
+  }
+
+  expect result.exit_code == 0
+  written = io.read_text("./{new}") catch io.Error { reason: :missing, .. } {
+    return :made_afterwards
+  }
+
+  if written == edited {
+    :made_afterwards
+  } else if written.contains("FOUR") {
+    :fixed_too
+  } else {
+    :lost
+  }
+}
+
+test "a change to the layout's file, under any name, is only lost just before the rename"
+    with scenarios {
+  with_tool(() => {
+    (file, new, change) = each(
+      (each("b.txt", "soft"), each("b.txt", "soft"), each(Change.all)),
+      ("hard", "b.txt", Change.written_over),
+    )
+
+    var fates = List<Fate>()
+    while fate_of(change, file, new, fates.size + 1) is some(fate) { fates.push(fate) }
+
+    // After its last look, the save only closes the file, checks its own and renames it.
+    expect fates.count(fate => fate is :lost) <= 5
+    fates.dedup()
+    expect fates == [:fixed_too, :refused, :lost, :made_afterwards]
+  })
+}
+
+test "a NEW that isn't the layout's file is written, whichever of the two changes" with scenarios {
+  with_tool(() => {
+    write_file("b.txt", faulty_blinker)
+    write_file("new.txt", faulty_blinker)
+    fixed = run_command("--fix-to - b.txt").stdout
+    changed = each("b.txt", "new.txt")
+    expect run_with_edit(
+      "--fix-to new.txt b.txt",
+      10,
+      () => write_file(changed, "# my note\n"),
+    ).exit_code == 0
+    expect read_file("new.txt") == fixed
   })
 }
 

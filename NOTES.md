@@ -87,6 +87,9 @@ None.
 - New links follow the last `link` line, removed or not, or else end the file. They're in the
   report's order, with its ends and its warnings. New lines end as the file's first line does, and so
   does the line before them if it had no ending.
+- NEW is the layout's own file if the two names lead to one regular file, just before it's read or
+  just before the save. It's then replaced only if it still holds the bytes that were read, so one
+  that's been removed counts as changed, and one that's been saved with the same text doesn't.
 - If NEW is `-`, the last line begins `Wrote -:`. The layout is printed as it is, with any control
   characters that it has.
 

@@ -1,9 +1,11 @@
 // stripcheck [--connections] [--draw] [--fix-to NEW [--skip LIST]] FILE
 //
 // Exits with 0 if the board is right, 1 if it has faults, and 2 if the layout can't be read, LIST
-// can't be used or NEW can't be written. With --fix-to, 0 and 1 are about the board that's written,
-// and 3 means that the disk failed once NEW was in place.
+// can't be used, or NEW can't be written or is the layout's own file and has changed.
+// With --fix-to, 0 and 1 are about the board that's written, and 3 means that the disk failed once
+// NEW was in place.
 import cli
+import file_changes { Snapshot }
 import io
 import printf
 import system
@@ -38,11 +40,23 @@ fn stop(exit_code: u8, message: Str) -> u8 {
 // A save can fail at its last sync, when the new file is already in place.
 data Unsynced { cause: io.Error }
 
-fn write_layout(out: Path?, text: Str) {
+// Whether NEW is the file that the layout is in, under any name. A pipe or a terminal isn't one.
+fn is_in_place(options: Options) -> Bool {
+  (some(layout), some(new)) = (options.file.path(), options.fix_to?.path()) else return false
+  io.is_same_file(layout, new) and io.stat(new)?.kind == :file
+}
+
+// If there's an `original`, the file is only replaced while it still holds that.
+fn write_layout(out: Path?, text: Str, original: Snapshot?) {
   path = out else return io.write_stdout(text)
   before = io.stat(path)
-  io.save_or_print(path, add => add(text)) catch e {
-    if may_be_replaced(path, before) { fail Unsynced { cause: e } }
+  {
+    match original {
+      some(snapshot) => snapshot.replace_if_unchanged(path, text)
+      none => io.save_or_print(path, add => add(text))
+    }
+  } catch e {
+    if e.reason is not :changed and may_be_replaced(path, before) { fail Unsynced { cause: e } }
     fail e
   }
 }
@@ -62,11 +76,11 @@ fn main() -> u8 {
   claim if result == 2 { write_layout never returned _ }
 
   // It's only called if the user asked, and with text that has been read back.
-  claim before write_layout(_, _) {
+  claim before write_layout(_, _, _) {
     last cli.read<Options> returned given and given.fix_to is not none
   }
 
-  claim before write_layout(_, text) { last with_fixes_made returned file and file.text == text }
+  claim before write_layout(_, text, _) { last with_fixes_made returned file and file.text == text }
 
   // The fixes in that text are the ones that were chosen for the lists that the user gave.
   claim before with_fixes_made(_, _, selection) {
@@ -82,6 +96,9 @@ fn main() -> u8 {
   }
 
   options = cli.read<Options>("stripcheck") catch e { return cli.report(e) }
+
+  // This comes first, since an editor may put a new file in the layout's place at any time.
+  was_in_place = is_in_place(options) catch e { return stop(2, "{e}") }
   input = io.reader_or_stdin(options.file.path()).read_all() catch e { return stop(2, "{e}") }
   text = input.utf8() else return stop(2, "the layout isn't UTF-8 text")
   source = parser.parse_source(text) catch e { return stop(2, "line {e.line_number}: {e.message}") }
@@ -102,8 +119,13 @@ fn main() -> u8 {
 
     selection = select_fixes(layout, diagnosis, skipped)
     fixed = with_fixes_made(source, diagnosis, selection)
-    write_layout(new.path(), fixed.text) catch e {
+    {
+      original = if was_in_place or is_in_place(options) { Snapshot { bytes: input } } else { none }
+      write_layout(new.path(), fixed.text, original)
+    } catch e {
       return match e {
+        io.Error(cause) if cause.reason is :changed =>
+          stop(2, "{new.text()} has changed since it was read, so nothing was written")
         io.Error(cause) => stop(2, "{cause}")
         Unsynced(failure) => stop(3, "{failure.cause}, but the file may have been replaced")
       }

@@ -162,6 +162,34 @@ fn expect_faults(layout: Str, findings: Str) {
   })
 }
 
+test "advice for a short through a link names that link" with scenarios {
+  expect_faults(
+    """
+      board
+      A  . . . . . . .
+      B  . . . . . . .
+      C  . . . . . . .
+      end
+      part J1 B1 C1 rigid
+      part J2 A5 B5 rigid
+      link B2 A4
+      link A7 C3
+      net X J1.1 J1.2
+      net Y J2.1 J2.2
+      """,
+    """
+      1. Short: J1.1 (X) is joined to J2.1 (Y)
+         Path: from B1 (back B7)
+               along the copper to B2 (back B6)
+               through the link to A4 (back A4)
+               along the copper to A5 (back A3)
+         Fix: no safe cut was found, so take out the link from B2 (back B6) to A4 (back A4), and check again
+
+      1 fault.
+      """,
+  )
+}
+
 test "a trimmer with its wiper crossed with one end has shorts and breaks" with scenarios {
   expect_faults(
     """

@@ -81,10 +81,10 @@ fn turn_as_told(edit layout: Layout, title: Str, fix: Str) {
   expect pins_in(layout, fix) == [pin] and holes_in(layout.board, fix) == [layout.pins[pin].hole]
 }
 
-// Returns the edit that a step of a fix asks for, or none if it names no hole.
+// Returns the edit that a step of a fix asks for, or none if it's only advice or "nothing more".
 fn edit_in(layout: Layout, step: Str) -> Edit? {
   match (step.words().list()[..], holes_in(layout.board, step)[..]) {
-    (_, []) => none
+    (_, []) | (["no", "safe", "cut", ..], _) => none
     (["drill", "out", ..], [hole]) => :cut(:drill(hole))
     (["leave", "out", ..], [hole]) => :restore(:drill(hole))
     (["cut", "the", ..], [a, b]) if b == a.right() => :cut(:knife(a))
@@ -181,6 +181,46 @@ test "no step and no advice says to move a rigid part's leg" (seed: u64) {
     (_, some(order)) = step.cut_text("move ") else continue
     for pin in pins_in(layout, order.cut_text(" until ").0) {
       expect not layout.parts[layout.pins[pin].part].is_rigid
+    }
+  }
+}
+
+// The links that a printed path goes through, each with its ends in the path's order.
+fn links_along(board: Board, lines: [Text]) -> List<Link> {
+  stops = lines.map(line => holes_in(board, line)[0])
+  List
+    .filled_by(lines.size, i => i)
+    .filter(i => lines[i].starts_with("through the link"))
+    .map(i => Link { from: stops[i - 1], to: stops[i] })
+}
+
+test "a short's advice names the first link on its path that no fix removes, if there is one" (
+  seed: u64,
+) {
+  var rng = random.new(seed)
+  for round in 0..20 {
+    var layout = random_layout(edit rng, is_tidy: round % 2 == 0)
+
+    // Rigid parts have fewer fixes, so more of their shorts get advice.
+    for edit part in layout.parts { part.is_rigid = part.is_rigid or round >= 10 }
+    (board, entries) = (copy layout.board, entries_in(findings(diagnose(layout))))
+    var kept = board.links.map(link => [link.from, link.to].sorted())
+    for step in entries.flat_map(found => copy found.steps) {
+      if step.starts_with("remove the link")
+          and kept.find(holes_in(board, step).sorted()) is some(at) {
+        kept.remove(at)
+      }
+    }
+
+    for found in entries {
+      advice = found.steps[0].strip_prefix("no safe cut was found, so ") else continue
+      links = links_along(board, found.fault[1..])
+      match links.first_where(link => kept.has([link.from, link.to].sorted())) {
+        some(link) => expect advice.starts_with("take out the link from ")
+          and advice.ends_with(", and check again")
+          and holes_in(board, advice) == [link.from, link.to]
+        none => expect advice.starts_with("move ")
+      }
     }
   }
 }

@@ -1,7 +1,9 @@
 # Notes
 
 ## Open questions
-None.
+- What should a short's advice be if fixes remove or move every link on its printed path, and its pins
+  are still joined? The ticket says that other advice stays, so it can still be to move parts "until"
+  two pins "are on separate strips" when they already are. Checking again after the fixes names a link.
 
 ## Rules that must always hold
 1. Swapping the legs of a part that I declared symmetric is never a fault.
@@ -65,8 +67,10 @@ None.
 - A step that adds a link that isn't clear names the first rigid part in the file that's in its way,
   or else the first part with a leg in its way, or else "another link".
 - If no small, safe fix is found, the finding gives advice. For a break that's a wire on the back,
-  between the holes that the two pins are in once every fix is made. For a short it's to move
-  one of the two legs, or the whole of its part if that's rigid.
+  between the holes that the two pins are in once every fix is made. For a short it's to take out
+  the first link on its printed path that no fix removes, above it or below. A link that's written
+  twice counts until both are removed, and one whose end a fix moves counts as removed. With no such
+  link, it's to move one of the two legs, or the whole of its part if that's rigid.
 - Only the first mistake in a layout file is reported, and `net` lines are read last. Holes may be in
   either case, but names match exactly. A pin can be listed only once. A comment begins at a word
   that starts with `#`.

@@ -1053,6 +1053,16 @@ test "--fix-to doesn't act on advice, and exits with 1 if a fault is left" with 
   })
 }
 
+test "--fix-to doesn't take out a link that advice names" with scenarios {
+  with_tool(() => {
+    parts = "part J B1 C1 rigid; part K A5 B5 rigid; net X J.1 J.2; net Y K.1 K.2"
+    input = file_of("....... ....... .......", "{parts}; link A4 B2; link A7 C3")
+    result = run_command("--fix-to - -", input: input)
+    expect result.exit_code == 1 and result.stdout == input
+    expect result.stderr.contains("take out the link from B2 (back B6) to A4 (back A4)")
+  })
+}
+
 test "if NEW can't be written, there's only a message" with scenarios {
   with_tool(() => {
     write_file("board.txt", needs_advice + "\n")

@@ -8,7 +8,7 @@ import ./drawing { draw }
 import ./edits { Edit }
 import ./holes { Hole, coordinate }
 import ./layout { Layout }
-import ./plan { Fault, Finding, Fix, has_path }
+import ./plan { Fault, Finding, Fix, Plan, has_path }
 import ./reversals { Reversal }
 
 spec data Paragraph { lines: List<Text> }
@@ -101,8 +101,9 @@ pub fn findings(diagnosis: Diagnosis) -> List<Text> {
   }
 
   (layout, mended) = (diagnosis.plan.drawn, diagnosis.plan.current.layout)
+  lasting = lasting_links(diagnosis.plan)
   entries = diagnosis.reversals.map(reversal => reversal_entry(layout, reversal))
-    + diagnosis.plan.findings.map(finding => entry(layout, mended, finding))
+    + diagnosis.plan.findings.map(finding => entry(layout, mended, lasting, finding))
   total: Text = if count == 1 {
     "1 fault."
   } else {
@@ -144,8 +145,23 @@ fn reversal_entry(layout: Layout, reversal: Reversal) -> List<Text> {
   ]
 }
 
+// The links that were drawn, and that no fix removes. One that's drawn twice has to be removed
+// twice.
+fn lasting_links(plan: Plan) -> List<Link> {
+  var links = copy plan.drawn.board.links
+  for finding in plan.findings {
+    :edits(edits) = finding.fix else continue
+    for change in edits {
+      :remove_link(removed) = change else continue
+      if links.find_where(link => link.ends() == removed.ends()) is some(at) { links.remove(at) }
+    }
+  }
+
+  links
+}
+
 // `mended` is the board with every fix made.
-fn entry(layout: Layout, mended: Layout, finding: Finding) -> List<Text> {
+fn entry(layout: Layout, mended: Layout, lasting: [Link], finding: Finding) -> List<Text> {
   proved require has_path(layout, finding)
   claim if finding.fault is :short(_, _) { has_directions(result, layout, finding.fault) }
   claim names_obstacles(result, layout, finding)
@@ -153,7 +169,7 @@ fn entry(layout: Layout, mended: Layout, finding: Finding) -> List<Text> {
   steps: List<Text> = match finding.fix {
     :edits(edits) => edits.map(change => instruction(layout, finding, change))
     :made_above => ["nothing more, since a fix above clears this too"]
-    :by_hand => [advice(layout, mended, finding.fault)]
+    :by_hand => [advice(layout, mended, lasting, finding)]
   }
 
   description(layout, finding) + List.filled_by(steps.size, i => if i == 0 {
@@ -302,13 +318,28 @@ pub fn link_warning(layout: Layout, finding: Finding, link: Link) -> Text {
   ", in insulated wire on the back, since {name} is in the way"
 }
 
-fn advice(layout: Layout, mended: Layout, fault: Fault) -> Text {
-  match fault {
-    :short(from, to) => "no safe cut was found, so {moving_advice(layout, from, to)}"
+fn advice(layout: Layout, mended: Layout, lasting: [Link], finding: Finding) -> Text {
+  match finding.fault {
+    :short(from, to) => {
+      remedy = link_advice(layout.board, lasting, finding.path) else moving_advice(layout, from, to)
+      "no safe cut was found, so {remedy}"
+    }
     :broken(from, to) => wire_advice(layout, mended, from, to)
     :crowded(_) => "no leg can move along this strip, so move one of the parts, or solder to the joint on the back"
     :no_copper(_) => "cut beside this hole with a knife, and don't drill it"
   }
+}
+
+// Names the first of these links that a path is printed as going through.
+fn link_advice(board: Board, links: [Link], path: [Hole]) -> Text? {
+  for i in 1..path.size {
+    step = Link { from: path[i - 1], to: path[i] }
+    if not is_copper(board, step.from, step.to) and links.any(link => link.ends() == step.ends()) {
+      return "take out the link from {place(board, step.from)} to {place(board, step.to)}, and check again"
+    }
+  }
+
+  none
 }
 
 // A rigid part's leg can't be moved by itself.

@@ -758,6 +758,34 @@ test "links that were drawn on top of each other aren't a fault" with scenarios 
   })
 }
 
+test "of two ways round with as many breaks, the one that a moved leg mends is taken"
+    with scenarios {
+  expect_faults(
+    """
+      board
+      A  . . . . . . . . .
+      B  . . . . . . . . .
+      C  . . . . . . . . .
+      end
+      part J1 C3 B3 rigid
+      part R1 C1 B1 symmetric
+      part R2 A5 B5 symmetric
+      part C1 A7 B7 symmetric
+      net IN J1.1 R1.1
+      net GND J1.2 R2.2 C1.2
+      net OUT R1.2 R2.1 C1.1
+      """,
+    """
+      1. Short (misplaced leg): J1.2 (GND) is joined to R1.2 (OUT)
+         Path: from B3 (back B7)
+               along the copper to B1 (back B9)
+         Fix: move R1.2 from B1 (back B9) to A1 (back A9)
+
+      1 fault.
+      """,
+  )
+}
+
 test "eleven symmetric resistors are read the way round that has the fewest breaks" with scenarios {
   expect_faults(
     """

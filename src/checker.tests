@@ -1,5 +1,5 @@
 // Compares the checker with the model, on random boards.
-import random
+import random { Rng }
 import ./board { Link }
 import ./edits { Edit }
 import ./helpers { layout_of }
@@ -228,6 +228,103 @@ test "one stray link gets one small fix" (seed: u64) {
   [from, to] = rng.sample(model.empty_holes(layout), 2)[..] else return
   make_edit(edit layout, :add_link(Link { from, to }))
   expect_one_small_fix(layout)
+}
+
+// A right board with a mistake or two in it, on which most parts are symmetric.
+fn nearly_right_layout(edit rng: Rng) -> Layout {
+  var layout = if rng.chance(0.8) {
+    right_layout(edit rng)
+  } else {
+    model.right_layout_with_unused_legs(edit rng)
+  }
+
+  for part in layout.parts {
+    if part.pins is [a, b, ..] and rng.chance(0.8) {
+      layout.pins[a].twin = b
+      layout.pins[b].twin = a
+    }
+  }
+
+  for _ in 0..if rng.chance(0.8) { 1 } else { 2 } {
+    [hole, other] = rng.sample(model.all_holes(layout.board), 2)[..] else break
+    match rng.below(6) {
+      0 => layout.board.links.push(Link { from: hole, to: other })
+      1 => _ = layout.board.links.pop()
+      2 => layout.board.cuts.add(:drill(hole))
+      3 => if rng.choice(layout.board.cuts.keys()) is some(cut) {
+        layout.board.cuts.swap_remove(cut)
+      }
+      else => if not layout.pins.is_empty() { layout.pins[rng.below(layout.pins.size)].hole = hole }
+    }
+  }
+
+  layout
+}
+
+// Every way round of the symmetric parts, but for those with a used leg in a drilled hole where the
+// unused one could be.
+fn all_ways_round(layout: Layout) -> List<Layout> {
+  var ways: List<Layout> = [layout]
+  for a, pin in layout.pins {
+    b = pin.twin else continue
+    if b < a { continue }
+    for way in copy ways {
+      var swapped = copy way
+      (swapped.pins[a].hole, swapped.pins[b].hole) = (way.pins[b].hole, way.pins[a].hole)
+      ways.push(swapped)
+    }
+  }
+
+  ways.filter(way => not way.pins.any(pin => {
+    twin = way.pins[pin.twin else return false]
+    way.nets[pin.net] is not none
+      and way.nets[twin.net] is none
+      and way.board.cuts.has(:drill(pin.hole))
+      and not way.board.cuts.has(:drill(twin.hole))
+  }))
+}
+
+// Each net has one piece more than it has breaks.
+fn piece_count(layout: Layout) -> Int {
+  colors = model.pin_colors(layout)
+  Set.of(List.filled_by(colors.size, pin => (layout.pins[pin].net, colors[pin]))).size
+}
+
+fn plan_as_placed(layout: Layout) -> Plan {
+  var plan = Plan(layout)
+  report_shorts(edit plan)
+  report_drilled_holes(edit plan)
+  report_crowded_holes(edit plan)
+  report_breaks(edit plan)
+  plan
+}
+
+fn has_one_step(plan: Plan) -> Bool {
+  plan.findings.map(finding => copy finding.fix).filter(fix => fix is not :made_above)
+    is [:edits([_])]
+}
+
+test "a tie goes to a way round that one step mends, and otherwise stays as it's first read" (
+  seed: u64,
+) {
+  var rng = random.new(seed)
+  for _ in 0..20 {
+    layout = nearly_right_layout(edit rng)
+    plan = diagnose(layout).plan
+    var first = with_sorted_legs(layout)
+    _ = turn_reversed_parts(edit first)
+    orient(edit first)
+
+    ways = all_ways_round(first)
+    fewest = ways.map(way => piece_count(way)).min()
+    ties = ways.filter(way => piece_count(way) == fewest)
+    if has_one_step(plan_as_placed(first))
+        or not ties.any(way => has_one_step(plan_as_placed(way))) {
+      expect plan.drawn == first
+    } else {
+      expect has_one_step(plan) and ties.has(plan.drawn)
+    }
+  }
 }
 
 test "a finding counts as a fix unless it has advice or nothing more" {

@@ -1,6 +1,8 @@
 # Notes
 
 ## Open questions
+- Does a turn count as a fix when symmetric parts tie? It's taken not to, since the other findings
+  describe the board with its reversed parts turned. So a reversed diode doesn't cost the simpler reading.
 - What should a short's advice be if fixes remove or move every link on its printed path, and its pins
   are still joined? The ticket says that other advice stays, so it can still be to move parts "until"
   two pins "are on separate strips" when they already are. Checking again after the fixes names a link.
@@ -45,6 +47,8 @@
 - Otherwise the way round has the fewest breaks. The search for it keeps the best 2,048 readings at a
   time, so it can fall short only if more than 12 symmetric parts depend on each other, on a board
   with many faults. There may then be more findings than necessary.
+- If several ways round have the fewest breaks, and the first that's found isn't mended by one fix of
+  one step, one that is takes its place. That fix may clear other findings too. Turns aren't counted.
 - Parts don't conduct, even between legs that are joined inside them.
 - A link is stray only if it makes a short. One that does nothing isn't a fault, and nor is one that
   runs over a part, a leg or another link.

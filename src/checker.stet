@@ -12,7 +12,7 @@ import ./reversals {
 import ./rules { Survey, is_wired_right }
 import ./shorts { report_shorts }
 import ./symmetry {
-  differs_by_swaps, has_same_holes, orient, sorting_forgets_swaps, with_sorted_legs,
+  differs_by_swaps, has_same_holes, orient, sorting_forgets_swaps, tied_ways, with_sorted_legs,
 }
 
 // The plan starts from the board as drawn, with the reversed parts turned.
@@ -90,7 +90,37 @@ fn diagnose_sorted(take layout: Layout) -> Diagnosis {
   reversals = turn_reversed_parts(edit layout)
   spec turned = layout
   orient(edit layout)
-  proof later_swaps_keep_turns(old layout, reversals, turned, layout)
+  plan = simplest_plan(layout)
+  proof later_swaps_keep_turns(old layout, reversals, turned, plan.drawn)
+  check_nothing_was_missed(plan)
+  Diagnosis { reversals, plan }
+}
+
+// Symmetric parts may have as few breaks another way round. If one step mends that way and not this
+// one, it's far likelier to be what was meant.
+fn simplest_plan(layout: Layout) -> Plan {
+  proved require layout.is_well_formed()
+  claim differs_by_swaps(layout, result.drawn)
+
+  first = plan_for(layout)
+  if first.findings.is_empty() or takes_one_step(first) { return first }
+  for way in tied_ways(layout) {
+    plan = plan_for(way)
+    if takes_one_step(plan) { return plan }
+  }
+
+  first
+}
+
+// Whether one fix of one step mends the board. It may clear more than one finding.
+fn takes_one_step(plan: Plan) -> Bool {
+  plan.findings.count(finding => finding.fix is not :made_above) == 1
+    and plan.findings.any(finding => finding.fix is :edits([_]))
+}
+
+fn plan_for(layout: Layout) -> Plan {
+  proved require layout.is_well_formed()
+  claim identical(result.drawn, layout)
 
   var plan = Plan(layout)
   report_shorts(edit plan)
@@ -99,8 +129,7 @@ fn diagnose_sorted(take layout: Layout) -> Diagnosis {
 
   // Breaks come last, since a link to a shorted island would spread the short.
   report_breaks(edit plan)
-  check_nothing_was_missed(plan)
-  Diagnosis { reversals, plan }
+  plan
 }
 
 // The searches for faults aren't proved, so their answer is put to a test that is.

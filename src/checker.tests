@@ -290,15 +290,6 @@ fn piece_count(layout: Layout) -> Int {
   Set.of(List.filled_by(colors.size, pin => (layout.pins[pin].net, colors[pin]))).size
 }
 
-fn plan_as_placed(layout: Layout) -> Plan {
-  var plan = Plan(layout)
-  report_shorts(edit plan)
-  report_drilled_holes(edit plan)
-  report_crowded_holes(edit plan)
-  report_breaks(edit plan)
-  plan
-}
-
 fn has_one_step(plan: Plan) -> Bool {
   plan.findings.map(finding => copy finding.fix).filter(fix => fix is not :made_above)
     is [:edits([_])]
@@ -318,8 +309,7 @@ test "a tie goes to a way round that one step mends, and otherwise stays as it's
     ways = all_ways_round(first)
     fewest = ways.map(way => piece_count(way)).min()
     ties = ways.filter(way => piece_count(way) == fewest)
-    if has_one_step(plan_as_placed(first))
-        or not ties.any(way => has_one_step(plan_as_placed(way))) {
+    if has_one_step(plan_for(first)) or not ties.any(way => has_one_step(plan_for(way))) {
       expect plan.drawn == first
     } else {
       expect has_one_step(plan) and ties.has(plan.drawn)

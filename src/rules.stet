@@ -110,7 +110,7 @@ fn determines<K: Key + Copy + Plain>(keys: [K], values: [Size]) -> Bool {
 }
 
 // Returns the keys that appear with more than one value.
-fn mixed_keys<K: Key + Copy + Plain>(keys: [K], values: [Size]) -> Set<K> {
+pub fn mixed_keys<K: Key + Copy + Plain>(keys: [K], values: [Size]) -> Set<K> {
   require keys.size == values.size
   claim are_mixed(result, keys, values, keys.size)
 

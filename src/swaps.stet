@@ -8,7 +8,30 @@ fn Choice.possible_contacts(self) -> [Contact; 4] { [@kept[0], @kept[1], @swappe
 
 // Returns the choices to swap, given the contacts that are made whatever is chosen.
 pub fn best_swaps(choices: [Choice], certain: Set<Contact>) -> List<Size> {
-  groups_of(choices, certain).flat_map(group => best_swaps_within(group, choices, certain))
+  groups_of(choices, certain).flat_map(group => {
+    if readings_of(group, choices, certain, :best).first() is some(best) { best.swaps } else { [] }
+  })
+}
+
+// At most this many ways round are tried in a tie.
+const max_ties = 64
+
+// Returns the sets of choices to swap that leave no more breaks than swapping none, which is first.
+// A group with no suspect in it stays as it is, since it's wired right whichever way it goes.
+pub fn tied_swaps(
+  choices: [Choice],
+  certain: Set<Contact>,
+  is_suspect: [Bool],
+) -> List<List<Size>> {
+  var ways: List<List<Size>> = [[]]
+  for group in groups_of(choices, certain) {
+    if not group.any(index => is_suspect[index]) { continue }
+    ties = readings_of(group, choices, certain, :ties)
+    ways = ties.first_items(max_ties).flat_map(tie => ways.map(way => way + tie.swaps))
+    ways.truncate(max_ties)
+  }
+
+  ways
 }
 
 // Groups the parts that could share a contact, apart from the certain ones. In a group, each part
@@ -53,9 +76,18 @@ fn Reading.rank(self) -> (Int, [Size]) { (@breaks, @swaps[..]) }
 // This is enough for every way round of 12 parts, since the last part's aren't carried forward.
 const max_readings = 2048
 
-// Adds one part at a time, both ways round. Of the readings that leave the same contacts open, only
-// the best can win, so the search is exact unless more than `max_readings` are left.
-fn best_swaps_within(group: [Size], choices: [Choice], certain: Set<Contact>) -> List<Size> {
+// What to look for: the best reading if it has fewer breaks than the parts as they are, or all that
+// have no more.
+type Goal = best | ties
+
+// Adds one part at a time, both ways round. The search is exact unless more than `max_readings` are
+// left.
+fn readings_of(
+  group: [Size],
+  choices: [Choice],
+  certain: Set<Contact>,
+  goal: Goal,
+) -> List<Reading> {
   var last_maker = Map<Contact, Size>()
   for index in group {
     for contact in choices[index].possible_contacts() { last_maker[contact] = index }
@@ -79,7 +111,9 @@ fn best_swaps_within(group: [Size], choices: [Choice], certain: Set<Contact>) ->
     for reading in readings {
       with_swap = (reading.swaps + [index]).sorted_by(swap => -swap)
       for (contacts, swaps) in [(choice.kept, copy reading.swaps), (choice.swapped, with_swap)] {
-        made = contacts.filter(contact => not (certain.has(contact) or reading.open.has(contact)))
+        var made =
+          contacts.filter(contact => not (certain.has(contact) or reading.open.has(contact)))
+        made.dedup()  // Two legs in one net may make the same contact.
         next.push(Reading {
           breaks: reading.breaks + made.size - new_nets,
           swaps,
@@ -88,21 +122,21 @@ fn best_swaps_within(group: [Size], choices: [Choice], certain: Set<Contact>) ->
       }
     }
 
-    // Breaks only add up, so one that's already no better than the parts as they are can't win.
-    next.retain(reading => reading.breaks < breaks_now)
-    readings = best_of(next)
+    // Breaks only add up, so one that already has too many can be dropped.
+    next.retain(
+      reading => reading.breaks < breaks_now or (goal is :ties and reading.breaks == breaks_now)
+    )
+    next.sort_by(reading => reading.rank())
+
+    // Of the readings that leave the same contacts open, only the first can be the best.
+    var seen = Set<List<Contact>>()
+    readings = []
+    for reading in take next {
+      if readings.size < max_readings and (goal is :ties or seen.add(reading.open)) {
+        readings.push(reading)
+      }
+    }
   }
 
-  if readings.first() is some(best) { best.swaps } else { [] }
-}
-
-// Returns the best reading for each set of open contacts, the very best first.
-fn best_of(take readings: List<Reading>) -> List<Reading> {
-  readings.sort_by(reading => reading.rank())
-  var best = List<Reading>(), seen = Set<List<Contact>>()
-  for reading in take readings {
-    if best.size < max_readings and seen.add(reading.open) { best.push(reading) }
-  }
-
-  best
+  readings
 }

@@ -3,7 +3,8 @@ import ./cutting { Wiring }
 import ./edits { edited }
 import ./holes { Hole }
 import ./layout { Contact, Layout, Pin, has_paired_twins }
-import ./swaps { Choice, best_swaps }
+import ./rules { mixed_keys }
+import ./swaps { Choice, best_swaps, tied_swaps }
 import ./tracing { explore, find_path }
 
 data Twins { a: Size, b: Size }
@@ -67,29 +68,101 @@ pub fn orient(edit layout: Layout) {
   proved require has_paired_twins(layout.pins)
   claim differs_by_swaps(old layout, layout)
 
+  parts = symmetric_parts(layout)
+  swap_all(edit layout, parts.backward)
+  orient_by_votes(edit layout, parts.apart)
+  orient_by_search(edit layout, parts.apart)
+  orient_by_distance(edit layout, parts.together)
+  orient_across_cuts(edit layout, parts.together)
+}
+
+// Returns other ways round that have as few breaks as an oriented layout, and that one step might
+// mend.
+pub fn tied_ways(layout: Layout) -> List<Layout> {
+  proved require has_paired_twins(layout.pins)
+  claim every way in result { differs_by_swaps(layout, way) }
+
+  // One step parts at most two nets. It joins at most three pieces of a net, when it gives back the
+  // copper at a drilled leg.
   islands = layout.islands()
-  var apart = List<Twins>(), together = List<Twins>(), backward = List<Twins>()
+  contacts = layout.contact_count(islands)
+  shorts = contacts - Set.of(islands).size
+  breaks = contacts - Set.of(layout.pins.map(pin => pin.net)).size
+  if shorts > 1 or breaks > 2 { return [] }
+
+  // Legs in one net connect alike either way, but their order can decide which fix is found first.
+  parts = symmetric_parts(layout)
+  free = parts.apart + parts.in_one_net
+  is_faulty = faulty_pins(layout, islands)
+  is_suspect = free.map(twins => is_faulty[twins.a] or is_faulty[twins.b])
+  (choices, certain) = choices_for(layout, free)
+  var ways = List<Layout>()
+  for swaps in tied_swaps(choices, certain, is_suspect) {
+    invariant every way in ways { differs_by_swaps(layout, way) }
+
+    var way = copy layout
+    if not swaps.is_empty() {
+      swap_all(edit way, swaps.map(index => free[index]))
+      orient_across_cuts(edit way, parts.together)
+      ways.push(way)
+    }
+
+    // One cut can only part the legs of all of these if they face the same way, so they turn as
+    // one.
+    if not parts.together.is_empty() {
+      swap_all(edit way, parts.together)
+      ways.push(way)
+    }
+  }
+
+  ways
+}
+
+// For each pin, whether its net is broken, its island is shorted or its hole is drilled.
+fn faulty_pins(layout: Layout, islands: [Size]) -> List<Bool> {
+  nets = layout.pins.map(pin => pin.net)
+  (broken, shorted) = (mixed_keys(nets, islands), mixed_keys(islands, nets))
+  List.filled_by(
+    nets.size,
+    pin => broken.has(nets[pin])
+      or shorted.has(islands[pin])
+      or layout.board.is_drilled(layout.pins[pin].hole),
+  )
+}
+
+// The symmetric parts, apart from those that have only one way round and are in it.
+data Parts {
+  in_one_net: List<Twins> = [],
+  // with the used leg in the drilled hole, where the unused one belongs
+  backward: List<Twins> = [],
+  together: List<Twins> = [],  // with both legs on one island
+  apart: List<Twins> = [],
+}
+
+fn symmetric_parts(layout: Layout) -> Parts {
+  claim are_twins(layout.pins, result.in_one_net) and are_twins(layout.pins, result.backward)
+  claim are_twins(layout.pins, result.together) and are_twins(layout.pins, result.apart)
+
+  islands = layout.islands()
+  var parts = Parts {}
   for a, pin in layout.pins {
-    if pin.twin is some(b) and a < b and pin.net != layout.pins[b].net {
-      if layout.possible_places(a) is [place] {
-        if place == b { backward.push(Twins { a, b }) }
+    if pin.twin is some(b) and a < b {
+      if pin.net == layout.pins[b].net {
+        parts.in_one_net.push(Twins { a, b })
+      } else if layout.possible_places(a) is [place] {
+        if place == b { parts.backward.push(Twins { a, b }) }
       } else if islands[a] == islands[b] {
-        together.push(Twins { a, b })
+        parts.together.push(Twins { a, b })
       } else {
-        apart.push(Twins { a, b })
+        parts.apart.push(Twins { a, b })
       }
     }
   }
 
-  orient_by_drills(edit layout, backward)
-  orient_by_votes(edit layout, apart)
-  orient_by_search(edit layout, apart)
-  orient_by_distance(edit layout, together)
-  orient_across_cuts(edit layout, together)
+  parts
 }
 
-// These parts have their used leg in the drilled hole, where the unused one belongs.
-fn orient_by_drills(edit layout: Layout, parts: [Twins]) {
+fn swap_all(edit layout: Layout, parts: [Twins]) {
   proved require has_paired_twins(layout.pins) and are_twins(layout.pins, parts)
   claim differs_by_swaps(old layout, layout)
 
@@ -133,6 +206,12 @@ fn orient_by_search(edit layout: Layout, parts: [Twins]) {
   proved require has_paired_twins(layout.pins) and are_twins(layout.pins, parts)
   claim differs_by_swaps(old layout, layout)
 
+  (choices, certain) = choices_for(layout, parts)
+  swap_all(edit layout, best_swaps(choices, certain).map(index => parts[index]))
+}
+
+// Returns a choice for each of these parts, and the contacts that the other pins make.
+fn choices_for(layout: Layout, parts: [Twins]) -> (List<Choice>, Set<Contact>) {
   islands = layout.islands()
   legs = legs_of(parts)
   var certain = Set<Contact>()
@@ -147,11 +226,7 @@ fn orient_by_search(edit layout: Layout, parts: [Twins]) {
     swapped: twins.contacts(layout, islands, true),
   })
 
-  for index in best_swaps(choices, certain) {
-    invariant differs_by_swaps(old layout, layout)
-
-    layout.swap_legs(parts[index].a, parts[index].b)
-  }
+  (choices, certain)
 }
 
 fn legs_of(parts: [Twins]) -> Set<Size> { Set.of(parts.flat_map(twins => [twins.a, twins.b])) }

@@ -126,3 +126,30 @@ test "if both holes are drilled, the used leg is read as in the later one" {
   statements = "part J {each("A3", "B3")}; part R {each("A1 B1", "B1 A1")} symmetric; net P J.1 R.1"
   expect oriented("x.. x..", statements) == "B1 A1"
 }
+
+// An RC filter on three strips, with R1's second leg in B1 when it belongs in A1.
+const filter = "part J1 C3 B3 rigid; part R1 C1 B1 symmetric; part R2 A5 B5 symmetric;"
+  + "part C1 A7 B7 symmetric; net IN J1.1 R1.1"
+
+test "a tie isn't settled by the order of the nets, or hidden by spare parts that tie too" {
+  (ground, out) = ("net GND J1.2 R2.2 C1.2", "net OUT R1.2 R2.1 C1.1")
+  nets = each("{ground}; {out}", "{out}; {ground}")
+  spares = List
+    .filled_by(20, i => "part S{i} {row_name(2 * i + 3)}1 {row_name(2 * i + 4)}1 symmetric")
+    .join(";")
+  statements = each("{spares}; {filter}; {nets}", "{filter}; {spares}; {nets}")
+  expect summary("......... ".repeat(43), statements) == "short: move B1 A1"
+}
+
+test "a tie is settled on the board with its reversed parts turned" {
+  nets = "net GND J1.2 R2.2 C1.2; net OUT R1.2 R2.1 C1.1"
+  diode = "part K D1 E1 rigid; part D1 E3 D3; net X K.1 D1.1; net Y K.2 D1.2"
+  expect summary("......... ".repeat(5), "{filter}; {nets}; {diode}")
+    == "reversed D1; short: move B1 A1"
+}
+
+test "legs in one net are read the way round that one step mends" {
+  parts = "part P C2 C4 A4 symmetric 1 2; part Q D1 A1 symmetric; net X P.3 Q.2; net Y P.1 P.2"
+  links = "link B3 A2; link C3 D3; link D4 C1; link A3 B4"
+  expect summary(".... x... .... ....", "{parts}; net Z Q.1; {links}") == "short: drill D2"
+}

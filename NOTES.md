@@ -49,6 +49,7 @@
   with many faults. There may then be more findings than necessary.
 - If several ways round have the fewest breaks, and the first that's found isn't mended by one fix of
   one step, one that is takes its place. That fix may clear other findings too. Turns aren't counted.
+  Of several such ways, it's the first that's tried.
 - Parts don't conduct, even between legs that are joined inside them.
 - A link is stray only if it makes a short. One that does nothing isn't a fault, and nor is one that
   runs over a part, a leg or another link.

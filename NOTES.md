@@ -2,7 +2,8 @@
 
 ## Open questions
 - Does a turn count as a fix when symmetric parts tie? It's taken not to, since the other findings
-  describe the board with its reversed parts turned. So a reversed diode doesn't cost the simpler reading.
+  describe the board with its reversed parts turned. So a board with a reversed diode still gets the
+  simpler reading.
 - What should a short's advice be if fixes remove or move every link on its printed path, and its pins
   are still joined? The ticket says that other advice stays, so it can still be to move parts "until"
   two pins "are on separate strips" when they already are. Checking again after the fixes names a link.

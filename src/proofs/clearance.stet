@@ -79,6 +79,7 @@ proof fn meeting_lines_reach_each_other(a: Link, b: Link) {
       if is_same_point(a, on_a, b, on_b) { gets_to(a, b) and gets_to(b, a) }
     }
   } by {
+    // The same holds with the two links the other way round.
     shared_point_is_reached(a, on_a, b, on_b)
     shared_point_is_reached(b, on_b, a, on_a)
   }
@@ -99,6 +100,8 @@ proof fn shared_point_is_reached(a: Link, on_a: Fraction, b: Link, on_b: Fractio
   (first, second) = (side(b, a.from), side(b, a.to))
   prove first * on_a.whole + (second - first) * on_a.along == down * x - across * y
   prove down * x - across * y == 0
+
+  // So 0 lies between its values at the two ends.
   ranges_overlap(first, second, on_a, 0, 0, on_b)
   ranges_overlap(0, 0, on_b, first, second, on_a)
 }
@@ -107,7 +110,4 @@ proof fn ranges_overlap(a: Int, a_end: Int, on_a: Fraction, b: Int, b_end: Int, 
   require 0 < on_a.whole == on_b.whole, 0 <= on_a.along <= on_a.whole, 0 <= on_b.along <= on_b.whole
   require a * on_a.whole + (a_end - a) * on_a.along == b * on_b.whole + (b_end - b) * on_b.along
   claim max(a, a_end) >= min(b, b_end)
-
-  prove a * on_a.whole + (a_end - a) * on_a.along <= max(a, a_end) * on_a.whole
-  prove b * on_b.whole + (b_end - b) * on_b.along >= min(b, b_end) * on_b.whole
 }

@@ -13,7 +13,7 @@ pub fn best_swaps(choices: [Choice], certain: Set<Contact>) -> List<Size> {
   })
 }
 
-// At most this many ways round are tried in a tie.
+// `tied_ways` makes up to two ways round of each of these, which is the 128 that README.md gives.
 const max_ties = 64
 
 // Returns the sets of choices to swap that leave no more breaks than swapping none, which is first.

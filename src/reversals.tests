@@ -27,6 +27,12 @@ test "a transistor turns about its middle leg" {
   expect summary(".. .. ..", statements) == "reversed Q"
 }
 
+// Turned, Q would have two of its three legs on their nets, but only one of the two that move.
+test "a leg that a turn doesn't move doesn't count towards it" {
+  statements = "part J C1 B1 E1; part Q e=A5 b=B5 c=C5; net E J.1 Q.e; net B J.2 Q.b; net C J.3 Q.c"
+  expect summary("...... ".repeat(5), statements) == "short: move C5 E5; broken: move A5 C5"
+}
+
 test "a chip is found upside down, with or without its cuts" {
   statements = "{supply}; dip U 1=B5 4=B2; net P U.1; net N U.2"
   expect summary("..x.. ..x..", statements) == "reversed U"

@@ -40,7 +40,7 @@ test "--fix-to mends the faulty blinker" with scenarios {
     net OUT    U1.3 R3.1
     net LED    R3.2 D1.a
     """
-  expect_fixed(faulty_blinker.utf8_lossy(), fixed + "\n", "4 fixes made, 0 faults left")
+  expect_fixed(faulty_blinker.utf8_lossy(), fixed + "\n", "Wrote -: 4 fixes made, 0 faults left.")
 }
 
 test "--fix-to turns a chip, and adds its cuts and links" with scenarios {
@@ -93,7 +93,7 @@ test "--fix-to turns a chip, and adds its cuts and links" with scenarios {
     link D8 C2  # added, in insulated wire on the back, since U1 is in the way
     link A7 B7  # added
     """
-  expect_fixed(layout + "\n", fixed + "\n", "8 fixes made, 0 faults left")
+  expect_fixed(layout + "\n", fixed + "\n", "Wrote -: 8 fixes made, 0 faults left.")
 }
 
 test "--fix-to warns of a link that has to run over a leg" with scenarios {
@@ -110,7 +110,7 @@ test "--fix-to warns of a link that has to run over a leg" with scenarios {
     net X D1.a D1.k
     """
   added = "link A2 C2  # added, in insulated wire on the back, since D1 is in the way"
-  expect_fixed("{layout}\n", "{layout}\n{added}\n", "1 fix made, 0 faults left")
+  expect_fixed("{layout}\n", "{layout}\n{added}\n", "Wrote -: 1 fix made, 0 faults left.")
 }
 
 test "--fix-to keeps dashes, case and line endings" with scenarios {
@@ -119,12 +119,12 @@ test "--fix-to keeps dashes, case and line endings" with scenarios {
   expect_fixed(
     "board\r\n...o..\r\no-o-o-o-o-o   # dashes\r\no|ooooo\r\n" + rest,
     "board\r\n.|..o..\r\no-o-o|o-o-o   # dashes\r\no ooooo\r\n" + rest,
-    "3 fixes made, 0 faults left",
+    "Wrote -: 3 fixes made, 0 faults left.",
   )
 }
 
 test "--fix-to writes a right board back" with scenarios {
-  expect_fixed(blinker.utf8_lossy(), blinker.utf8_lossy(), "0 fixes made, 0 faults left")
+  expect_fixed(blinker.utf8_lossy(), blinker.utf8_lossy(), "Wrote -: 0 fixes made, 0 faults left.")
 }
 
 test "--fix-to may replace the layout's own file, but not if the layout can't be read"

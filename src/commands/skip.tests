@@ -1,7 +1,7 @@
 // Which fixes --skip leaves out, and the lists that it refuses.
 import server/scenarios { CommandResult, read_file, run_command, write_file }
 import ../helpers { file_of }
-import ./tool { faulty_blinker, needs_advice, with_tool }
+import ./tool { expect_fixed, faulty_blinker, needs_advice, with_tool }
 
 test "--skip leaves out one of the fuzz pedal's six fixes" with scenarios {
   layout = """
@@ -86,22 +86,18 @@ test "--skip leaves out one of the fuzz pedal's six fixes" with scenarios {
   })
 }
 
-// Expects `--fix-to -` to print this layout, with the usual report and these last lines beside it.
-fn expect_skipped(layout: Str, list: Str, fixed: Str, last_lines: Str) {
-  with_tool(() => {
-    write_file("board.txt", layout)
-    usual = run_command("board.txt").stdout
-    expect run_command("--fix-to - --skip {list} board.txt")
-      == CommandResult { exit_code: 1, stdout: fixed, stderr: "{usual}{last_lines}\n" }
-  })
-}
-
 test "--skip takes a turn, and numbers in any order with repeats" with scenarios {
   layout = faulty_blinker.utf8_lossy()
   fixed = layout
     .replace("E  . . . . . .", "E  . . . . . x")
     .replace("link B10 E10\n", "link B10 E10\nlink A4 F4  # added\n")
-  expect_skipped(layout, "3,1,3", fixed, "Not made: 1, 3.\nWrote -: 2 fixes made, 2 faults left.")
+  expect_fixed(
+    layout,
+    fixed,
+    "Not made: 1, 3.\nWrote -: 2 fixes made, 2 faults left.",
+    options: "--skip 3,1,3",
+    exit_code: 1,
+  )
 }
 
 test "if --skip is given twice, both lists count" with scenarios {
@@ -138,17 +134,24 @@ test "a fix of several steps is left out whole" with scenarios {
     net GND J.3 POT.3
     """
   fixed = layout.replace("E  . . . .", "E  . . . x")
-  expect_skipped(
+  expect_fixed(
     layout + "\n",
-    "1",
     fixed + "\n",
     "Not made: 1.\nWrote -: 1 fix made, 1 fault left.",
+    options: "--skip 1",
+    exit_code: 1,
   )
 }
 
 test "a fix that needs a skipped one is listed too, and isn't counted as made" with scenarios {
   layout = file_of("..... .....", "part J A1 rigid; part K A5 B5 rigid; net N K.1 K.2")
-  expect_skipped(layout, "1", layout, "Not made: 1, 2.\nWrote -: 0 fixes made, 2 faults left.")
+  expect_fixed(
+    layout,
+    layout,
+    "Not made: 1, 2.\nWrote -: 0 fixes made, 2 faults left.",
+    options: "--skip 1",
+    exit_code: 1,
+  )
 }
 
 test "skipping advice changes nothing" with scenarios {

@@ -28,13 +28,19 @@ pub fn expect_faults(layout: Str, findings: Str) {
   })
 }
 
-// Expects `--fix-to -` to print this layout, with the usual report and one more line beside it.
-pub fn expect_fixed(layout: Str, fixed: Str, counts: Str) {
+// Expects `--fix-to -` to print this layout, with the usual report and these last lines beside it.
+pub fn expect_fixed(
+  layout: Str,
+  fixed: Str,
+  last_lines: Str,
+  options: Str = "",
+  exit_code: u8 = 0,
+) {
   with_tool(() => {
     write_file("board.txt", layout)
     usual = run_command("board.txt").stdout
-    expect run_command("--fix-to - board.txt")
-      == CommandResult { stdout: fixed, stderr: "{usual}Wrote -: {counts}.\n" }
+    expect run_command("--fix-to - {options} board.txt")
+      == CommandResult { exit_code, stdout: fixed, stderr: "{usual}{last_lines}\n" }
     expect read_file("board.txt") == layout and read_file("-") is none
   })
 }

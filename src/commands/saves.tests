@@ -56,16 +56,25 @@ test "a sync that fails exits with 2 before NEW is in place, and with 3 after" w
   })
 }
 
-// Runs a command, and does something else just before one of its file operations.
-fn run_with_edit(command: Str, operation: Int, change: concurrent fn()) -> CommandResult {
-  sim.pause_at_file_operation(operation, 1m, () => run_command(command), _ => change()).0
+// A run has read its layout by its seventh file operation, and doesn't put NEW in place before its
+// sixteenth. This is well inside that gap, whether or not NEW is the layout's own file.
+const between_read_and_save = 10
+
+// Runs a command, and makes a change once it has read its layout, but before it has saved.
+fn run_with_edit(command: Str, change: concurrent fn()) -> CommandResult {
+  sim.pause_at_file_operation(
+    between_read_and_save,
+    1m,
+    () => run_command(command),
+    _ => change(),
+  ).0
 }
 
 test "a comment that's saved while --fix-to runs in place isn't lost" with scenarios {
   with_tool(() => {
     write_file("b.txt", faulty_blinker)
     edited = faulty_blinker.utf8_lossy() + "# my note\n"
-    expect run_with_edit("--fix-to b.txt b.txt", 10, () => write_file("b.txt", edited))
+    expect run_with_edit("--fix-to b.txt b.txt", () => write_file("b.txt", edited))
       == CommandResult {
         exit_code: 2,
         stderr: "stripcheck: b.txt has changed since it was read, so nothing was written\n",
@@ -154,11 +163,8 @@ test "a NEW that isn't the layout's file is written, whichever of the two change
     write_file("new.txt", faulty_blinker)
     fixed = run_command("--fix-to - b.txt").stdout
     changed = each("b.txt", "new.txt")
-    expect run_with_edit(
-      "--fix-to new.txt b.txt",
-      10,
-      () => write_file(changed, "# my note\n"),
-    ).exit_code == 0
+    result = run_with_edit("--fix-to new.txt b.txt", () => write_file(changed, "# my note\n"))
+    expect result.exit_code == 0
     expect read_file("new.txt") == fixed
   })
 }

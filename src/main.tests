@@ -37,6 +37,62 @@ test "--draw shows both sides" with scenarios {
   })
 }
 
+test "the drawings and the connections come first, with symmetric legs as written" with scenarios {
+  layout = """
+    board
+    A  . . . . x . . . . . .
+    B  . . . . . . . . .|. .
+    C  . . . . . . . . . . .
+    end
+    part J1 +=A1 -=C1 rigid
+    part R1 A4 A6 symmetric   # across the cut
+    part SW1 A9 B9
+    part TP1 B11
+    link B2 C2
+    net VCC J1.+ R1.2
+    net RESET# R1.1 SW1.1
+    net GND J1.- SW1.2
+    """
+  expected = """
+    Front (* leg, + link end, x drilled hole, | knife cut):
+                         1 1
+       1 2 3 4 5 6 7 8 9 0 1
+    A  * . . * x * . . * . .
+    B  . + . . . . . . *|. *
+    C  * + . . . . . . . . .
+
+    Back (the copper, turned over left to right):
+                         1 1
+       1 2 3 4 5 6 7 8 9 0 1
+    A  . . * . . * x * . . *
+    B  * .|* . . . . . . + .
+    C  . . . . . . . . . + *
+
+    Connections on the board:
+      J1.+ R1.1
+      J1.- SW1.2
+      R1.2 SW1.1
+      TP1.1 (alone)
+
+    No faults: the board connects exactly the pins that are listed.
+    """
+  with_tool(() => {
+    write_file("board.txt", layout + "\n")
+    expect run_command("--draw --connections board.txt")
+      == CommandResult { stdout: expected + "\n" }
+  })
+}
+
+test "a strip with the wrong label is refused" with scenarios {
+  with_tool(() => {
+    write_file("board.txt", "board\nA  . . . .\nC  . . . .\nend\npart R1 A1 B1 symmetric\n")
+    expect run_command("board.txt") == CommandResult {
+      exit_code: 2,
+      stderr: "stripcheck: line 3: this is strip B, but it's labeled C\n",
+    }
+  })
+}
+
 test "input that can't be used exits with 2" with scenarios {
   with_tool(() => {
     expect run_command("x")

@@ -79,3 +79,30 @@ test "a wire is soldered to where a leg has been moved, and not to the hole that
       """,
   )
 }
+
+test "a short and a break on one board may both have only advice" with scenarios {
+  expect_faults(
+    """
+      board
+      A  . . .
+      B  . . .
+      end
+      part J1 A1 A2 A3 rigid
+      part J2 B1 B2 B3 rigid
+      net GND J1.1 J1.3 J2.1 J2.2 J2.3
+      net SIG J1.2
+      """,
+    """
+      1. Short: J1.1 (GND) is joined to J1.2 (SIG)
+         Path: from A1 (back A3)
+               along the copper to A2 (back A2)
+         Fix: no safe cut was found, so move the whole of J1 until J1.1 and J1.2 are on separate strips
+
+      2. Break: J2.1 (GND) doesn't reach J1.1
+         No path from B1 (back B3) to A1 (back A3)
+         Fix: once no short is left, solder a wire between those two joints on the back
+
+      2 faults. Each fix assumes the ones above it.
+      """,
+  )
+}

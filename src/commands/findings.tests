@@ -88,3 +88,68 @@ test "a pot's crossed wires trade holes, though they're six apart" with scenario
       """,
   )
 }
+
+test "a leg in a drilled hole gets its copper back, and a knife cut beside it" with scenarios {
+  expect_faults(
+    """
+      board
+      A  . . x . . .
+      end
+      part J1 A1 rigid
+      part D1 a=A3 k=A5
+      net IN J1.1 D1.a
+      """,
+    """
+      1. No copper: A3 (back A4) is drilled out, but holds D1.a
+         Fix: leave out the cut at A3 (back A4)
+              and cut the strip between A3 (back A4) and A4 (back A3)
+
+      1 fault.
+      """,
+  )
+}
+
+test "two nets in one hole are a short, whose fix clears the crowded hole too" with scenarios {
+  expect_faults(
+    """
+      board
+      A  . . . . . . .
+      end
+      part J1 A1 rigid
+      part TP1 A3
+      part TP2 A3
+      part J2 A7 rigid
+      net IN J1.1 TP2.1
+      net OUT J2.1 TP1.1
+      """,
+    """
+      1. Short: TP1.1 (OUT) is joined to TP2.1 (IN)
+         Path: both are in A3 (back A5)
+         Fix: move TP2.1 from A3 (back A5) to A2 (back A6)
+              and cut the strip between A2 (back A6) and A3 (back A5)
+
+      2. Crowded hole: A3 (back A5) holds TP1.1 and TP2.1
+         Fix: nothing more, since a fix above clears this too
+
+      2 faults. Each fix assumes the ones above it.
+      """,
+  )
+}
+
+test "the strips after Z have two letters" with scenarios {
+  expect_faults(
+    file_of("..... ".repeat(28), "part J1 z1 aa1 rigid; part D1 a=AB4 k=AB5; net GND J1.1 J1.2"),
+    """
+      1. Short (missing cut): D1.a (in no net) is joined to D1.k (in no net)
+         Path: from AB4 (back AB2)
+               along the copper to AB5 (back AB1)
+         Fix: cut the strip between AB4 (back AB2) and AB5 (back AB1)
+
+      2. Break (missing link): J1.1 (GND) doesn't reach J1.2
+         No path from Z1 (back Z5) to AA1 (back AA5)
+         Fix: add a link from Z2 (back Z4) to AA2 (back AA4)
+
+      2 faults. Each fix assumes the ones above it.
+      """,
+  )
+}

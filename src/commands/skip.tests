@@ -154,6 +154,47 @@ test "a fix that needs a skipped one is listed too, and isn't counted as made" w
   )
 }
 
+test "a turn is made when the fixes below it are left out" with scenarios {
+  layout = """
+    board
+    A  . . . . . . .
+    B  . . . . . . .
+    C  . . . . . . .
+    D  . . . . . . .
+    end
+    part TP1 A1 rigid
+    part J1 A7 B7 rigid
+    part J2 +=C1 -=D1 rigid
+    part D1 a=D3 k=C3
+    net OUT J1.1 J1.2
+    net VCC J2.+ D1.a
+    net GND J2.- D1.k
+    """
+  findings = """
+    1. Reversed part: D1 is the wrong way round, with D1.a at D3 (back D5)
+       Fix: turn D1 round in the same holes, so that D1.a is at C3 (back C5)
+
+    2. Short (missing cut): TP1.1 (in no net) is joined to J1.1 (OUT)
+       Path: from A1 (back A7)
+             along the copper to A7 (back A1)
+       Fix: drill out A4 (back A4)
+
+    3. Break (missing link): J1.1 (OUT) doesn't reach J1.2
+       No path from A7 (back A1) to B7 (back B1)
+       Fix: add a link from A6 (back A2) to B6 (back B2)
+
+    3 faults. Each fix assumes the ones above it.
+    Not made: 2, 3.
+    Wrote new.txt: 1 fix made, 2 faults left.
+    """
+  with_tool(() => {
+    write_file("board.txt", layout + "\n")
+    expect run_command("--fix-to new.txt --skip 2 board.txt")
+      == CommandResult { exit_code: 1, stdout: findings + "\n" }
+    expect read_file("new.txt") == layout.replace("a=D3 k=C3", "a=C3 k=D3") + "\n"
+  })
+}
+
 test "skipping advice changes nothing" with scenarios {
   with_tool(() => {
     write_file("board.txt", needs_advice + "\n")

@@ -3,7 +3,7 @@ import ./model
 
 test "a link between free holes is clear just when the model finds nothing in its way" (seed: u64) {
   var rng = random.new(seed)
-  layout = model.random_layout(edit rng, is_tidy: seed % 2 == 0)
+  layout = model.any_layout(edit rng)
   space = Airspace(layout)
   holes = rng.sample(model.empty_holes(layout), 12)
   for link in holes.flat_map(from => holes.map(to => Link { from, to })) {

@@ -5,15 +5,12 @@ import ./edits { Edit }
 import ./helpers { layout_of }
 import ./holes { Hole }
 import ./model {
-  Errors, conducts, errors_of, make_edit, random_layout, right_layout, shared_holes,
+  Errors, any_layouts, conducts, errors_of, make_edit, random_layout, right_layout, shared_holes,
   with_random_swaps,
 }
 import ./report
 
-fn any_layout(seed: u64) -> Layout {
-  var rng = random.new(seed)
-  random_layout(edit rng, is_tidy: seed % 2 == 0)
-}
+fn layout_from(seed: u64) -> Layout { any_layouts(seed, 1)[0] }
 
 test "a right board passes, whichever way round its symmetric parts are" (seed: u64) {
   var rng = random.new(seed)
@@ -53,13 +50,13 @@ test "a drilled hole is a fault just when something in it needs copper" (seed: u
 
 test "swapping symmetric legs doesn't change a word of the findings" (seed: u64) {
   var rng = random.new(seed)
-  layout = any_layout(seed)
+  layout = layout_from(seed)
   expect report.findings(diagnose(with_random_swaps(edit rng, layout)))
     == report.findings(diagnose(layout))
 }
 
 test "the board that's judged is the one drawn, but for swapped and turned legs" (seed: u64) {
-  var layout = any_layout(seed)
+  var layout = layout_from(seed)
   diagnosis = diagnose(layout)
   for reversal in diagnosis.reversals {
     expect reversal.turns.map(turn => turn.from).sorted()
@@ -80,7 +77,7 @@ test "the board that's judged is the one drawn, but for swapped and turned legs"
 }
 
 test "every turn can be made with the real part" (seed: u64) {
-  layout = any_layout(seed)
+  layout = layout_from(seed)
   for reversal in diagnose(layout).reversals {
     part = layout.parts[reversal.part]
     var turned = copy layout
@@ -91,7 +88,7 @@ test "every turn can be made with the real part" (seed: u64) {
 }
 
 test "every finding is real, and every short's path is continuous" (seed: u64) {
-  plan = diagnose(any_layout(seed)).plan
+  plan = diagnose(layout_from(seed)).plan
   (pins, errors) = (plan.drawn.pins, errors_of(plan.drawn))
   var crowded = shared_holes(plan.drawn)
   for finding in plan.findings {
@@ -123,7 +120,7 @@ fn crosses(path: [Hole], change: Edit) -> Bool {
 }
 
 test "a short's path is still there when its turn comes, and its cut is on it" (seed: u64) {
-  plan = diagnose(any_layout(seed)).plan
+  plan = diagnose(layout_from(seed)).plan
 
   // `remains` is what's left of the board that was drawn, with nothing added to it or moved.
   var layout = copy plan.drawn, remains = copy plan.drawn
@@ -150,7 +147,7 @@ test "a short's path is still there when its turn comes, and its cut is on it" (
 }
 
 test "no cut makes a break, no fix does harm, and together the fixes mend the board" (seed: u64) {
-  plan = diagnose(any_layout(seed)).plan
+  plan = diagnose(layout_from(seed)).plan
   var layout = copy plan.drawn
   for finding in plan.findings {
     :edits(edits) = finding.fix else continue
@@ -174,11 +171,9 @@ test "no cut makes a break, no fix does harm, and together the fixes mend the bo
 }
 
 test "no fix puts anything under a rigid part, or moves a leg out of reach" (seed: u64) {
-  var rng = random.new(seed)
-
   // Few boards have a fix that comes near a rigid part, so each seed tries several.
-  for round in 0..20 {
-    plan = diagnose(random_layout(edit rng, is_tidy: round % 2 == 0)).plan
+  for layout in any_layouts(seed, 20) {
+    plan = diagnose(layout).plan
     var totals = List.filled(plan.drawn.pins.size, (0, 0))
     for finding in plan.findings {
       :edits(edits) = finding.fix else continue

@@ -233,6 +233,17 @@ pub fn random_layout(edit rng: Rng, is_tidy: Bool) -> Layout {
   layout
 }
 
+// A random board, which is as likely to be tidy as not.
+pub fn any_layout(edit rng: Rng) -> Layout {
+  is_tidy = rng.chance(0.5)
+  random_layout(edit rng, is_tidy)
+}
+
+pub fn any_layouts(seed: u64, count: Size) -> List<Layout> {
+  var rng = random.new(seed)
+  List.filled_by(count, _ => any_layout(edit rng))
+}
+
 fn add_part(edit rng: Rng, edit layout: Layout, holes: [Hole]) {
   first = layout.pins.size
   var part = Part { name: "P{layout.parts.size}", pins: [], is_rigid: rng.chance(0.2) }

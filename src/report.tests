@@ -3,7 +3,10 @@ import random
 import ./board { Link }
 import ./checker { diagnose }
 import ./helpers { at }
-import ./model { Errors, conducts, errors_of, make_edit, random_layout, shared_holes, turned_legs }
+import ./model {
+  Errors, any_layout, any_layouts, conducts, errors_of, make_edit, random_layout, shared_holes,
+  turned_legs,
+}
 
 // Returns the holes that a line names, and expects each to be the same hole from the back.
 fn holes_in(board: Board, line: Str) -> List<Hole> {
@@ -168,15 +171,12 @@ fn expect_report_to_mend(take layout: Layout) {
 }
 
 test "the report is true of the board, and doing what it says mends it" (seed: u64) {
-  var rng = random.new(seed)
-  for round in 0..10 {
-    expect_report_to_mend(random_layout(edit rng, is_tidy: round % 2 == 0))
-  }
+  for layout in any_layouts(seed, 10) { expect_report_to_mend(layout) }
 }
 
 test "no step and no advice says to move a rigid part's leg" (seed: u64) {
   var rng = random.new(seed)
-  layout = random_layout(edit rng, is_tidy: seed % 2 == 0)
+  layout = any_layout(edit rng)
   for step in entries_in(findings(diagnose(layout))).flat_map(found => copy found.steps) {
     (_, some(order)) = step.cut_text("move ") else continue
     for pin in pins_in(layout, order.cut_text(" until ").0) {
@@ -199,7 +199,7 @@ test "a short's advice names the first link on its path that no fix removes, if 
 ) {
   var rng = random.new(seed)
   for round in 0..20 {
-    var layout = random_layout(edit rng, is_tidy: round % 2 == 0)
+    var layout = any_layout(edit rng)
 
     // Rigid parts have fewer fixes, so more of their shorts get advice.
     for edit part in layout.parts { part.is_rigid = part.is_rigid or round >= 10 }
@@ -226,9 +226,8 @@ test "a short's advice names the first link on its path that no fix removes, if 
 }
 
 test "a step that adds a link names what's in its way once the whole fix is made" (seed: u64) {
-  var rng = random.new(seed)
-  for round in 0..10 {
-    diagnosis = diagnose(random_layout(edit rng, is_tidy: round % 2 == 0))
+  for written in any_layouts(seed, 10) {
+    diagnosis = diagnose(written)
     var layout = copy diagnosis.plan.drawn
     for index, found in entries_in(findings(diagnosis))[diagnosis.reversals.size..] {
       :edits(edits) = diagnosis.plan.findings[index].fix else continue

@@ -4,7 +4,7 @@ import ./edits { Edit }
 import ./helpers { file_of, layout_of }
 import ./holes { row_name }
 import ./layout { Part }
-import ./model { make_edit, random_layout, right_layout, with_random_swaps }
+import ./model { any_layout, make_edit, right_layout, with_random_swaps }
 import ./parser { parse_source }
 import ./selection { select_fixes }
 
@@ -274,8 +274,8 @@ fn file_text(seed: u64, was: Layout, draft: Draft) -> Text {
 
 test "a file changes just as the model's does, and passes if there was no advice" (seed: u64) {
   var rng = random.new(seed)
-  for round in 0..10 {
-    layout = random_layout(edit rng, is_tidy: round % 2 == 0)
+  for _ in 0..10 {
+    layout = any_layout(edit rng)
     style = u64(rng.below(1_000_000))
     source = parse_source(file_text(style, layout, Draft(layout)))
     diagnosis = diagnose(source.layout)
@@ -290,8 +290,8 @@ test "a file changes just as the model's does, and passes if there was no advice
 
 test "with fixes skipped, a file has just those that aren't listed as left out" (seed: u64) {
   var rng = random.new(seed)
-  for round in 0..10 {
-    layout = random_layout(edit rng, is_tidy: round % 2 == 0)
+  for _ in 0..10 {
+    layout = any_layout(edit rng)
     style = u64(rng.below(1_000_000))
     source = parse_source(file_text(style, layout, Draft(layout)))
     diagnosis = diagnose(source.layout)
@@ -318,7 +318,7 @@ fn comments_in(text: Str) -> List<Text> {
 
 test "no comment is lost" (seed: u64) {
   var rng = random.new(seed)
-  layout = random_layout(edit rng, is_tidy: seed % 2 == 0)
+  layout = any_layout(edit rng)
   text = file_text(seed, layout, Draft(layout))
   var left = comments_in(text).reversed()
   for comment in comments_in(fixed(text)) {

@@ -39,9 +39,8 @@ test "no other link between two pins is better than the one that's picked" (seed
 test "a link that a fix picks is clear if any could be, with the rest of that fix made" (
   seed: u64,
 ) {
-  var rng = random.new(seed)
-  for round in 0..10 {
-    plan = diagnose(model.random_layout(edit rng, is_tidy: round % 2 == 0)).plan
+  for written in model.any_layouts(seed, 10) {
+    plan = diagnose(written).plan
     var layout = copy plan.drawn
     for finding in plan.findings {
       :edits(edits) = finding.fix else continue

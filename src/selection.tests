@@ -2,7 +2,7 @@ import random
 import ./board { Link }
 import ./checker { diagnose }
 import ./helpers { layout_of, names, summary }
-import ./model { errors_of, holes_lacking_copper, make_edit, random_layout, shared_holes }
+import ./model { any_layout, errors_of, holes_lacking_copper, make_edit, shared_holes }
 
 fn left_out(strips: Str, statements: Str, skipped: [Int]) -> List<Int> {
   layout = layout_of(strips, statements)
@@ -70,8 +70,8 @@ data Trial { written: Layout, diagnosis: Diagnosis, skipped: Set<Int>, selection
 
 fn trials(seed: u64) -> List<Trial> {
   var rng = random.new(seed)
-  List.filled_by(10, round => {
-    written = random_layout(edit rng, is_tidy: round % 2 == 0)
+  List.filled_by(10, _ => {
+    written = any_layout(edit rng)
     diagnosis = diagnose(written)
     skipped = model.random_numbers(edit rng, diagnosis.fault_count())
     Trial { written, diagnosis, skipped, selection: select_fixes(written, diagnosis, skipped) }

@@ -1,4 +1,3 @@
-import random
 import ./checker { diagnose }
 import ./helpers { layout_of, names, summary }
 import ./model
@@ -47,9 +46,8 @@ test "a second short between the same pins has the path that its own fix breaks"
 }
 
 test "a short gets advice only if a fresh search finds no fix either" (seed: u64) {
-  var rng = random.new(seed)
-  for round in 0..10 {
-    var plan = Plan(model.random_layout(edit rng, is_tidy: round % 2 == 0))
+  for layout in model.any_layouts(seed, 10) {
+    var plan = Plan(layout)
     report_shorts(edit plan)
     count = plan.findings.size
     report_shorts(edit plan)

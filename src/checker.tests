@@ -174,18 +174,9 @@ test "no fix puts anything under a rigid part, or moves a leg out of reach" (see
   // Few boards have a fix that comes near a rigid part, so each seed tries several.
   for layout in any_layouts(seed, 20) {
     plan = diagnose(layout).plan
-    var totals = List.filled(plan.drawn.pins.size, (0, 0))
-    for finding in plan.findings {
-      :edits(edits) = finding.fix else continue
-      expect not model.filled_holes(edits).any(hole => model.is_under_rigid_part(plan.drawn, hole))
-      if model.swaps_own_legs(plan.drawn, edits) { continue }
-      for change in edits {
-        :move_leg(pin, from, to) = change else continue
-        (down, across) = (to.row - from.row, to.column - from.column)
-        totals[pin] = (totals[pin].0 + down, totals[pin].1 + across)
-        expect down.abs() + across.abs() <= 5 and totals[pin].0.abs() + totals[pin].1.abs() <= 5
-      }
-    }
+    fixes =
+      plan.findings.filter_map(each => if each.fix is :edits(edits) { copy edits } else { none })
+    model.expect_within_reach_and_uncovered(plan.drawn, fixes)
   }
 }
 

@@ -148,7 +148,7 @@ fn squares_along(link: Link) -> List<Hole> {
 }
 
 // The holes that a fix puts something in. If it moves one end of a link, the other end stays put.
-pub fn filled_holes(edits: [Edit]) -> List<Hole> {
+fn filled_holes(edits: [Edit]) -> List<Hole> {
   var filled = List<Hole>()
   for change in edits {
     match change {
@@ -164,10 +164,26 @@ pub fn filled_holes(edits: [Edit]) -> List<Hole> {
   filled
 }
 
-pub fn swaps_own_legs(layout: Layout, edits: [Edit]) -> Bool {
+fn swaps_own_legs(layout: Layout, edits: [Edit]) -> Bool {
   edits is [:move_leg(a, from, to), :move_leg(b, back_from, back_to)]
     and layout.parts.any(part => part.pins.has(a) and part.pins.has(b))
     and (back_from, back_to) == (to, from)
+}
+
+// Expects that these fixes put nothing under a rigid part, and that apart from trades they move no
+// leg by more than five holes, in one step or in total.
+pub fn expect_within_reach_and_uncovered(layout: Layout, fixes: [List<Edit>]) {
+  var totals = List.filled(layout.pins.size, (0, 0))
+  for edits in fixes {
+    expect not filled_holes(edits).any(hole => is_under_rigid_part(layout, hole))
+    if swaps_own_legs(layout, edits) { continue }
+    for change in edits {
+      :move_leg(pin, from, to) = change else continue
+      (down, across) = (to.row - from.row, to.column - from.column)
+      totals[pin] = (totals[pin].0 + down, totals[pin].1 + across)
+      expect down.abs() + across.abs() <= 5 and totals[pin].0.abs() + totals[pin].1.abs() <= 5
+    }
+  }
 }
 
 pub fn make_edit(edit layout: Layout, change: Edit) {

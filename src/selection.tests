@@ -157,16 +157,8 @@ test "whatever is skipped, no fault is added and no leg is overstretched" (seed:
     (turned, mended) = (trial.selection.turned, trial.selection.mended)
     expect not adds_a_fault(turned, mended)
 
-    var totals = List.filled(turned.pins.size, (0, 0))
-    for number, steps in steps_of(trial.diagnosis) {
-      if trial.selection.left_out.has(number) or model.swaps_own_legs(turned, steps) { continue }
-      expect not model.filled_holes(steps).any(hole => model.is_under_rigid_part(turned, hole))
-      for step in steps {
-        :move_leg(pin, from, to) = step else continue
-        totals[pin] = (totals[pin].0 + to.row - from.row, totals[pin].1 + to.column - from.column)
-        expect totals[pin].0.abs() + totals[pin].1.abs() <= 5
-      }
-    }
+    made = steps_of(trial.diagnosis).filter((number, _) => not trial.selection.left_out.has(number))
+    model.expect_within_reach_and_uncovered(turned, made.values())
   }
 }
 

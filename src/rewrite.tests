@@ -140,7 +140,7 @@ fn Draft.make(edit self, change: Edit) {
   }
 }
 
-fn model_fixes(written: Layout, diagnosis: Diagnosis, left_out: [Int] = []) -> Draft {
+fn model_fixes(written: Layout, diagnosis: Diagnosis, left_out: [Int]) -> Draft {
   var draft = Draft(written)
   for index, reversal in diagnosis.reversals {
     if left_out.has(index + 1) { continue }
@@ -272,35 +272,26 @@ fn file_text(seed: u64, was: Layout, draft: Draft) -> Text {
   text
 }
 
-test "a file changes just as the model's does, and passes if there was no advice" (seed: u64) {
+test "a file changes just as the model's does, with or without skips, and passes if all is fixed" (
+  seed: u64,
+) {
   var rng = random.new(seed)
   for _ in 0..10 {
     layout = any_layout(edit rng)
     style = u64(rng.below(1_000_000))
     source = parse_source(file_text(style, layout, Draft(layout)))
     diagnosis = diagnose(source.layout)
-    file = with_fixes_made(source, diagnosis, select_fixes(source.layout, diagnosis, Set()))
-    expect file.text == file_text(style, layout, model_fixes(source.layout, diagnosis))
-    expect file.faults_left == diagnose(parse(file.text)).fault_count()
-    if diagnosis.plan.findings.all(finding => finding.fix is not :by_hand) {
-      expect file.faults_left == 0
+    has_advice = diagnosis.plan.findings.any(finding => finding.fix is :by_hand)
+    for skipped in [Set<Int>(), model.random_numbers(edit rng, diagnosis.fault_count())] {
+      selection = select_fixes(source.layout, diagnosis, skipped)
+      file = with_fixes_made(source, diagnosis, selection)
+      expect file.text
+        == file_text(style, layout, model_fixes(source.layout, diagnosis, selection.left_out))
+      expect file.faults_left == diagnose(parse(file.text)).fault_count()
+      if skipped.is_empty() {
+        expect selection.left_out.is_empty() and (has_advice or file.faults_left == 0)
+      }
     }
-  }
-}
-
-test "with fixes skipped, a file has just those that aren't listed as left out" (seed: u64) {
-  var rng = random.new(seed)
-  for _ in 0..10 {
-    layout = any_layout(edit rng)
-    style = u64(rng.below(1_000_000))
-    source = parse_source(file_text(style, layout, Draft(layout)))
-    diagnosis = diagnose(source.layout)
-    skipped = model.random_numbers(edit rng, diagnosis.fault_count())
-    selection = select_fixes(source.layout, diagnosis, skipped)
-    file = with_fixes_made(source, diagnosis, selection)
-    expect file.text
-      == file_text(style, layout, model_fixes(source.layout, diagnosis, selection.left_out))
-    expect file.faults_left == diagnose(parse(file.text)).fault_count()
   }
 }
 

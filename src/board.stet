@@ -22,6 +22,16 @@ pub data Board { rows: Size, columns: Size, cuts: Set<Cut> = Set(), links: List<
 
 pub fn Board.has(self, hole: Hole) -> Bool { 0 <= hole.row < @rows and 0 <= hole.column < @columns }
 
+pub fn Board.hole_count(self) -> Size { @rows * @columns }
+
+// Every hole, in reading order.
+pub fn Board.holes(self) -> List<Hole> {
+  List.filled_by(@hole_count(), index => Hole { row: index / @columns, column: index % @columns })
+}
+
+// Where one of the board's holes comes in `holes`.
+pub fn Board.index_of(self, hole: Hole) -> Int { hole.row * @columns + hole.column }
+
 pub fn Board.is_drilled(self, hole: Hole) -> Bool { @cuts.has(:drill(hole)) }
 
 // Whether copper runs from this hole to the one on its right.

@@ -102,11 +102,12 @@ fn merge(board: Board, edit sets: UnionFind, a: Hole, b: Hole) {
   _ = sets.union(number(board, a), number(board, b))
 }
 
+// A hole's number in the sets, which the proofs know as its `position`.
 fn number(board: Board, hole: Hole) -> Size {
   require board.has(hole)
   claim result == position(board, hole)
 
-  hole.row * board.columns + hole.column
+  board.index_of(hole)
 }
 
 spec fn position(board: Board, hole: Hole) -> Int {

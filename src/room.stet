@@ -50,11 +50,7 @@ pub fn Room.new(layout: Layout) -> Room {
   claim identical(result.layout, layout)
 
   board = layout.board
-  holes = List.filled_by(board.rows * board.columns, i => Hole {
-    row: i / board.columns,
-    column: i % board.columns,
-  })
-
+  holes = board.holes()
   islands = islands_of(board, holes)
   taken = taken_holes(layout)
   var free = Map<Size, List<Hole>>()
@@ -70,11 +66,7 @@ pub fn Room.new(layout: Layout) -> Room {
 }
 
 pub fn Room.island(self, hole: Hole) -> Size? {
-  if @layout.board.has(hole) {
-    @islands[hole.row * @layout.board.columns + hole.column]
-  } else {
-    none
-  }
+  if @layout.board.has(hole) { @islands[@layout.board.index_of(hole)] } else { none }
 }
 
 pub fn Room.island_of_pin(self, pin: Size) -> Size {

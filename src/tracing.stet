@@ -18,15 +18,15 @@ pub fn explore(
 
   (spans, ends) = (board.spans(), HoleLookup(board, board.link_ends()))
   var visits: List<Visit> = [Visit { hole: start, previous: 0, steps: 0 }]
-  var seen = List.filled(board.rows * board.columns, false), next: Size = 0
-  seen[start.row * board.columns + start.column] = true
+  var seen = List.filled(board.hole_count(), false), next: Size = 0
+  seen[board.index_of(start)] = true
   while next < visits.size and visits[next].hole != goal {
     invariant leads_back_to(board, visits, start)
 
     visit = visits[next]
     if next == 0 or can_pass(visit.hole) {
       for hole in neighbors(board, spans, ends, visit.hole) {
-        if not replace(edit seen[hole.row * board.columns + hole.column], true) {
+        if not replace(edit seen[board.index_of(hole)], true) {
           visits.push(Visit { hole, previous: next, steps: visit.steps + 1 })
         }
       }

@@ -81,6 +81,9 @@ pub fn Board.link_ends(self) -> List<Hole> {
   })
 }
 
+// The link that has the end at this position in `link_ends`.
+pub fn Board.link_with_end(self, position: Size) -> Link { @links[position / 2] }
+
 // The copper and wire of this board that the other has too.
 pub fn Board.shared_with(self, other: Board) -> Board {
   claim @includes(result)

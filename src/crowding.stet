@@ -33,7 +33,7 @@ pub fn report_drilled_holes(edit plan: Plan) {
 // A pin that's in no net needs no copper, so drilling its hole is a fair way to isolate it.
 pub fn drilled_in_use(layout: Layout) -> List<Hole> {
   legs = layout.pins.filter(pin => layout.nets[pin.net] is not none).map(pin => pin.hole)
-  ends = layout.board.links.flat_map(link => [link.from, link.to])
+  ends = layout.board.link_ends()
   Set.of((legs + ends).filter(hole => layout.board.is_drilled(hole))).keys().sorted()
 }
 

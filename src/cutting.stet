@@ -72,7 +72,7 @@ pub fn Wiring.stretches_along(self, path: [Hole]) -> List<Stretch> {
 }
 
 fn Wiring.link_between(self, a: Hole, b: Hole) -> Link? {
-  links = @link_ends.positions(a).map(end => @layout.board.links[end / 2])
+  links = @link_ends.positions(a).map(end => @layout.board.link_with_end(end))
   links.first_where(link => link.other_end(a) == b)
 }
 

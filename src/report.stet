@@ -416,11 +416,7 @@ pub fn written(file: Str, fixes_made: Int, faults_left: Int) -> Text {
 
 pub fn drawings(layout: Layout) -> List<Text> {
   var marks = Map<Hole, Char>()
-  for link in layout.board.links {
-    marks[link.from] = '+'
-    marks[link.to] = '+'
-  }
-
+  for end in layout.board.link_ends() { marks[end] = '+' }
   for pin in layout.pins { marks[pin.hole] = '*' }
 
   var lines: List<Text> = ["Front (* leg, + link end, x drilled hole, | knife cut):"]

@@ -162,8 +162,7 @@ fn clearer_bridge(bridged: Layout, bridges: [Bridge], cuts: [Edit]) -> (Size, Li
 }
 
 fn undoes(removal: Edit, added: Link) -> Bool {
-  removal is :remove_link(removed)
-    and (added == removed or (added.from == removed.to and added.to == removed.from))
+  removal is :remove_link(removed) and removed.ends() == added.ends()
 }
 
 fn cuts_around(survey: Survey, piece: [Size], is_tight: Bool) -> List<Edit>? {

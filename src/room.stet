@@ -15,7 +15,7 @@ pub fn taken_holes(layout: Layout) -> Set<Hole> {
 
   var taken = covered_holes(layout)
   taken.extend(layout.pins.map(pin => pin.hole))
-  for link in layout.board.links { taken.extend([link.from, link.to]) }
+  taken.extend(layout.board.link_ends())
   taken
 }
 

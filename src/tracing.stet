@@ -69,7 +69,7 @@ fn neighbors(board: Board, spans: [List<Bool>], ends: HoleLookup, hole: Hole) ->
   if hole.column > 0 and spans[hole.row][hole.column - 1] { found.push(hole.left()) }
   if spans[hole.row][hole.column] { found.push(hole.right()) }
   for end in ends.positions(hole) {
-    link = board.links[end / 2]
+    link = board.link_with_end(end)
     if link.from == hole and board.has(link.to) { found.push(link.to) }
     if link.to == hole and board.has(link.from) { found.push(link.from) }
   }

@@ -20,6 +20,9 @@ pub data Diagnosis { reversals: List<Reversal>, plan: Plan }
 
 pub fn Diagnosis.fault_count(self) -> Int { @reversals.size + @plan.findings.size }
 
+// The number that the report gives to the plan's finding at this index. The reversals come first.
+pub fn Diagnosis.finding_number(self, index: Size) -> Int { @reversals.size + index + 1 }
+
 // The faults that have a fix of their own, and not just advice or "nothing more".
 pub fn Diagnosis.fix_count(self) -> Int {
   @reversals.size + @plan.findings.count(finding => finding.fix is :edits(_))

@@ -92,7 +92,7 @@ fn link_warnings(diagnosis: Diagnosis, left_out: [Int]) -> Map<Link, Text> {
   var warnings = Map<Link, Text>()
   for index, finding in diagnosis.plan.findings {
     :edits(edits) = finding.fix else continue
-    if left_out.has(diagnosis.reversals.size + index + 1) { continue }
+    if left_out.has(diagnosis.finding_number(index)) { continue }
     for change in edits {
       :add_link(link) = change else continue
       warnings[link] = link_warning(diagnosis.plan.drawn, finding, link)

@@ -155,7 +155,7 @@ pub fn select_fixes(written: Layout, diagnosis: Diagnosis, skipped: Set<Int>) ->
     invariant lists_skipped_fixes(diagnosis, skipped, left_out, diagnosis.reversals.size + index)
 
     if finding.fix is :edits(edits) {
-      number = diagnosis.reversals.size + index + 1
+      number = diagnosis.finding_number(index)
       if not skipped.has(number)
           and not edits.any(change => unmade.any(earlier => follows_on(earlier, change)))
           and safely_edited(current, edits) is some(after) {

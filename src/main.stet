@@ -5,7 +5,6 @@
 // With --fix-to, 0 and 1 are about the board that's written, and 3 means that the disk failed once
 // NEW was in place.
 import cli
-import file_changes { Snapshot }
 import io
 import printf
 import system
@@ -13,6 +12,7 @@ import ./checker { diagnose }
 import ./parser
 import ./report
 import ./rewrite { with_fixes_made }
+import ./saving { Changed, Unsynced, read_original, write_layout }
 import ./selection { select_fixes }
 import ./skip_lists { parse_skip_lists }
 
@@ -35,39 +35,6 @@ Options is cli.Cli {
 
 fn stop(exit_code: u8, message: Str) -> u8 {
   io.report(exit_code, "stripcheck: {system.unquoted_line(message)}")
-}
-
-// A save can fail at its last sync, when the new file is already in place.
-data Unsynced { cause: io.Error }
-
-// Whether NEW is the file that the layout is in, under any name. A pipe or a terminal isn't one.
-fn is_in_place(options: Options) -> Bool {
-  (some(layout), some(new)) = (options.file.path(), options.fix_to?.path()) else return false
-  io.is_same_file(layout, new) and io.stat(new)?.kind == :file
-}
-
-// If there's an `original`, the file is only replaced while it still holds that.
-fn write_layout(out: Path?, text: Str, original: Snapshot?) {
-  path = out else return io.write_stdout(text)
-  before = io.stat(path)
-  {
-    match original {
-      some(snapshot) => snapshot.replace_if_unchanged(path, text)
-      none => io.save_or_print(path, add => add(text))
-    }
-  } catch e {
-    if e.reason is not :changed and may_be_replaced(path, before) { fail Unsynced { cause: e } }
-    fail e
-  }
-}
-
-fn may_be_replaced(path: Path, before: system.Stat?) -> Bool {
-  after = io.stat(path) catch _ { return true }
-  match (before, after) {
-    (some(was), some(now)) => not was.is_same_file(now)
-    (none, none) => false
-    else => true
-  }
 }
 
 fn main() -> u8 {
@@ -97,10 +64,11 @@ fn main() -> u8 {
 
   options = cli.read<Options>("stripcheck") catch e { return cli.report(e) }
 
-  // This comes first, since an editor may put a new file in the layout's place at any time.
-  was_in_place = is_in_place(options) catch e { return stop(2, "{e}") }
-  input = io.reader_or_stdin(options.file.path()).read_all() catch e { return stop(2, "{e}") }
-  text = input.utf8() else return stop(2, "the layout isn't UTF-8 text")
+  original = read_original(options.file.path(), options.fix_to?.path()) catch e {
+    return stop(2, "{e}")
+  }
+
+  text = original.bytes.utf8() else return stop(2, "the layout isn't UTF-8 text")
   source = parser.parse_source(text) catch e { return stop(2, "line {e.line_number}: {e.message}") }
 
   layout = source.layout
@@ -119,13 +87,10 @@ fn main() -> u8 {
 
     selection = select_fixes(layout, diagnosis, skipped)
     fixed = with_fixes_made(source, diagnosis, selection)
-    {
-      original = if was_in_place or is_in_place(options) { Snapshot { bytes: input } } else { none }
-      write_layout(new.path(), fixed.text, original)
-    } catch e {
+    write_layout(new, fixed.text, original) catch e {
       return match e {
-        io.Error(cause) if cause.reason is :changed =>
-          stop(2, "{new.text()} has changed since it was read, so nothing was written")
+        Changed(file) =>
+          stop(2, "{file.name} has changed since it was read, so nothing was written")
         io.Error(cause) => stop(2, "{cause}")
         Unsynced(failure) => stop(3, "{failure.cause}, but the file may have been replaced")
       }

@@ -9,12 +9,12 @@ import io
 import printf
 import system
 import ./checker { diagnose }
-import ./parser
+import ./parser { ParseError, parse_source }
 import ./report
 import ./rewrite { with_fixes_made }
 import ./saving { Changed, Unsynced, read_original, write_layout }
 import ./selection { select_fixes }
-import ./skip_lists { parse_skip_lists }
+import ./skip_lists { BadList, parse_skip_lists }
 
 // Checks a stripboard layout against the circuit that it's meant to make.
 data Options {
@@ -33,9 +33,8 @@ Options is cli.Cli {
   skip as "--skip LIST"
 }
 
-fn stop(exit_code: u8, message: Str) -> u8 {
-  io.report(exit_code, "stripcheck: {system.unquoted_line(message)}")
-}
+// Whether the fixed layout takes standard output, which leaves standard error for the report.
+fn Options.prints_layout(self) -> Bool { @fix_to is some(new) and new.path() is none }
 
 fn main() -> u8 {
   // Nothing but `write_layout` changes a file, and a run that it has worked for never exits with 2.
@@ -64,50 +63,54 @@ fn main() -> u8 {
 
   options = cli.read<Options>("stripcheck") catch e { return cli.report(e) }
 
-  original = read_original(options.file.path(), options.fix_to?.path()) catch e {
-    return stop(2, "{e}")
+  outcome = run(options) catch e {
+    // Only a save that's `Unsynced` can have changed a file.
+    return match e {
+      io.Error(cause) => stop(2, "{cause}")
+      NotText(_) => stop(2, "the layout isn't UTF-8 text")
+      ParseError(mistake) => stop(2, "line {mistake.line_number}: {mistake.message}")
+      BadList(list) => stop(2, "--skip: {list.message}")
+      Changed(file) => stop(2, "{file.name} has changed since it was read, so nothing was written")
+      Unsynced(save) => stop(3, "{save.cause}, but the file may have been replaced")
+    }
   }
 
-  text = original.bytes.utf8() else return stop(2, "the layout isn't UTF-8 text")
-  source = parser.parse_source(text) catch e { return stop(2, "line {e.line_number}: {e.message}") }
-
-  layout = source.layout
-  diagnosis = diagnose(layout)
-  var lines = List<Text>()
-  if options.draw { lines += report.drawings(layout) }
-  if options.connections { lines += report.connections(layout) }
-  lines += report.findings(diagnosis)
-
-  var faults_left = diagnosis.fault_count(), is_stdout_taken = false
-  if options.fix_to is some(new) {
-    // This comes before the report, so that a run that can't write prints only its message.
-    skipped = parse_skip_lists(options.skip, diagnosis.fault_count()) catch e {
-      return stop(2, "--skip: {e.message}")
-    }
-
-    selection = select_fixes(layout, diagnosis, skipped)
-    fixed = with_fixes_made(source, diagnosis, selection)
-    write_layout(new, fixed.text, original) catch e {
-      return match e {
-        Changed(file) =>
-          stop(2, "{file.name} has changed since it was read, so nothing was written")
-        io.Error(cause) => stop(2, "{cause}")
-        Unsynced(failure) => stop(3, "{failure.cause}, but the file may have been replaced")
-      }
-    }
-
-    if not selection.left_out.is_empty() { lines.push(report.not_made(selection.left_out)) }
-    fixes_made = diagnosis.fix_count() - selection.left_out.size
-    lines.push(report.written(new.text(), fixes_made, fixed.faults_left))
-    faults_left = fixed.faults_left
-    is_stdout_taken = new.path() is none
-  }
-
-  for line in lines {
+  for line in outcome.lines {
     // Names come from the file, and mustn't be able to control the terminal.
     shown = printf.replace_control_chars(line)
-    if is_stdout_taken { io.print_error(shown) } else { Console.print(shown) }
+    if options.prints_layout() { io.print_error(shown) } else { Console.print(shown) }
   }
 
-  if faults_left == 0 { 0 } else { 1 }
+  if outcome.faults_left == 0 { 0 } else { 1 }
+}
+
+fn stop(exit_code: u8, message: Str) -> u8 {
+  io.report(exit_code, "stripcheck: {system.unquoted_line(message)}")
+}
+
+data NotText {}
+
+// The report, and how many faults the board has once any fixes are made.
+data Outcome { lines: List<Text>, faults_left: Int }
+
+// Leaves the report for main to print, so that a run that fails prints only its message.
+fn run(options: Options) -> Outcome {
+  original = read_original(options.file.path(), options.fix_to?.path())
+  source = parse_source(original.bytes.utf8() else fail NotText {})
+  diagnosis = diagnose(source.layout)
+  var lines = List<Text>()
+  if options.draw { lines += report.drawings(source.layout) }
+  if options.connections { lines += report.connections(source.layout) }
+  lines += report.findings(diagnosis)
+
+  new = options.fix_to else return Outcome { lines, faults_left: diagnosis.fault_count() }
+  skipped = parse_skip_lists(options.skip, diagnosis.fault_count())
+  selection = select_fixes(source.layout, diagnosis, skipped)
+  fixed = with_fixes_made(source, diagnosis, selection)
+  write_layout(new, fixed.text, original)
+
+  if not selection.left_out.is_empty() { lines.push(report.not_made(selection.left_out)) }
+  fixes_made = diagnosis.fix_count() - selection.left_out.size
+  lines.push(report.written(new.text(), fixes_made, fixed.faults_left))
+  Outcome { lines, faults_left: fixed.faults_left }
 }

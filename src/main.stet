@@ -15,6 +15,8 @@ import ./rewrite { with_fixes_made }
 import ./saving { Changed, Unsynced, read_original, write_layout }
 import ./selection { select_fixes }
 import ./skip_lists { BadList, parse_skip_lists }
+import ./tally { tally }
+import ./views
 
 // Checks a stripboard layout against the circuit that it's meant to make.
 data Options {
@@ -99,8 +101,8 @@ fn run(options: Options) -> Outcome {
   source = parse_source(original.bytes.utf8() else fail NotText {})
   diagnosis = diagnose(source.layout)
   var lines = List<Text>()
-  if options.draw { lines += report.drawings(source.layout) }
-  if options.connections { lines += report.connections(source.layout) }
+  if options.draw { lines += views.drawings(source.layout) }
+  if options.connections { lines += views.connections(source.layout) }
   lines += report.findings(diagnosis)
 
   new = options.fix_to else return Outcome { lines, faults_left: diagnosis.fault_count() }
@@ -109,8 +111,6 @@ fn run(options: Options) -> Outcome {
   fixed = with_fixes_made(source, diagnosis, selection)
   write_layout(new, fixed.text, original)
 
-  if not selection.left_out.is_empty() { lines.push(report.not_made(selection.left_out)) }
-  fixes_made = diagnosis.fix_count() - selection.left_out.size
-  lines.push(report.written(new.text(), fixes_made, fixed.faults_left))
+  lines += tally(new.text(), diagnosis, selection.left_out, fixed.faults_left)
   Outcome { lines, faults_left: fixed.faults_left }
 }

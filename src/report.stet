@@ -1,10 +1,9 @@
-// Puts what was found into words. Each section is a list of lines.
+// Puts the findings into words, as a list of lines.
 part proofs/report
 
 import ./board { Board, Cut, Link, Trail }
 import ./checker { Diagnosis }
 import ./clearance { Obstacle, comes_first, is_blocked }
-import ./drawing { draw }
 import ./edits { Edit }
 import ./holes { Hole, coordinate }
 import ./layout { Layout }
@@ -402,40 +401,4 @@ fn contents(layout: Layout, hole: Hole) -> Text {
   found = layout.occupants()[hole]
   links = found.links.map(link => "the link to {place(layout.board, link.other_end(hole))}")
   (found.pins.map(pin => copy layout.pins[pin].name) + links).join(" and ")
-}
-
-pub fn not_made(numbers: [Int]) -> Text {
-  "Not made: {numbers.map(number => "{number}").join(", ")}."
-}
-
-pub fn written(file: Str, fixes_made: Int, faults_left: Int) -> Text {
-  fixes = if fixes_made == 1 { "fix" } else { "fixes" }
-  faults = if faults_left == 1 { "fault" } else { "faults" }
-  "Wrote {file}: {fixes_made} {fixes} made, {faults_left} {faults} left."
-}
-
-pub fn drawings(layout: Layout) -> List<Text> {
-  var marks = Map<Hole, Char>()
-  for end in layout.board.link_ends() { marks[end] = '+' }
-  for pin in layout.pins { marks[pin.hole] = '*' }
-
-  var lines: List<Text> = ["Front (* leg, + link end, x drilled hole, | knife cut):"]
-  lines += draw(layout.board, :front, hole => marks.get(hole) else '.')
-  lines += ["", "Back (the copper, turned over left to right):"]
-  lines += draw(layout.board, :back, hole => marks.get(hole) else '.')
-  lines + [""]
-}
-
-pub fn connections(layout: Layout) -> List<Text> {
-  var groups = Map<Size, List<Text>>()
-  for pin, island in layout.islands() {
-    groups.get_or_insert(island, []).push(layout.pins[pin].name)
-  }
-
-  var lines: List<Text> = ["Connections on the board:"]
-  for _, names in groups {
-    lines.push("  " + names.join(" ") + if names.size == 1 { " (alone)" } else { "" })
-  }
-
-  lines + [""]
 }

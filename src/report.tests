@@ -7,6 +7,7 @@ import ./model {
   Errors, any_layout, any_layouts, conducts, errors_of, make_edit, random_layout, shared_holes,
   turned_legs,
 }
+import ./views
 
 // Returns the holes that a line names, and expects each to be the same hole from the back.
 fn holes_in(board: Board, line: Str) -> List<Hole> {
@@ -243,7 +244,7 @@ test "a step that adds a link names what's in its way once the whole fix is made
 test "a leg is drawn at each of its two coordinates" (seed: u64) {
   var rng = random.new(seed)
   layout = random_layout(edit rng, is_tidy: true)
-  strips = drawings(layout).filter_map(line => {
+  strips = views.drawings(layout).filter_map(line => {
     (label, marks) = line.cut_text("  ")
     if label.is_empty() { none } else { copy try marks }
   })

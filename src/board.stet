@@ -41,6 +41,11 @@ pub fn Board.has_copper_after(self, hole: Hole) -> Bool {
     and not (@cuts.has(:knife(hole)) or @is_drilled(hole) or @is_drilled(hole.right()))
 }
 
+// Whether two holes are side by side, with copper between them.
+pub fn Board.is_copper_step(self, a: Hole, b: Hole) -> Bool {
+  (a.right() == b and @has_copper_after(a)) or (b.right() == a and @has_copper_after(b))
+}
+
 // `has_copper_after` for every hole at once, by strip and then by column.
 pub fn Board.spans(self) -> List<List<Bool>> {
   claim @has_spans(result)

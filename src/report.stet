@@ -1,12 +1,14 @@
 // Puts the findings into words, as a list of lines.
 part proofs/report
 
+import ./advice { advice }
 import ./board { Board, Cut, Link, Trail }
 import ./checker { Diagnosis }
 import ./clearance { Obstacle, comes_first, is_blocked }
 import ./edits { Edit }
-import ./holes { Hole, coordinate }
+import ./holes { Hole }
 import ./layout { Layout }
+import ./places { both_coordinates, place }
 import ./plan { Fault, Finding, Fix, Plan, has_path }
 import ./reversals { Reversal }
 
@@ -99,10 +101,9 @@ pub fn findings(diagnosis: Diagnosis) -> List<Text> {
     return ["No faults: the board connects exactly the pins that are listed."]
   }
 
-  (layout, mended) = (diagnosis.plan.drawn, diagnosis.plan.current.layout)
-  lasting = lasting_links(diagnosis.plan)
-  entries = diagnosis.reversals.map(reversal => reversal_entry(layout, reversal))
-    + diagnosis.plan.findings.map(finding => entry(layout, mended, lasting, finding))
+  plan = diagnosis.plan
+  entries = diagnosis.reversals.map(reversal => reversal_entry(plan.drawn, reversal))
+    + plan.findings.map(finding => entry(plan, finding))
   total: Text = if count == 1 {
     "1 fault."
   } else {
@@ -144,34 +145,18 @@ fn reversal_entry(layout: Layout, reversal: Reversal) -> List<Text> {
   ]
 }
 
-// The links that were drawn, and that no fix removes. One that's drawn twice has to be removed
-// twice.
-fn lasting_links(plan: Plan) -> List<Link> {
-  var links = copy plan.drawn.board.links
-  for finding in plan.findings {
-    :edits(edits) = finding.fix else continue
-    for change in edits {
-      :remove_link(removed) = change else continue
-      if links.find_where(link => link.ends() == removed.ends()) is some(at) { links.remove(at) }
-    }
-  }
-
-  links
-}
-
-// `mended` is the board with every fix made.
-fn entry(layout: Layout, mended: Layout, lasting: [Link], finding: Finding) -> List<Text> {
-  proved require has_path(layout, finding)
-  claim if finding.fault is :short(_, _) { has_directions(result, layout, finding.fault) }
-  claim names_obstacles(result, layout, finding)
+fn entry(plan: Plan, finding: Finding) -> List<Text> {
+  proved require has_path(plan.drawn, finding)
+  claim if finding.fault is :short(_, _) { has_directions(result, plan.drawn, finding.fault) }
+  claim names_obstacles(result, plan.drawn, finding)
 
   steps: List<Text> = match finding.fix {
-    :edits(edits) => edits.map(change => instruction(layout, finding, change))
+    :edits(edits) => edits.map(change => instruction(plan.drawn, finding, change))
     :made_above => ["nothing more, since a fix above clears this too"]
-    :by_hand => [advice(layout, mended, lasting, finding)]
+    :by_hand => [advice(plan, finding)]
   }
 
-  description(layout, finding) + List.filled_by(steps.size, i => if i == 0 {
+  description(plan.drawn, finding) + List.filled_by(steps.size, i => if i == 0 {
     "Fix: {steps[i]}"
   } else {
     "     and {steps[i]}"
@@ -255,12 +240,12 @@ fn route(board: Board, path: [Hole]) -> List<Text> {
     invariant leads_through(board, lines, stops, path[0], last)
     invariant last == path[i - 1]
       or (i < path.size
-        and is_copper(board, path[i - 1], path[i])
+        and board.is_copper_step(path[i - 1], path[i])
         and board.has_copper_between(last, path[i - 1]))
 
-    if not is_copper(board, path[i - 1], path[i]) {
+    if not board.is_copper_step(path[i - 1], path[i]) {
       lines.push("      through the link to {place(board, path[i])}")
-    } else if i + 1 == path.size or not is_copper(board, path[i], path[i + 1]) {
+    } else if i + 1 == path.size or not board.is_copper_step(path[i], path[i + 1]) {
       lines.push("      along the copper to {place(board, path[i])}")
     } else {
       continue
@@ -273,10 +258,6 @@ fn route(board: Board, path: [Hole]) -> List<Text> {
 
   proof stops_give_directions(board, lines, Trail { holes: stops }, path[0], last)
   lines
-}
-
-fn is_copper(board: Board, a: Hole, b: Hole) -> Bool {
-  (a.right() == b and board.has_copper_after(a)) or (b.right() == a and board.has_copper_after(b))
 }
 
 fn instruction(layout: Layout, finding: Finding, change: Edit) -> Text {
@@ -315,73 +296,6 @@ pub fn link_warning(layout: Layout, finding: Finding, link: Link) -> Text {
   }
 
   ", in insulated wire on the back, since {name} is in the way"
-}
-
-fn advice(layout: Layout, mended: Layout, lasting: [Link], finding: Finding) -> Text {
-  match finding.fault {
-    :short(from, to) => {
-      remedy = link_advice(layout.board, lasting, finding.path) else moving_advice(layout, from, to)
-      "no safe cut was found, so {remedy}"
-    }
-    :broken(from, to) => wire_advice(layout, mended, from, to)
-    :crowded(_) => "no leg can move along this strip, so move one of the parts, or solder to the joint on the back"
-    :no_copper(_) => "cut beside this hole with a knife, and don't drill it"
-  }
-}
-
-// Names the first of these links that a path is printed as going through.
-fn link_advice(board: Board, links: [Link], path: [Hole]) -> Text? {
-  for i in 1..path.size {
-    step = Link { from: path[i - 1], to: path[i] }
-    if not is_copper(board, step.from, step.to) and links.any(link => link.ends() == step.ends()) {
-      return "take out the link from {place(board, step.from)} to {place(board, step.to)}, and check again"
-    }
-  }
-
-  none
-}
-
-// A rigid part's leg can't be moved by itself.
-fn moving_advice(layout: Layout, a: Size, b: Size) -> Text {
-  (first, second) = (layout.pins[a].name, layout.pins[b].name)
-  if layout.can_bend(a) and layout.can_bend(b) {
-    return "move {first} or {second} to a strip of its own"
-  }
-
-  var movable = List<Text>()
-  for pin in [a, b] {
-    part = layout.parts[layout.pins[pin].part]
-    movable.push_unique(
-      if part.is_rigid { "the whole of {part.name}" } else { layout.pins[pin].name }
-    )
-  }
-
-  "move {movable.join(" or ")} until {first} and {second} are on separate strips"
-}
-
-// A break gives the holes that its pins were drawn in, but the wire has to go where they end up.
-fn wire_advice(layout: Layout, mended: Layout, a: Size, b: Size) -> Text {
-  (from, to) = (mended.pins[a].hole, mended.pins[b].hole)
-  if from == layout.pins[a].hole and to == layout.pins[b].hole {
-    return "once no short is left, solder a wire between those two joints on the back"
-  }
-
-  joints = "{place(layout.board, from)} and {place(layout.board, to)}"
-  "once the legs are moved and no short is left, solder a wire between {joints} on the back"
-}
-
-// From the back, a strip has the same letters, and its holes are counted from the other end.
-spec fn both_coordinates(board: Board, hole: Hole) -> [u8] {
-  coordinate(hole.row, hole.column + 1)
-    + " (back "
-    + coordinate(hole.row, board.columns - hole.column)
-    + ")"
-}
-
-fn place(board: Board, hole: Hole) -> Text {
-  claim result == both_coordinates(board, hole)
-
-  "{hole.name()} (back {hole.mirrored(board.columns).name()})"
 }
 
 fn position(board: Board, cut: Cut) -> Text {

@@ -270,21 +270,13 @@ fn instruction(layout: Layout, finding: Finding, change: Edit) -> Text {
     :cut(:drill(hole)) => "drill out {place(board, hole)}"
     :cut(cut) => "cut the strip {position(board, cut)}"
     :restore(cut) => "leave out the cut {position(board, cut)}"
-    :add_link(link) => link_instruction(layout, finding, link)
+    :add_link(link) => "add a link from {place(board, link.from)} to {place(board, link.to)}"
+      + link_warning(layout, finding, link)
     :remove_link(link) =>
       "remove the link from {place(board, link.from)} to {place(board, link.to)}"
     :move_leg(pin, from, to) =>
       "move {layout.pins[pin].name} from {place(board, from)} to {place(board, to)}"
   }
-}
-
-fn link_instruction(layout: Layout, finding: Finding, link: Link) -> Text {
-  claim if finding.obstacles.get(link) is some(obstacle) {
-    result == warning(layout, link, obstacle)
-  }
-
-  step = "add a link from {place(layout.board, link.from)} to {place(layout.board, link.to)}"
-  step + link_warning(layout, finding, link)
 }
 
 // The words that follow a link that a finding adds, which are none if it's clear.

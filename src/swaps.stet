@@ -9,7 +9,7 @@ fn Choice.possible_contacts(self) -> [Contact; 4] { [@kept[0], @kept[1], @swappe
 // Returns the choices to swap, given the contacts that are made whatever is chosen.
 pub fn best_swaps(choices: [Choice], certain: Set<Contact>) -> List<Size> {
   groups_of(choices, certain).flat_map(group => {
-    if readings_of(group, choices, certain, :best).first() is some(best) { best.swaps } else { [] }
+    if Search(group, choices, certain).best_reading() is some(best) { best.swaps } else { [] }
   })
 }
 
@@ -26,7 +26,7 @@ pub fn tied_swaps(
   var ways: List<List<Size>> = [[]]
   for group in groups_of(choices, certain) {
     if not group.any(index => is_suspect[index]) { continue }
-    ties = readings_of(group, choices, certain, :ties)
+    ties = Search(group, choices, certain).tied_readings()
     ways = ties.first_items(max_ties).flat_map(tie => ways.map(way => way + tie.swaps))
     ways.truncate(max_ties)
   }
@@ -73,70 +73,88 @@ data Reading {
 // In a tie, the later parts stay as they are.
 fn Reading.rank(self) -> (Int, [Size]) { (@breaks, @swaps[..]) }
 
-// This is enough for every way round of 12 parts, since the last part's aren't carried forward.
+// The most readings that a search carries from one part to the next. It's 2 to the power of 11, so
+// `tied_readings` misses none in a group of 11 parts, which is the number that README.md gives.
+// `best_reading` is exact for 12, since it needs only the first of the last part's readings.
 const max_readings = 2048
 
-// What to look for: the best reading if it has fewer breaks than the parts as they are, or all that
-// have no more.
-type Goal = best | ties
+// A part's turn in a search, and how many nets it's the first to place.
+data Step { part: Size, new_nets: Int }
 
-// Adds one part at a time, both ways round. The search is exact unless more than `max_readings` are
-// left.
-fn readings_of(
-  group: [Size],
+// A search of one group, which adds a part at a time, both ways round.
+type Search {
   choices: [Choice],
-  certain: Set<Contact>,
-  goal: Goal,
-) -> List<Reading> {
-  var last_maker = Map<Contact, Size>()
-  for index in group {
-    for contact in choices[index].possible_contacts() { last_maker[contact] = index }
-  }
+  certain: read Set<Contact>,
+  steps: List<Step>,
+  last_maker: Map<Contact, Size>,  // the last part in the group that could make each contact
+  breaks_now: Int,                 // with no part swapped
+}
 
+fn Search.new(group: [Size], choices: [Choice], certain: Set<Contact>) -> Search {
   var placed_nets = Set.of(certain.map(contact => contact.net))
-  kept = Set.of(group.flat_map(index => choices[index].kept)).difference(certain)
-  breaks_now = kept.size - Set.of(kept.map(contact => contact.net)).difference(placed_nets).size
-
-  var readings: List<Reading> = [Reading {}]
-  for index in group {
-    choice = choices[index]
-
-    // A net's first contact isn't a break.
+  var steps = List<Step>(), last_maker = Map<Contact, Size>()
+  for part in group {
     var new_nets = 0
-    for contact in choice.kept {
+    for contact in choices[part].kept {
       if placed_nets.add(contact.net) { new_nets += 1 }
     }
 
-    var next = List<Reading>()
-    for reading in readings {
-      with_swap = (reading.swaps + [index]).sorted_by(swap => -swap)
-      for (contacts, swaps) in [(choice.kept, copy reading.swaps), (choice.swapped, with_swap)] {
-        var made =
-          contacts.filter(contact => not (certain.has(contact) or reading.open.has(contact)))
-        made.dedup()  // Two legs in one net may make the same contact.
-        next.push(Reading {
-          breaks: reading.breaks + made.size - new_nets,
-          swaps,
-          open: (made + copy reading.open).filter(contact => last_maker[contact] != index).sorted(),
-        })
-      }
-    }
+    steps.push(Step { part, new_nets })
+    for contact in choices[part].possible_contacts() { last_maker[contact] = part }
+  }
 
-    // Breaks only add up, so one that already has too many can be dropped.
-    next.retain(
-      reading => reading.breaks < breaks_now or (goal is :ties and reading.breaks == breaks_now)
-    )
-    next.sort_by(reading => reading.rank())
+  // A net's first contact isn't a break.
+  kept = Set.of(group.flat_map(part => choices[part].kept)).difference(certain)
+  breaks_now = kept.size - steps.sum(step => step.new_nets)
+  Search { choices, certain, steps, last_maker, breaks_now }
+}
+
+// Returns the best reading, if it has fewer breaks than the parts as they are.
+fn Search.best_reading(self) -> Reading? {
+  var readings: List<Reading> = [Reading {}]
+  for step in @steps {
+    next = @extended(readings, step, max_breaks: @breaks_now - 1)
 
     // Of the readings that leave the same contacts open, only the first can be the best.
     var seen = Set<List<Contact>>()
     readings = []
     for reading in take next {
-      if readings.size < max_readings and (goal is :ties or seen.add(reading.open)) {
-        readings.push(reading)
-      }
+      if readings.size < max_readings and seen.add(reading.open) { readings.push(reading) }
     }
   }
 
+  readings.first()
+}
+
+// Returns the readings that have no more breaks than the parts as they are, best first.
+fn Search.tied_readings(self) -> List<Reading> {
+  var readings: List<Reading> = [Reading {}]
+  for step in @steps {
+    readings = @extended(readings, step, max_breaks: @breaks_now)
+    readings.truncate(max_readings)
+  }
+
   readings
+}
+
+// Adds a part to each reading, both ways round, and returns the best first. Breaks only add up, so
+// a reading that already has too many is dropped.
+fn Search.extended(self, readings: [Reading], step: Step, max_breaks: Int) -> List<Reading> {
+  choice = @choices[step.part]
+  var next = List<Reading>()
+  for reading in readings {
+    with_swap = (reading.swaps + [step.part]).sorted_by(swap => -swap)
+    for (contacts, swaps) in [(choice.kept, copy reading.swaps), (choice.swapped, with_swap)] {
+      var made =
+        contacts.filter(contact => not (@certain.has(contact) or reading.open.has(contact)))
+      made.dedup()  // Two legs in one net may make the same contact.
+      breaks = reading.breaks + made.size - step.new_nets
+      if breaks > max_breaks { continue }
+      open = (made + copy reading.open).filter(contact => @last_maker[contact] != step.part)
+      next.push(Reading { breaks, swaps, open: open.sorted() })
+    }
+  }
+
+  next.sort_by(reading => reading.rank())
+  next
 }

@@ -13,25 +13,24 @@ pub fn best_swaps(choices: [Choice], certain: Set<Contact>) -> List<Size> {
   })
 }
 
-// `tied_ways` makes up to two ways round of each of these, which is the 128 that README.md gives.
-const max_ties = 64
-
-// Returns the sets of choices to swap that leave no more breaks than swapping none, which is first.
-// A group with no suspect in it stays as it is, since it's wired right whichever way it goes.
+// Returns other ways round that leave no more breaks than the parts as they are, each as the
+// choices to swap. Of the ties, it looks at the first `limit`, counting the parts as they are. A
+// group with no suspect in it is left alone, since it's wired right whichever way it goes.
 pub fn tied_swaps(
   choices: [Choice],
   certain: Set<Contact>,
   is_suspect: [Bool],
+  limit: Size,
 ) -> List<List<Size>> {
   var ways: List<List<Size>> = [[]]
   for group in groups_of(choices, certain) {
     if not group.any(index => is_suspect[index]) { continue }
     ties = Search(group, choices, certain).tied_readings()
-    ways = ties.first_items(max_ties).flat_map(tie => ways.map(way => way + tie.swaps))
-    ways.truncate(max_ties)
+    ways = ties.first_items(limit).flat_map(tie => ways.map(way => way + tie.swaps))
+    ways.truncate(limit)
   }
 
-  ways
+  ways.filter(swaps => not swaps.is_empty())
 }
 
 // Groups the parts that could share a contact, apart from the certain ones. In a group, each part

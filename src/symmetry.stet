@@ -76,6 +76,9 @@ pub fn orient(edit layout: Layout) {
   orient_across_cuts(edit layout, parts.together)
 }
 
+// Each way round that's tried takes a whole plan, so there's a limit, which README.md gives.
+const max_tied_ways = 128
+
 // Returns other ways round that have as few breaks as an oriented layout, and that one step might
 // mend.
 pub fn tied_ways(layout: Layout) -> List<Layout> {
@@ -96,26 +99,33 @@ pub fn tied_ways(layout: Layout) -> List<Layout> {
   is_faulty = faulty_pins(layout, islands)
   is_suspect = free.map(twins => is_faulty[twins.a] or is_faulty[twins.b])
   (choices, certain) = choices_for(layout, free)
-  var ways = List<Layout>()
-  for swaps in tied_swaps(choices, certain, is_suspect) {
+
+  // Each tie is tried as it is, and with the parts that have both legs on one island swapped.
+  var ways = all_swapped(layout, parts.together)
+  for swaps in tied_swaps(choices, certain, is_suspect, limit: max_tied_ways / 2) {
     invariant every way in ways { differs_by_swaps(layout, way) }
 
     var way = copy layout
-    if not swaps.is_empty() {
-      swap_all(edit way, swaps.map(index => free[index]))
-      orient_across_cuts(edit way, parts.together)
-      ways.push(way)
-    }
-
-    // One cut can only part the legs of all of these if they face the same way, so they turn as
-    // one.
-    if not parts.together.is_empty() {
-      swap_all(edit way, parts.together)
-      ways.push(way)
-    }
+    swap_all(edit way, swaps.map(index => free[index]))
+    orient_across_cuts(edit way, parts.together)
+    flipped = all_swapped(way, parts.together)
+    ways.push(way)
+    ways += flipped
   }
 
   ways
+}
+
+// One cut can only part the legs of all of these if they face the same way, so they swap as one.
+// That gives one more way round, or none if there are no such parts.
+fn all_swapped(layout: Layout, together: [Twins]) -> List<Layout> {
+  proved require has_paired_twins(layout.pins) and are_twins(layout.pins, together)
+  claim every way in result { differs_by_swaps(layout, way) }
+
+  if together.is_empty() { return [] }
+  var way = copy layout
+  swap_all(edit way, together)
+  [way]
 }
 
 // For each pin, whether its net is broken, its island is shorted or its hole is drilled.

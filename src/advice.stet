@@ -8,10 +8,10 @@ import ./plan { Finding, Plan }
 pub fn advice(plan: Plan, finding: Finding) -> Text {
   match finding.fault {
     :short(from, to) => {
-      remedy = link_advice(plan, finding.path) else moving_advice(plan.drawn, from, to)
+      remedy = link_advice(plan, finding.path) else moving_advice(plan.judged, from, to)
       "no safe cut was found, so {remedy}"
     }
-    :broken(from, to) => wire_advice(plan.drawn, plan.current.layout, from, to)
+    :broken(from, to) => wire_advice(plan.judged, plan.current.layout, from, to)
     :crowded(_) => "no leg can move along this strip, so move one of the parts, or solder to the joint on the back"
     :no_copper(_) => panic("a drilled hole can always be given its copper back")
   }
@@ -19,7 +19,7 @@ pub fn advice(plan: Plan, finding: Finding) -> Text {
 
 // Names the first link that a path is printed as going through, and that no fix removes.
 fn link_advice(plan: Plan, path: [Hole]) -> Text? {
-  board = plan.drawn.board
+  board = plan.judged.board
   for i in 1..path.size {
     step = Link { from: path[i - 1], to: path[i] }
     if not board.is_copper_step(step.from, step.to) and outlasts_the_fixes(plan, step) {
@@ -33,7 +33,7 @@ fn link_advice(plan: Plan, path: [Hole]) -> Text? {
 // A link that's drawn twice has to be removed twice.
 fn outlasts_the_fixes(plan: Plan, link: Link) -> Bool {
   ends = link.ends()
-  var copies = plan.drawn.board.links.count(other => other.ends() == ends)
+  var copies = plan.judged.board.links.count(other => other.ends() == ends)
   for finding in plan.findings {
     :edits(edits) = finding.fix else continue
     copies -= edits.count(change => change is :remove_link(removed) and removed.ends() == ends)
@@ -60,13 +60,13 @@ fn moving_advice(layout: Layout, a: Size, b: Size) -> Text {
   "move {movable.join(" or ")} until {first} and {second} are on separate strips"
 }
 
-// A break gives the holes that its pins were drawn in, but the wire has to go where they end up.
-fn wire_advice(layout: Layout, mended: Layout, a: Size, b: Size) -> Text {
+// A break gives its pins' holes before any fix, but the wire has to go where they end up.
+fn wire_advice(judged: Layout, mended: Layout, a: Size, b: Size) -> Text {
   (from, to) = (mended.pins[a].hole, mended.pins[b].hole)
-  if from == layout.pins[a].hole and to == layout.pins[b].hole {
+  if from == judged.pins[a].hole and to == judged.pins[b].hole {
     return "once no short is left, solder a wire between those two joints on the back"
   }
 
-  joints = "{place(layout.board, from)} and {place(layout.board, to)}"
+  joints = "{place(judged.board, from)} and {place(judged.board, to)}"
   "once the legs are moved and no short is left, solder a wire between {joints} on the back"
 }

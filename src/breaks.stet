@@ -7,7 +7,7 @@ import ./room { Room, max_moved_legs, moves_to }
 
 pub fn report_breaks(edit plan: Plan) {
   var nets = Map<Size, List<Size>>()
-  for index, pin in plan.drawn.pins { nets.get_or_insert(pin.net, []).push(index) }
+  for index, pin in plan.judged.pins { nets.get_or_insert(pin.net, []).push(index) }
 
   for _, pins in nets {
     pieces =
@@ -37,7 +37,7 @@ fn ways_to_join(plan: Plan, a: Size, b: Size) -> List<List<Edit>> {
   survey = plan.current
   room = Room(survey.layout)
   var ways = List<List<Edit>>()
-  for cut in plan.drawn.board.cuts {
+  for cut in plan.judged.board.cuts {
     if lies_between(room, cut, a, b) or lies_between(room, cut, b, a) { ways.push([:restore(cut)]) }
   }
 

@@ -15,7 +15,7 @@ import ./symmetry {
   differs_by_swaps, has_same_holes, orient, sorting_forgets_swaps, tied_ways, with_sorted_legs,
 }
 
-// The plan starts from the board as drawn, with the reversed parts turned.
+// The plan starts from the judged board, on which these reversals have already been made.
 pub data Diagnosis { reversals: List<Reversal>, plan: Plan }
 
 pub fn Diagnosis.fault_count(self) -> Int { @reversals.size + @plan.findings.size }
@@ -59,20 +59,20 @@ spec fn keeps_rigid_shapes(before: Layout, after: Layout) -> Bool {
 
 pub fn diagnose(layout: Layout) -> Diagnosis {
   proved require layout.is_well_formed()
-  claim is_judged_as(layout, result.reversals, result.plan.drawn)
-  claim keeps_rigid_shapes(layout, result.plan.drawn)
+  claim is_judged_as(layout, result.reversals, result.plan.judged)
+  claim keeps_rigid_shapes(layout, result.plan.judged)
 
   // A board never passes unless it's right.
-  claim if result.plan.findings.is_empty() { is_wired_right(result.plan.drawn) }
+  claim if result.plan.findings.is_empty() { is_wired_right(result.plan.judged) }
   claim if result.fault_count() == 0 {
-    differs_by_swaps(layout, result.plan.drawn) and is_wired_right(result.plan.drawn)
+    differs_by_swaps(layout, result.plan.judged) and is_wired_right(result.plan.judged)
   }
 
   sorted = with_sorted_legs(layout)
   spec swapped = sorted
   diagnosis = diagnose_sorted(sorted)
-  proof earlier_swaps_keep_turns(layout, swapped, diagnosis.reversals, diagnosis.plan.drawn)
-  proof turns_keep_rigid_shapes(layout, diagnosis.reversals, diagnosis.plan.drawn)
+  proof earlier_swaps_keep_turns(layout, swapped, diagnosis.reversals, diagnosis.plan.judged)
+  proof turns_keep_rigid_shapes(layout, diagnosis.reversals, diagnosis.plan.judged)
   diagnosis
 }
 
@@ -88,13 +88,13 @@ pub proof fn swaps_are_never_faults(first: Layout, second: Layout) {
 
 fn diagnose_sorted(take layout: Layout) -> Diagnosis {
   proved require layout.is_well_formed()
-  claim is_judged_as(old layout, result.reversals, result.plan.drawn)
+  claim is_judged_as(old layout, result.reversals, result.plan.judged)
 
   reversals = turn_reversed_parts(edit layout)
   spec turned = layout
   orient(edit layout)
   plan = simplest_plan(layout)
-  proof later_swaps_keep_turns(old layout, reversals, turned, plan.drawn)
+  proof later_swaps_keep_turns(old layout, reversals, turned, plan.judged)
   check_nothing_was_missed(plan)
   Diagnosis { reversals, plan }
 }
@@ -103,7 +103,7 @@ fn diagnose_sorted(take layout: Layout) -> Diagnosis {
 // one, it's far likelier to be what was meant.
 fn simplest_plan(layout: Layout) -> Plan {
   proved require layout.is_well_formed()
-  claim differs_by_swaps(layout, result.drawn)
+  claim differs_by_swaps(layout, result.judged)
 
   first = plan_for(layout)
   if first.findings.is_empty() or takes_one_step(first) { return first }
@@ -123,7 +123,7 @@ fn takes_one_step(plan: Plan) -> Bool {
 
 fn plan_for(layout: Layout) -> Plan {
   proved require layout.is_well_formed()
-  claim identical(result.drawn, layout)
+  claim identical(result.judged, layout)
 
   var plan = Plan(layout)
   report_shorts(edit plan)
@@ -137,7 +137,7 @@ fn plan_for(layout: Layout) -> Plan {
 
 // The searches for faults aren't proved, so their answer is put to a test that is.
 fn check_nothing_was_missed(plan: Plan) {
-  if plan.findings.is_empty() and not Survey(plan.drawn).is_right() {
+  if plan.findings.is_empty() and not Survey(plan.judged).is_right() {
     panic("a faulty board has findings")
   }
 

@@ -32,7 +32,7 @@ test "a drilled hole is a fault just when something in it needs copper" (seed: u
   var rng = random.new(seed)
   for _ in 0..10 {
     plan = diagnose(random_layout(edit rng, is_tidy: false)).plan
-    judged = plan.drawn
+    judged = plan.judged
     reported =
       plan.findings.filter_map(each => if each.fault is :no_copper(hole) { hole } else { none })
     expect Set.of(reported) == model.holes_lacking_copper(judged)
@@ -68,12 +68,12 @@ test "the board that's judged is the one drawn, but for swapped and turned legs"
   }
 
   for a in 0..layout.pins.size {
-    if layout.pins[a].twin is some(b) and layout.pins[a] != diagnosis.plan.drawn.pins[a] {
+    if layout.pins[a].twin is some(b) and layout.pins[a] != diagnosis.plan.judged.pins[a] {
       layout.swap_legs(a, b)
     }
   }
 
-  expect layout == diagnosis.plan.drawn
+  expect layout == diagnosis.plan.judged
 }
 
 test "every turn can be made with the real part" (seed: u64) {
@@ -89,8 +89,8 @@ test "every turn can be made with the real part" (seed: u64) {
 
 test "every finding is real, and every short's path is continuous" (seed: u64) {
   plan = diagnose(layout_from(seed)).plan
-  (pins, errors) = (plan.drawn.pins, errors_of(plan.drawn))
-  var crowded = shared_holes(plan.drawn)
+  (pins, errors) = (plan.judged.pins, errors_of(plan.judged))
+  var crowded = shared_holes(plan.judged)
   for finding in plan.findings {
     match finding.fault {
       :short(a, b) => {
@@ -98,11 +98,11 @@ test "every finding is real, and every short's path is continuous" (seed: u64) {
         expect errors.shorts.has((a, b))
           and path.first() == pins[a].hole
           and path.last() == pins[b].hole
-        for i in 1..path.size { expect conducts(plan.drawn.board, path[i - 1], path[i]) }
+        for i in 1..path.size { expect conducts(plan.judged.board, path[i - 1], path[i]) }
       }
       :broken(a, b) => expect errors.breaks.has((a, b))
       :crowded(hole) => expect crowded.swap_remove(hole)
-      :no_copper(hole) => expect plan.drawn.board.cuts.has(:drill(hole))
+      :no_copper(hole) => expect plan.judged.board.cuts.has(:drill(hole))
     }
   }
 
@@ -123,7 +123,7 @@ test "a short's path is still there when its turn comes, and its cut is on it" (
   plan = diagnose(layout_from(seed)).plan
 
   // `remains` is what's left of the board that was drawn, with nothing added to it or moved.
-  var layout = copy plan.drawn, remains = copy plan.drawn
+  var layout = copy plan.judged, remains = copy plan.judged
   for finding in plan.findings {
     path = finding.path
     if finding.fault is :short(a, b) and errors_of(remains).shorts.has((a, b)) {
@@ -148,7 +148,7 @@ test "a short's path is still there when its turn comes, and its cut is on it" (
 
 test "no cut makes a break, no fix does harm, and together the fixes mend the board" (seed: u64) {
   plan = diagnose(layout_from(seed)).plan
-  var layout = copy plan.drawn
+  var layout = copy plan.judged
   for finding in plan.findings {
     :edits(edits) = finding.fix else continue
     before = errors_of(layout)
@@ -161,7 +161,7 @@ test "no cut makes a break, no fix does harm, and together the fixes mend the bo
 
     after = errors_of(layout)
     expect before.shorts.has_all(after.shorts) and before.breaks.has_all(after.breaks)
-    expect shared_holes(plan.drawn).has_all(shared_holes(layout))
+    expect shared_holes(plan.judged).has_all(shared_holes(layout))
   }
 
   if plan.findings.all(finding => finding.fix is not :by_hand) {
@@ -176,7 +176,7 @@ test "no fix puts anything under a rigid part, or moves a leg out of reach" (see
     plan = diagnose(layout).plan
     fixes =
       plan.findings.filter_map(each => if each.fix is :edits(edits) { copy edits } else { none })
-    model.expect_within_reach_and_uncovered(plan.drawn, fixes)
+    model.expect_within_reach_and_uncovered(plan.judged, fixes)
   }
 }
 
@@ -188,8 +188,8 @@ fn expect_one_small_fix(layout: Layout) {
 
   // Now and then, symmetric parts can be read another way that puts the short on another island.
   // With no break in either reading, nothing tells the two apart.
-  expect errors_of(diagnosis.plan.drawn).breaks.is_empty()
-  if model.pin_colors(diagnosis.plan.drawn) != model.pin_colors(layout) { return }
+  expect errors_of(diagnosis.plan.judged).breaks.is_empty()
+  if model.pin_colors(diagnosis.plan.judged) != model.pin_colors(layout) { return }
 
   fixes = diagnosis.plan.findings.map(finding => copy finding.fix)
 
@@ -296,9 +296,9 @@ test "a tie goes to a way round that one step mends, and otherwise stays as it's
     fewest = ways.map(way => piece_count(way)).min()
     ties = ways.filter(way => piece_count(way) == fewest)
     if has_one_step(plan_for(first)) or not ties.any(way => has_one_step(plan_for(way))) {
-      expect plan.drawn == first
+      expect plan.judged == first
     } else {
-      expect has_one_step(plan) and ties.has(plan.drawn)
+      expect has_one_step(plan) and ties.has(plan.judged)
     }
   }
 }

@@ -7,7 +7,7 @@ import ./holes { Hole }
 import ./layout { Layout, Part }
 
 // Whether the straight line between a link's ends goes inside a square that a rigid part covers.
-pub spec fn is_in_way(layout: Layout, part: Part, link: Link) -> Bool {
+pub spec fn has_rigid_body_in_way(layout: Layout, part: Part, link: Link) -> Bool {
   opaque
   part.is_rigid and any hole: Hole {
     layout.lies_over(part, hole) and any point: Fraction { is_inside(link, point, hole) }
@@ -36,7 +36,7 @@ spec fn has_link_in_way(layout: Layout, link: Link) -> Bool {
 
 pub spec fn is_blocked(layout: Layout, link: Link) -> Bool {
   has_link_in_way(layout, link) or any part in layout.parts {
-    is_in_way(layout, part, link) or has_leg_in_way(layout, part, link)
+    has_rigid_body_in_way(layout, part, link) or has_leg_in_way(layout, part, link)
   }
 }
 
@@ -48,12 +48,12 @@ pub spec fn comes_first(layout: Layout, link: Link, obstacle: Obstacle) -> Bool 
   match obstacle {
     :rigid_part(at) => at < layout.parts.size
       and layout.parts[at].is_rigid
-      and every i in 0..at { not is_in_way(layout, layout.parts[i], link) }
+      and every i in 0..at { not has_rigid_body_in_way(layout, layout.parts[i], link) }
     :leg(at) => at < layout.parts.size
-      and (every part in layout.parts { not is_in_way(layout, part, link) })
+      and (every part in layout.parts { not has_rigid_body_in_way(layout, part, link) })
       and every i in 0..at { not has_leg_in_way(layout, layout.parts[i], link) }
     :link => every part in layout.parts {
-      not (is_in_way(layout, part, link) or has_leg_in_way(layout, part, link))
+      not (has_rigid_body_in_way(layout, part, link) or has_leg_in_way(layout, part, link))
     }
   }
 }
@@ -93,14 +93,14 @@ spec fn is_same_point(a: Link, on_a: Fraction, b: Link, on_b: Fraction) -> Bool 
       == b.from.column * whole + (b.to.column - b.from.column) * on_b.along
 }
 
-// The smallest rectangle that holds a part's legs, by its top left and bottom right holes.
-pub data Body { first: Hole, last: Hole }
+// The squares of a block of holes, by its top left and bottom right ones.
+pub data Rectangle { first: Hole, last: Hole }
 
-pub spec fn Body.has(self, hole: Hole) -> Bool {
+pub spec fn Rectangle.has(self, hole: Hole) -> Bool {
   @first.row <= hole.row <= @last.row and @first.column <= hole.column <= @last.column
 }
 
-pub fn Body.holes(self) -> List<Hole> {
+pub fn Rectangle.holes(self) -> List<Hole> {
   claim every hole: Hole {
     if @has(hole) { result.has(hole) }
   }
@@ -113,7 +113,8 @@ pub fn Body.holes(self) -> List<Hole> {
   holes
 }
 
-pub fn body_of(layout: Layout, part: Part) -> Body {
+// The smallest rectangle that holds a part's legs.
+pub fn body_of(layout: Layout, part: Part) -> Rectangle {
   claim every hole: Hole {
     if layout.lies_over(part, hole) { result.has(hole) }
   }
@@ -127,14 +128,15 @@ pub fn body_of(layout: Layout, part: Part) -> Body {
     columns[0] <= layout.pins[leg].hole.column <= columns[columns.size - 1]
   }
 
-  Body {
+  Rectangle {
     first: Hole { row: rows[0], column: columns[0] },
     last: Hole { row: rows[rows.size - 1], column: columns[columns.size - 1] },
   }
 }
 
-// A link is clear of a body if it stays to one side of it, or if its line, drawn on for ever, does.
-pub fn Body.blocks(self, link: Link) -> Bool {
+// A link is clear of a rectangle if it stays to one side of it, or if its line, drawn on for ever,
+// does.
+pub fn Rectangle.blocks(self, link: Link) -> Bool {
   claim if not result { is_clear_of(self, link) }
 
   proof inside_points_are_near(self, link)
@@ -144,7 +146,7 @@ pub fn Body.blocks(self, link: Link) -> Bool {
     return false
   }
 
-  // Square to the link, this is how far the body's middle is from the line, and how far the body
+  // Square to the link, this is how far the rectangle's middle is from the line, and how far it
   // spreads from its middle. Both are scaled by twice the link's length, to keep them whole.
   (down, across) = (to.row - from.row, to.column - from.column)
   offset = down * (@first.column + @last.column - 2 * from.column)
@@ -157,7 +159,7 @@ pub fn Body.blocks(self, link: Link) -> Bool {
 fn goes_inside(link: Link, hole: Hole) -> Bool {
   claim if enters(link, hole) { result }
 
-  Body { first: hole, last: hole }.blocks(link)
+  Rectangle { first: hole, last: hole }.blocks(link)
 }
 
 fn squares_entered(link: Link) -> List<Hole> {
@@ -166,7 +168,7 @@ fn squares_entered(link: Link) -> List<Hole> {
   }
 
   (from, to) = (link.from, link.to)
-  bounds = Body {
+  bounds = Rectangle {
     first: Hole { row: min(from.row, to.row), column: min(from.column, to.column) },
     last: Hole { row: max(from.row, to.row), column: max(from.column, to.column) },
   }
@@ -209,7 +211,7 @@ pub fn first_in_way(layout: Layout, link: Link) -> Obstacle? {
 fn first_rigid_part_in_way(layout: Layout, link: Link) -> Size? {
   claim if result is some(found) { found < layout.parts.size and layout.parts[found].is_rigid }
   claim every i, part in layout.parts {
-    if is_in_way(layout, part, link) { result is some(found) and found <= i }
+    if has_rigid_body_in_way(layout, part, link) { result is some(found) and found <= i }
   }
 
   layout.parts.find_where(part => part.is_rigid and body_of(layout, part).blocks(link))

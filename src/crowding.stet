@@ -9,7 +9,7 @@ import ./room { moves_to, taken_holes }
 import ./rules { Survey }
 
 pub fn report_drilled_holes(edit plan: Plan) {
-  for hole in drilled_in_use(plan.drawn) {
+  for hole in drilled_in_use(plan.judged) {
     if not drilled_in_use(plan.current.layout).has(hole) {
       plan.note(:no_copper(hole), :made_above)
       continue
@@ -52,7 +52,7 @@ fn ways_to_keep_copper(layout: Layout, hole: Hole) -> List<List<Edit>> {
 }
 
 pub fn report_crowded_holes(edit plan: Plan) {
-  for hole in crowded_holes(plan.drawn) {
+  for hole in crowded_holes(plan.judged) {
     if not crowded_holes(plan.current.layout).has(hole) {
       plan.note(:crowded(hole), :made_above)
     } else if not (spread_out(plan.current.layout, hole) is some(edits)

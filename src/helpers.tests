@@ -33,7 +33,7 @@ pub fn summary(strips: Str, statements: Str) -> Text {
     }
   })
 
-  parts = diagnosis.plan.drawn.parts
+  parts = diagnosis.plan.judged.parts
   (diagnosis.reversals.map(reversal => "reversed {parts[reversal.part].name}") + findings).join(
     "; "
   )

@@ -85,30 +85,30 @@ spec fn carries_anchors(before: Stage, after: Stage) -> Bool {
     }
 }
 
-// A leg's reach is measured from its anchor, which starts as the hole that it was drawn in. A trade
+// A leg's reach is measured from its anchor, which starts as its hole on the judged board. A trade
 // carries the anchor along with the leg, so it uses up no reach, and gives none back.
 pub type Plan {
-  pub readonly drawn: Layout,
+  pub readonly judged: Layout,   // as written, but with reversed parts turned and legs oriented
   pub readonly current: Survey,  // with every fix so far made
   pub readonly findings: List<Finding> = [],
   pub readonly anchors: List<Hole>,
   stages: ProofOnly<List<Stage>>,  // before each finding's fix, and after the last
 }
   claim @stages.size == @findings.size + 1
-    and identical(@stages[0].layout, @drawn)
-    and @stages[0].anchors == @drawn.pins.map(pin => pin.hole)
+    and identical(@stages[0].layout, @judged)
+    and @stages[0].anchors == @judged.pins.map(pin => pin.hole)
     and identical(@stages[@findings.size].layout, @current.layout)
     and @stages[@findings.size].anchors == @anchors
     and every i, finding in @findings { is_safe_step(@stages[i], finding.fix, @stages[i + 1]) }
   claim every stage in @stages { has_legs_in_reach(stage.anchors, stage.layout) }
   claim every i, finding in @findings { has_obstacles(@stages[i + 1].layout, finding) }
-  claim does_no_harm(@drawn, @current.layout)
-  claim shorts_have_paths(@drawn, @findings)
-  claim @drawn.is_well_formed() and has_same_rigid_parts(@drawn, @current.layout)
+  claim does_no_harm(@judged, @current.layout)
+  claim shorts_have_paths(@judged, @findings)
+  claim @judged.is_well_formed() and has_same_rigid_parts(@judged, @current.layout)
   claim every finding in @findings {
     if finding.fix is :edits(edits) {
-      spares_rigid_legs(@drawn, edits)
-        and spares_covered_holes(@drawn, edits)
+      spares_rigid_legs(@judged, edits)
+        and spares_covered_holes(@judged, edits)
         and has_cuts_last(edits)
     }
   }
@@ -118,7 +118,7 @@ pub fn Plan.new(layout: Layout) -> Plan {
 
   anchors = layout.pins.map(pin => pin.hole)
   Plan {
-    drawn: layout,
+    judged: layout,
     current: Survey(layout),
     anchors,
     stages: proof_only([Stage { layout, anchors }]),
@@ -161,11 +161,11 @@ pub fn Plan.suggest(edit self, fault: Fault, edits: [Edit]) -> Bool {
   }
 
   after = @preview(edits) else return false
-  proof covered_holes_stay(@drawn, @current.layout)
+  proof covered_holes_stay(@judged, @current.layout)
   proof last_cuts_are_safe(@current.layout, edits, after.layout)
   proof rigid_parts_stay(@current.layout, edits, after.layout)
   proof legs_stay_in_reach(@anchors, @current.layout, edits, after.layout)
-  @findings.push(finding_of(@drawn, @current.layout, after.layout, fault, :edits(edits)))
+  @findings.push(finding_of(@judged, @current.layout, after.layout, fault, :edits(edits)))
   if trades_holes(@current.layout, edits) {
     @anchors = carried(@anchors, @current.layout, after.layout)
   }
@@ -208,7 +208,7 @@ pub fn Plan.suggest_first(edit self, fault: Fault, fixes: [List<Edit>]) -> Bool 
 pub fn Plan.note(edit self, fault: Fault, fix: Fix) {
   proved require fix is not :edits(_)
 
-  @findings.push(finding_of(@drawn, @current.layout, @current.layout, fault, fix))
+  @findings.push(finding_of(@judged, @current.layout, @current.layout, fault, fix))
   @stages = proof_only(@stages + [Stage { layout: @current.layout, anchors: @anchors }])
 }
 
@@ -220,8 +220,8 @@ spec fn adds_one(before: [Finding], after: [Finding], fault: Fault, fix: Fix) ->
 }
 
 // `before` and `after` are the board on each side of the fix.
-fn finding_of(drawn: Layout, before: Layout, after: Layout, fault: Fault, fix: Fix) -> Finding {
-  claim has_path(drawn, result) and result.fault == fault and result.fix == fix
+fn finding_of(judged: Layout, before: Layout, after: Layout, fault: Fault, fix: Fix) -> Finding {
+  claim has_path(judged, result) and result.fault == fault and result.fix == fix
   claim has_obstacles(after, result)
 
   var obstacles = Map<Link, Obstacle>()
@@ -236,21 +236,21 @@ fn finding_of(drawn: Layout, before: Layout, after: Layout, fault: Fault, fix: F
   :short(from, to) = fault else return Finding { fault, path: [], fix, obstacles }
   Finding {
     fault,
-    path: short_path(drawn, before, drawn.pins[from].hole, drawn.pins[to].hole),
+    path: short_path(judged, before, judged.pins[from].hole, judged.pins[to].hole),
     fix,
     obstacles,
   }
 }
 
-// Returns a path on the board as drawn, and if it can, one that the fixes so far have left whole.
+// Returns a path on the judged board, and if it can, one that the fixes so far have left whole.
 // Cuts are looked for on a path that passes no other pin, so that one comes first.
-fn short_path(drawn: Layout, current: Layout, from: Hole, to: Hole) -> List<Hole> {
-  claim drawn.board.is_path(result, from, to)
+fn short_path(judged: Layout, current: Layout, from: Hole, to: Hole) -> List<Hole> {
+  claim judged.board.is_path(result, from, to)
 
-  remains = drawn.board.shared_with(current.board)
+  remains = judged.board.shared_with(current.board)
   legs = Set.of(current.pins.map(pin => pin.hole))
   find_path(remains, from, to, hole => not legs.has(hole))
     else find_path(remains, from, to, _ => true)
-    else find_path(drawn.board, from, to, _ => true)
-    else panic("no fix makes a short, so this one was drawn")
+    else find_path(judged.board, from, to, _ => true)
+    else panic("no fix makes a short, so the judged board has this one")
 }

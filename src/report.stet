@@ -49,13 +49,13 @@ spec fn has_paragraph_at(report: [Text], paragraph: [Text], start: Int) -> Bool 
 
 // Whether these lines have a warning for each link that a fix adds with something in its way, on
 // the board that the fix leaves.
-spec fn warns_of_links(lines: [Text], drawn: Layout, after: Layout, fix: Fix) -> Bool {
+spec fn warns_of_links(lines: [Text], judged: Layout, after: Layout, fix: Fix) -> Bool {
   :edits(edits) = fix else return true
   every change in edits {
     if change is :add_link(link) and is_blocked(after, link) {
       any obstacle: Obstacle {
         comes_first(after, link, obstacle)
-          and any line in lines { line.ends_with(warning(drawn, link, obstacle)) }
+          and any line in lines { line.ends_with(warning(judged, link, obstacle)) }
       }
     }
   }
@@ -89,11 +89,11 @@ spec fn warning(layout: Layout, link: Link, obstacle: Obstacle) -> [u8] {
 
 pub fn findings(diagnosis: Diagnosis) -> List<Text> {
   claim every i, finding in diagnosis.plan.findings {
-    warns_of_links(result, diagnosis.plan.drawn, diagnosis.plan.board_after(i), finding.fix)
+    warns_of_links(result, diagnosis.plan.judged, diagnosis.plan.board_after(i), finding.fix)
   }
 
   claim every finding in diagnosis.plan.findings {
-    if finding.fault is :short(_, _) { shows_path(result, diagnosis.plan.drawn, finding.fault) }
+    if finding.fault is :short(_, _) { shows_path(result, diagnosis.plan.judged, finding.fault) }
   }
 
   count = diagnosis.fault_count()
@@ -102,7 +102,7 @@ pub fn findings(diagnosis: Diagnosis) -> List<Text> {
   }
 
   plan = diagnosis.plan
-  entries = diagnosis.reversals.map(reversal => reversal_entry(plan.drawn, reversal))
+  entries = diagnosis.reversals.map(reversal => reversal_entry(plan.judged, reversal))
     + plan.findings.map(finding => entry(plan, finding))
   total: Text = if count == 1 {
     "1 fault."
@@ -146,17 +146,17 @@ fn reversal_entry(layout: Layout, reversal: Reversal) -> List<Text> {
 }
 
 fn entry(plan: Plan, finding: Finding) -> List<Text> {
-  proved require has_path(plan.drawn, finding)
-  claim if finding.fault is :short(_, _) { has_directions(result, plan.drawn, finding.fault) }
-  claim names_obstacles(result, plan.drawn, finding)
+  proved require has_path(plan.judged, finding)
+  claim if finding.fault is :short(_, _) { has_directions(result, plan.judged, finding.fault) }
+  claim names_obstacles(result, plan.judged, finding)
 
   steps: List<Text> = match finding.fix {
-    :edits(edits) => edits.map(change => instruction(plan.drawn, finding, change))
+    :edits(edits) => edits.map(change => instruction(plan.judged, finding, change))
     :made_above => ["nothing more, since a fix above clears this too"]
     :by_hand => [advice(plan, finding)]
   }
 
-  description(plan.drawn, finding) + List.filled_by(steps.size, i => if i == 0 {
+  description(plan.judged, finding) + List.filled_by(steps.size, i => if i == 0 {
     "Fix: {steps[i]}"
   } else {
     "     and {steps[i]}"

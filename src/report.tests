@@ -136,7 +136,7 @@ fn expect_report_to_mend(take layout: Layout) {
 
   // The report names symmetric legs whichever way round fits the board best.
   for a in 0..layout.pins.size {
-    if layout.pins[a].twin is some(b) and layout.pins[a] != diagnosis.plan.drawn.pins[a] {
+    if layout.pins[a].twin is some(b) and layout.pins[a] != diagnosis.plan.judged.pins[a] {
       layout.swap_legs(a, b)
     }
   }
@@ -229,7 +229,7 @@ test "a short's advice names the first link on its path that no fix removes, if 
 test "a step that adds a link names what's in its way once the whole fix is made" (seed: u64) {
   for written in any_layouts(seed, 10) {
     diagnosis = diagnose(written)
-    var layout = copy diagnosis.plan.drawn
+    var layout = copy diagnosis.plan.judged
     for index, found in entries_in(findings(diagnosis))[diagnosis.reversals.size..] {
       :edits(edits) = diagnosis.plan.findings[index].fix else continue
       for change in edits { make_edit(edit layout, change) }

@@ -67,12 +67,12 @@ fn fixed_layout(written: Layout, selection: Selection) -> Layout {
     }
   }
 
-  (judged, mended) = (selection.turned, selection.mended)
+  (turned, mended) = (selection.turned, selection.mended)
   Layout {
     ..mended,
     pins: List.filled_by(written.pins.size, pin => Pin {
       ..mended.pins[pin],
-      hole: mended.pins[reported_as(written, judged, pin)].hole,
+      hole: mended.pins[reported_as(written, turned, pin)].hole,
     }),
   }
 }
@@ -82,9 +82,9 @@ spec fn is_unmoved(selection: Selection, pin: Int) -> Bool {
 }
 
 // The pin that the report names for the leg that was written as this one.
-fn reported_as(written: Layout, judged: Layout, pin: Size) -> Size {
+fn reported_as(written: Layout, turned: Layout, pin: Size) -> Size {
   twin = written.pins[pin].twin else return pin
-  if judged.pins[pin].hole == written.pins[pin].hole { pin } else { twin }
+  if turned.pins[pin].hole == written.pins[pin].hole { pin } else { twin }
 }
 
 // For each link that's added, the report's warning in the last fix that adds it and is made.
@@ -95,7 +95,7 @@ fn link_warnings(diagnosis: Diagnosis, left_out: [Int]) -> Map<Link, Text> {
     if left_out.has(diagnosis.finding_number(index)) { continue }
     for change in edits {
       :add_link(link) = change else continue
-      warnings[link] = link_warning(diagnosis.plan.drawn, finding, link)
+      warnings[link] = link_warning(diagnosis.plan.judged, finding, link)
     }
   }
 

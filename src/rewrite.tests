@@ -150,7 +150,7 @@ fn model_fixes(written: Layout, diagnosis: Diagnosis, left_out: [Int]) -> Draft 
   // Symmetric legs take the report's names while its steps are made, and then get their own back.
   var renamed = List<(Size, Size)>()
   for a, pin in written.pins {
-    if pin.twin is some(b) and a < b and pin != diagnosis.plan.drawn.pins[a] {
+    if pin.twin is some(b) and a < b and pin != diagnosis.plan.judged.pins[a] {
       renamed.push((a, b))
     }
   }
@@ -158,7 +158,7 @@ fn model_fixes(written: Layout, diagnosis: Diagnosis, left_out: [Int]) -> Draft 
   for (a, b) in renamed { draft.layout.swap_legs(a, b) }
 
   // The warnings are the report's, so they're about a board on which no fix is left out.
-  var reported = copy diagnosis.plan.drawn
+  var reported = copy diagnosis.plan.judged
   for index, finding in diagnosis.plan.findings {
     :edits(edits) = finding.fix else continue
     for change in edits { make_edit(edit reported, change) }

@@ -41,7 +41,7 @@ test "a link that a fix picks is clear if any could be, with the rest of that fi
 ) {
   for written in model.any_layouts(seed, 10) {
     plan = diagnose(written).plan
-    var layout = copy plan.drawn
+    var layout = copy plan.judged
     for finding in plan.findings {
       :edits(edits) = finding.fix else continue
       for change in edits { model.make_edit(edit layout, change) }

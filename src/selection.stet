@@ -60,14 +60,14 @@ spec fn skips_turns(
   skipped: Set<Int>,
   turned: Layout,
 ) -> Bool {
-  differs_only_in_holes(diagnosis.plan.drawn, turned)
+  differs_only_in_holes(diagnosis.plan.judged, turned)
     and turned.pins.size == written.pins.size
     and every i, pin in written.pins {
       is_skipped = any index, reversal in diagnosis.reversals {
         reversal.part == pin.part and skipped.has(index + 1)
       }
 
-      turned.pins[i].hole == if is_skipped { pin.hole } else { diagnosis.plan.drawn.pins[i].hole }
+      turned.pins[i].hole == if is_skipped { pin.hole } else { diagnosis.plan.judged.pins[i].hole }
     }
 }
 
@@ -105,7 +105,7 @@ spec fn is_safe_fix(before: Layout, edits: [Edit], after: Layout) -> Bool {
 // `skipped` has findings' numbers, which start at 1 with the turns.
 pub fn select_fixes(written: Layout, diagnosis: Diagnosis, skipped: Set<Int>) -> Selection {
   proved require written.is_well_formed()
-  proved require is_judged_as(written, diagnosis.reversals, diagnosis.plan.drawn)
+  proved require is_judged_as(written, diagnosis.reversals, diagnosis.plan.judged)
   claim starts_from(written, result) and skips_turns(written, diagnosis, skipped, result.turned)
   claim lists_skipped_fixes(
     diagnosis,
@@ -130,7 +130,7 @@ pub fn select_fixes(written: Layout, diagnosis: Diagnosis, skipped: Set<Int>) ->
   // The plan has already tried each fix on the board that all those above it leave.
   if skipped.is_empty() {
     return Selection {
-      turned: diagnosis.plan.drawn,
+      turned: diagnosis.plan.judged,
       mended: diagnosis.plan.current.layout,
       left_out: [],
     }
@@ -176,7 +176,7 @@ pub fn select_fixes(written: Layout, diagnosis: Diagnosis, skipped: Set<Int>) ->
 
 fn without_skipped_turns(written: Layout, diagnosis: Diagnosis, skipped: Set<Int>) -> Layout {
   proved require written.is_well_formed()
-  proved require is_judged_as(written, diagnosis.reversals, diagnosis.plan.drawn)
+  proved require is_judged_as(written, diagnosis.reversals, diagnosis.plan.judged)
   claim skips_turns(written, diagnosis, skipped, result)
 
   var unturned = Set<Size>()
@@ -184,7 +184,7 @@ fn without_skipped_turns(written: Layout, diagnosis: Diagnosis, skipped: Set<Int
     if skipped.has(index + 1) { unturned.add(reversal.part) }
   }
 
-  judged = diagnosis.plan.drawn
+  judged = diagnosis.plan.judged
   Layout {
     ..judged,
     pins: List.filled_by(judged.pins.size, i => if unturned.has(judged.pins[i].part) {

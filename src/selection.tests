@@ -98,7 +98,7 @@ fn adds_a_fault(before: Layout, after: Layout) -> Bool {
 
 // Follows the rules in NOTES.md on the slow model of the board.
 fn model_selection(diagnosis: Diagnosis, skipped: Set<Int>) -> Selection {
-  var turned = copy diagnosis.plan.drawn, left_out = List<Int>()
+  var turned = copy diagnosis.plan.judged, left_out = List<Int>()
   var still_legs = List<Size>(), missing_links = List<Text>()
   for number in 1..=diagnosis.reversals.size {
     if not skipped.has(number) { continue }

@@ -19,18 +19,18 @@ fn DeadEnds.catch_up(edit self, plan: Plan) {
 }
 
 // One fix can make way for another, so this goes round until it finds no more. It ends, because
-// each fix takes away copper or a link, or parts two pins that no later fix may join again.
+// each fix takes away copper or a link, or separates two pins that no later fix may join again.
 pub fn report_shorts(edit plan: Plan) {
   var dead_ends = DeadEnds {}
   loop {
     count = plan.findings.size
     pairs = Wiring(plan.current.layout).touching_pins()
-    for (a, b) in pairs { part_simply(edit plan, edit dead_ends, a, b) }
+    for (a, b) in pairs { separate_simply(edit plan, edit dead_ends, a, b) }
     if plan.findings.size > count { continue }
 
     for (a, b) in pairs {
-      part_simply(edit plan, edit dead_ends, a, b)
-      part_by_rework(edit plan, edit dead_ends, a, b)
+      separate_simply(edit plan, edit dead_ends, a, b)
+      separate_by_rework(edit plan, edit dead_ends, a, b)
     }
 
     if plan.findings.size == count { break }
@@ -39,7 +39,7 @@ pub fn report_shorts(edit plan: Plan) {
   note_remaining(edit plan)
 }
 
-fn part_by_rework(edit plan: Plan, edit dead_ends: DeadEnds, a: Size, b: Size) {
+fn separate_by_rework(edit plan: Plan, edit dead_ends: DeadEnds, a: Size, b: Size) {
   if not plan.current.connects(a, b) { return }
   dead_ends.catch_up(plan)
   var ways = List<List<Edit>>()
@@ -53,7 +53,7 @@ fn part_by_rework(edit plan: Plan, edit dead_ends: DeadEnds, a: Size, b: Size) {
   _ = plan.suggest_first(:short(a, b), ways.sorted_by(edits => edits.size))
 }
 
-fn part_simply(edit plan: Plan, edit dead_ends: DeadEnds, a: Size, b: Size) {
+fn separate_simply(edit plan: Plan, edit dead_ends: DeadEnds, a: Size, b: Size) {
   if not plan.current.connects(a, b) { return }
   _ = plan.suggest_first(
     :short(a, b),
@@ -67,7 +67,7 @@ fn part_simply(edit plan: Plan, edit dead_ends: DeadEnds, a: Size, b: Size) {
   }
 }
 
-// Prefers a cut that parts the pins to one that only opens a loop.
+// Prefers a cut that separates the pins to one that only opens a loop.
 fn best_cut(plan: Plan, edit dead_ends: DeadEnds, a: Size, b: Size) -> Edit? {
   claim if result is some(cut) { takes_away(cut) }
 

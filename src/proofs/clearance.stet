@@ -1,14 +1,14 @@
-// The lemmas that tie the quick tests of bodies and links to the points that they cover.
+// The lemmas that tie the quick tests of rectangles and links to the points that they cover.
 part of clearance
 
-spec fn is_clear_of(body: Body, link: Link) -> Bool {
+spec fn is_clear_of(area: Rectangle, link: Link) -> Bool {
   every hole: Hole {
-    every point: Fraction { not (body.has(hole) and is_inside(link, point, hole)) }
+    every point: Fraction { not (area.has(hole) and is_inside(link, point, hole)) }
   }
 }
 
-spec fn is_near(body: Body, link: Link) -> Bool {
-  (from, to, first, last) = (link.from, link.to, body.first, body.last)
+spec fn is_near(area: Rectangle, link: Link) -> Bool {
+  (from, to, first, last) = (link.from, link.to, area.first, area.last)
   (down, across) = (to.row - from.row, to.column - from.column)
   offset = down * (first.column + last.column - 2 * from.column)
     - across * (first.row + last.row - 2 * from.row)
@@ -20,24 +20,24 @@ spec fn is_near(body: Body, link: Link) -> Bool {
     and (from == to or offset.abs() < spread)
 }
 
-proof fn inside_points_are_near(body: Body, link: Link) {
-  claim is_near(body, link) or is_clear_of(body, link)
+proof fn inside_points_are_near(area: Rectangle, link: Link) {
+  claim is_near(area, link) or is_clear_of(area, link)
 
   prove every hole: Hole {
     every point: Fraction {
-      if body.has(hole) and is_inside(link, point, hole) { is_near(body, link) }
+      if area.has(hole) and is_inside(link, point, hole) { is_near(area, link) }
     }
   } by {
-    inside_point_is_near(body, link, point, hole)
+    inside_point_is_near(area, link, point, hole)
   }
 }
 
-proof fn inside_point_is_near(body: Body, link: Link, point: Fraction, hole: Hole) {
-  require body.has(hole), is_inside(link, point, hole)
-  claim is_near(body, link)
+proof fn inside_point_is_near(area: Rectangle, link: Link, point: Fraction, hole: Hole) {
+  require area.has(hole), is_inside(link, point, hole)
+  claim is_near(area, link)
 
-  // The point is `x` across and `y` down from the body's middle, in units of 1 / (2 * whole).
-  (from, first, last, whole) = (link.from, body.first, body.last, point.whole)
+  // The point is `x` across and `y` down from the area's middle, in units of 1 / (2 * whole).
+  (from, first, last, whole) = (link.from, area.first, area.last, point.whole)
   (down, across) = (link.to.row - from.row, link.to.column - from.column)
   (width, height) = (last.column - first.column + 1, last.row - first.row + 1)
   x = 2 * across * point.along - (first.column + last.column - 2 * from.column) * whole

@@ -24,13 +24,10 @@ pub fn Board.has(self, hole: Hole) -> Bool { 0 <= hole.row < @rows and 0 <= hole
 
 pub fn Board.hole_count(self) -> Size { @rows * @columns }
 
-// Every hole, in reading order.
+// Every hole, in the order of `Hole.index`.
 pub fn Board.holes(self) -> List<Hole> {
   List.filled_by(@hole_count(), index => Hole { row: index / @columns, column: index % @columns })
 }
-
-// Where one of the board's holes comes in `holes`.
-pub fn Board.index_of(self, hole: Hole) -> Int { hole.row * @columns + hole.column }
 
 pub fn Board.is_drilled(self, hole: Hole) -> Bool { @cuts.has(:drill(hole)) }
 

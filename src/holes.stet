@@ -12,6 +12,9 @@ pub fn Hole.distance(self, other: Hole) -> Int {
   (@row - other.row).abs() + (@column - other.column).abs()
 }
 
+// Where the hole comes in reading order, counted from 0, on a board with this many columns.
+pub fn Hole.index(self, columns: Size) -> Int { @row * columns + @column }
+
 // The coordinate of the hole with this number, counted from 1, on a strip.
 pub spec fn coordinate(row: Int, number: Int) -> [u8] {
   strip_letters(row) + signed_decimal(number)

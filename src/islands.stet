@@ -107,7 +107,7 @@ fn number(board: Board, hole: Hole) -> Size {
   require board.has(hole)
   claim result == position(board, hole)
 
-  board.index_of(hole)
+  hole.index(board.columns)
 }
 
 spec fn position(board: Board, hole: Hole) -> Int {

@@ -5,7 +5,7 @@ import ./holes { Hole }
 
 // The positions in a list of holes, chained by hole. Both fields count from 1, and 0 ends a chain.
 pub type HoleLookup {
-  board: read Board,
+  columns: Size,
   first: List<u32>,  // for each hole of the board, in reading order
   next: List<u32>,   // for each position
 }
@@ -14,17 +14,17 @@ pub fn HoleLookup.new(board: Board, holes: [Hole]) -> HoleLookup {
   var first = List.filled(board.hole_count(), u32(0))
   var next = List.filled(holes.size, u32(0))
   for position, hole in reverse holes {
-    next[position] = replace(edit first[board.index_of(hole)], u32(position + 1))
+    next[position] = replace(edit first[hole.index(board.columns)], u32(position + 1))
   }
 
-  HoleLookup { board, first, next }
+  HoleLookup { columns: board.columns, first, next }
 }
 
-pub fn HoleLookup.has(self, hole: Hole) -> Bool { @first[@board.index_of(hole)] != 0 }
+pub fn HoleLookup.has(self, hole: Hole) -> Bool { @first[hole.index(@columns)] != 0 }
 
 // Returns the positions that have this hole, in rising order.
 pub fn HoleLookup.positions(self, hole: Hole) -> List<Size> {
-  var found = List<Size>(), at = @first[@board.index_of(hole)]
+  var found = List<Size>(), at = @first[hole.index(@columns)]
   while at != 0 {
     found.push(at - 1)
     at = @next[at - 1]

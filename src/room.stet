@@ -66,7 +66,7 @@ pub fn Room.new(layout: Layout) -> Room {
 }
 
 pub fn Room.island(self, hole: Hole) -> Size? {
-  if @layout.board.has(hole) { @islands[@layout.board.index_of(hole)] } else { none }
+  if @layout.board.has(hole) { @islands[hole.index(@layout.board.columns)] } else { none }
 }
 
 pub fn Room.island_of_pin(self, pin: Size) -> Size {

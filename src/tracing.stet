@@ -19,14 +19,14 @@ pub fn explore(
   (spans, ends) = (board.spans(), HoleLookup(board, board.link_ends()))
   var visits: List<Visit> = [Visit { hole: start, previous: 0, steps: 0 }]
   var seen = List.filled(board.hole_count(), false), next: Size = 0
-  seen[board.index_of(start)] = true
+  seen[start.index(board.columns)] = true
   while next < visits.size and visits[next].hole != goal {
     invariant leads_back_to(board, visits, start)
 
     visit = visits[next]
     if next == 0 or can_pass(visit.hole) {
       for hole in neighbors(board, spans, ends, visit.hole) {
-        if not replace(edit seen[board.index_of(hole)], true) {
+        if not replace(edit seen[hole.index(board.columns)], true) {
           visits.push(Visit { hole, previous: next, steps: visit.steps + 1 })
         }
       }

@@ -3,6 +3,23 @@ import server/scenarios { CommandResult, run_command, write_file }
 import ./commands/tool { with_tool }
 import ./helpers { file_of }
 
+const readme: [u8] = embed "../README.md"
+const led: [u8] = embed "../examples/led.txt"
+
+fn readme_shows(text: Str) -> Bool {
+  readme.contains(text.lines().map(line => "    {line}".trim_end() + "\n").join(""))
+}
+
+test "README.md's first example runs as it's shown" with scenarios {
+  with_tool(() => {
+    layout = led.utf8_lossy()
+    faulty = run_command("-", input: layout)
+    mended = run_command("-", input: layout.replace("A  . . .", "A  . . x"))
+    expect faulty.exit_code == 1 and mended.exit_code == 0
+    expect readme_shows(layout) and readme_shows(faulty.stdout) and readme_shows(mended.stdout)
+  })
+}
+
 test "--connections lists what the board joins" with scenarios {
   with_tool(() => {
     expected = """

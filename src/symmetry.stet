@@ -113,6 +113,9 @@ pub fn tied_ways(layout: Layout) -> List<Layout> {
     ways += flipped
   }
 
+  // There's one too many only if better ties crowded out the layout's own. No one step can then
+  // mend the first, so that's the one to go.
+  if ways.size > max_tied_ways { ways.remove(0) }
   ways
 }
 

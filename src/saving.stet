@@ -31,7 +31,7 @@ fn is_in_place(layout: Path?, new: Path?) -> Bool {
 
 // If NEW is the layout's own file, it's only replaced while it still holds what was read. No file
 // has been changed if this fails, unless that's with `Unsynced`.
-pub fn write_layout(new: cli.FileOrDash, text: Str, original: Original) {
+pub fn write_layout(new: cli.FileOrDash, text: Str, take original: Original) {
   path = new.path() else return io.write_stdout(text)
   is_own_file = original.was_in_place or is_in_place(original.path, path)
   before = io.stat(path)
